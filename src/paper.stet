@@ -1,0 +1,89 @@
+// The sheet that the sprites are painted on, as a grid of dots. Pigment can only get onto it
+// through `soak`, so the rules about stains are all kept here.
+
+// A character cell holds 2 by 4 dots. These are the empty dots that lie between two sprites, at the
+// least. They're enough that no cell is ever shared, which lets each sprite keep its own colors.
+const channel_width = 2
+const channel_height = 3
+
+pub type Extent = Int where 1 <= it <= 2000
+
+// A dot's place. y grows downward.
+pub data Spot { x: Int, y: Int }
+
+// The pigment in one dot.
+pub data Stain {
+  sprite: Int,  // which sprite left it
+  delay: Int,   // how many ticks after that sprite opens the pigment gets here
+  depth: F64,   // from 0 in the sprite's bell to 1 at the tips of its tendrils
+}
+
+pub type Paper {
+  pub readonly width: Extent,
+  pub readonly height: Extent,
+  pub readonly rows: List<List<Stain?>>,
+}
+  claim @rows.size == @height and every row in @rows { row.size == @width }
+  // A dark channel lies between any two sprites, so none crosses or touches another.
+  claim every y in 0..@height, x in 0..@width, near_y in 0..@height, near_x in 0..@width {
+    if (x - near_x).abs() <= 2 and (y - near_y).abs() <= 3 {
+      are_compatible(@rows[y][x], @rows[near_y][near_x])
+    }
+  }
+
+spec fn are_compatible(first: Stain?, second: Stain?) -> Bool {
+  if first is some(a) and second is some(b) { a.sprite == b.sprite } else { true }
+}
+
+pub fn Paper.new(width: Extent, height: Extent) -> Paper {
+  claim result.width == width and result.height == height
+  claim every row in result.rows {
+    every dot in row { dot is none }
+  }
+
+  blank: Stain? = none
+  Paper { width, height, rows: List.filled(height, List.filled(width, blank)) }
+}
+
+pub fn Paper.has(self, spot: Spot) -> Bool { 0 <= spot.x < @width and 0 <= spot.y < @height }
+
+pub fn Paper.stain_at(self, spot: Spot) -> Stain? {
+  if @has(spot) { @rows[spot.y][spot.x] } else { none }
+}
+
+// Says whether the spot is on the paper, and clear of every other sprite and its channel.
+pub fn Paper.is_open(self, spot: Spot, sprite: Int) -> Bool {
+  claim result
+    == (@has(spot) and every y in 0..@height, x in 0..@width {
+      if (x - spot.x).abs() <= 2 and (y - spot.y).abs() <= 3 and @rows[y][x] is some(stain) {
+        stain.sprite == sprite
+      }
+    })
+
+  if not @has(spot) { return false }
+  for y in max(spot.y - channel_height, 0)..min(spot.y + channel_height + 1, @height) {
+    for x in max(spot.x - channel_width, 0)..min(spot.x + channel_width + 1, @width) {
+      if @rows[y][x] is some(stain) and stain.sprite != sprite { return false }
+    }
+  }
+
+  true
+}
+
+// Stains a dot, and returns false if it's stained already or isn't open to that sprite.
+pub fn Paper.soak(edit self, spot: Spot, stain: Stain) -> Bool {
+  claim @width == old @width and @height == old @height
+  claim result == ((old self).is_open(spot, stain.sprite) and (old self).stain_at(spot) is none)
+  claim if result { identical(@stain_at(spot), some(stain)) }
+
+  // A stain never vanishes, and is never painted over.
+  claim every y in 0..@height, x in 0..@width {
+    if (old @rows)[y][x] is not none or not result or Spot { x, y } != spot {
+      identical(@rows[y][x], (old @rows)[y][x])
+    }
+  }
+
+  if not @is_open(spot, stain.sprite) or @stain_at(spot) is not none { return false }
+  @rows[spot.y][spot.x] = stain
+  true
+}
