@@ -1,0 +1,128 @@
+// Grows the shape of one sprite: a bell, with tendrils that feel their way down between the stains
+// that are already on the paper. It only proposes dots, and the paper has the last word.
+import random { Rng }
+import ./paper { Paper, Spot, Stain }
+
+pub const opening_ticks = 20  // how long pigment takes to reach the rim of the bell
+pub const running_ticks = 60  // and then the tip of the longest tendril
+
+// What a sprite would look like on empty paper, in dots.
+pub data Form {
+  heart: Spot,  // the middle of the bell's underside, where the sprite opens
+  radius: F64,
+  rise: F64,    // the height of the bell
+  length: Int,  // of the longest tendril
+} where radius >= 1.0, rise >= 1.0, length >= 1
+
+pub data Drop { spot: Spot, stain: Stain }
+
+// The running end of a tendril.
+type Tip {
+  spot: Spot,
+  lean: F64,         // how far it would like to move sideways for each dot that it falls
+  carry: F64 = 0.0,  // sideways movement that hasn't yet added up to a whole dot
+  end_y: Int,
+}
+
+type Growth { sprite: Int, form: Form, drops: Map<Spot, Stain> = Map() }
+
+// Returns the sprite's dots, beginning with its heart, or nothing if the heart's place is taken.
+pub fn grow(paper: Paper, sprite: Int, form: Form, edit rng: Rng) -> List<Drop> {
+  var growth = Growth { sprite, form }
+  growth.open_bell(paper)
+  var tips = growth.first_tips(edit rng)
+  while tips.pop() is some(tip) { tips.append(growth.run_tendril(paper, tip, edit rng)) }
+  growth.drops.map((spot, stain) => Drop { spot, stain })
+}
+
+fn Growth.can_enter(self, paper: Paper, spot: Spot) -> Bool {
+  not @drops.has(spot) and paper.is_open(spot, @sprite)
+}
+
+// How far out in the bell a spot is: 0 at the heart, and 1 on the rim.
+fn Form.bell_distance(self, spot: Spot) -> F64 {
+  across = F64(spot.x - @heart.x) / (@radius + 0.5)
+  up = F64(@heart.y - spot.y) / @rise
+
+  // The underside is much flatter than the dome.
+  height = if up < 0.0 { up * 3.0 } else { up }
+  (across * across + height * height).sqrt()
+}
+
+// Floods outward from the heart, so the bell presses against an older stain and never jumps it.
+fn Growth.open_bell(edit self, paper: Paper) {
+  var frontier: List<Spot> = [@form.heart]
+  while frontier.pop() is some(spot) {
+    distance = @form.bell_distance(spot)
+    if distance > 1.0 or not @can_enter(paper, spot) { continue }
+    delay = (distance * F64(opening_ticks)).to_int_clamped(0, opening_ticks)
+    @drops[spot] = Stain { sprite: @sprite, delay, depth: 0.0 }
+    for (dx, dy) in [(1, 0), (-1, 0), (0, 1), (0, -1)] {
+      frontier.push(Spot { x: spot.x + dx, y: spot.y + dy })
+    }
+  }
+}
+
+// Hangs a tendril from every few dots of the bell's underside. The middle ones are the longest.
+fn Growth.first_tips(self, edit rng: Rng) -> List<Tip> {
+  var tips = List<Tip>()
+  heart = @form.heart
+  reach = @form.radius.to_int_clamped()
+  for offset in -reach..=reach {
+    var spot = Spot { x: heart.x + offset, y: heart.y }
+    if offset % 3 != 0 or not @drops.has(spot) { continue }
+    while @drops.has(Spot { ..spot, y: spot.y + 1 }) { spot.y += 1 }
+    outward = F64(offset) / @form.radius
+    share = (1.0 - 0.4 * outward.abs()) * (0.65 + 0.35 * rng.float())
+    end_y = heart.y + (share * F64(@form.length)).to_int_clamped(0, @form.length)
+    tips.push(Tip { spot, lean: -0.2 * outward, end_y })
+  }
+
+  tips
+}
+
+// Runs one tendril to its end, and returns the forks that branched from it.
+fn Growth.run_tendril(edit self, paper: Paper, start: Tip, edit rng: Rng) -> List<Tip> {
+  var tip = start, forks = List<Tip>()
+  while tip.spot.y < tip.end_y {
+    tip.lean = 0.85 * tip.lean + 0.2 * (rng.float() - 0.5) + @swerve(paper, tip.spot)
+    tip.carry += tip.lean
+    wanted = tip.carry.round().to_int_clamped(-1, 1)
+    next = @step_down(paper, tip.spot, wanted) else break
+    tip.carry = (tip.carry - F64(next.x - tip.spot.x)).clamp(-0.5, 0.5)
+    tip.spot = next
+
+    depth = F64(next.y - @form.heart.y) / F64(@form.length)
+    delay = opening_ticks + (depth * F64(running_ticks)).to_int_clamped(0, running_ticks)
+    @drops[next] = Stain { sprite: @sprite, delay, depth }
+    if depth > 0.25 and rng.chance(0.07) {
+      lean = if rng.chance(0.5) { 0.9 } else { -0.9 }
+      forks.push(Tip { spot: next, lean, end_y: rng.between(next.y, tip.end_y) })
+    }
+  }
+
+  forks
+}
+
+// Feels a little way ahead, and returns a lean toward the nearer way around whatever is there.
+fn Growth.swerve(self, paper: Paper, spot: Spot) -> F64 {
+  for offset in [0, 1, -1, 2, -2, 3, -3, 4, -4, 5, -5] {
+    if paper.is_open(Spot { x: spot.x + offset, y: spot.y + 4 }, @sprite) {
+      return 0.4 * F64(offset.sign())
+    }
+  }
+
+  0.0
+}
+
+// Picks the free dot below that's nearest to the wanted one. A tendril ends where it would merge
+// with another, which keeps them from clotting.
+fn Growth.step_down(self, paper: Paper, spot: Spot, wanted: Int) -> Spot? {
+  for offset in [wanted, 0, 1, -1] {
+    below = Spot { x: spot.x + offset, y: spot.y + 1 }
+    if @drops.has(below) { return none }
+    if paper.is_open(below, @sprite) { return below }
+  }
+
+  none
+}
