@@ -1,0 +1,101 @@
+// Plans a whole night from its seed: every stroke, and every sprite with its stain. What's on show
+// at any tick is then worked out from the plan, which never changes.
+import random { Rng }
+import ./paper { Paper, Spot }
+import ./sprite { Drop, Form }
+import ./storm { Storm, Stroke, Tick, stroke_count }
+
+const answer_ticks = 14       // from a stroke to the opening of its sprite
+pub const breath_ticks = 100  // how long a sprite stays open
+const sites_tried = 24        // for each stroke
+const fewest_dots = 14        // anything smaller would be a speck and not a sprite
+
+pub type Columns = Int where 40 <= it <= 500
+pub type Rows = Int where 12 <= it <= 150
+
+// The picture's size in character cells.
+pub data Canvas { columns: Columns, rows: Rows }
+
+// The rows that the sprites hang in. The cloud and the ground are below them.
+pub fn Canvas.sky_rows(self) -> Int { @rows * 3 / 4 }
+
+pub data Sprite {
+  stroke: Stroke,  // the one that it answers
+  form: Form,
+  dot_count: Size,
+}
+
+pub fn Sprite.opens(self) -> Int { @stroke.tick + answer_ticks }
+
+pub type Night {
+  pub readonly seed: Int,
+  pub readonly canvas: Canvas,
+  pub readonly storm: Storm,
+  pub readonly strokes: List<Stroke>,
+  pub readonly sprites: List<Sprite>,  // A stain's `sprite` is a position in this list.
+  pub readonly paper: Paper,
+}
+  // Every sprite answers a stroke in the cloud directly below.
+  claim every stroke in @strokes { @storm.holds(stroke) }
+  claim every each in @sprites {
+    @strokes.has(each.stroke) and each.form.heart.x == each.stroke.x
+  }
+
+// A place where the next sprite might go, and what would grow there.
+type Site { stroke: Stroke, form: Form, drops: List<Drop> }
+
+pub fn Night.new(seed: Int, canvas: Canvas) -> Night {
+  var rng = random.new(seed)
+  paper = Paper.new(canvas.columns * 2, canvas.sky_rows() * 4)
+  storm = Storm { sky_width: paper.width, is_eastbound: rng.chance(0.5) }
+  var night = Night { seed, canvas, storm, strokes: [], sprites: [], paper }
+  for turn in 0..stroke_count { night.add_stroke(turn, edit rng) }
+  night
+}
+
+fn Night.add_stroke(edit self, turn: Int, edit rng: Rng) {
+  tick = storm.turn_start(turn) + rng.between(0, storm.stroke_jitter)
+  site = @best_site(turn, tick, edit rng)
+  @strokes.push(site.stroke)
+  is_answered = turn == 0 or rng.chance(0.9)
+  if not is_answered or site.drops.size < fewest_dots { return }
+
+  @sprites.push(Sprite { stroke: site.stroke, form: site.form, dot_count: site.drops.size })
+  for drop in site.drops {
+    if not @paper.soak(drop.spot, drop.stain) { panic("a sprite grew where it had no room") }
+  }
+}
+
+// Tries the same sprite in several places over the cloud, and keeps the one that suits it best.
+fn Night.best_site(self, turn: Int, tick: Tick, edit rng: Rng) -> Site {
+  claim @storm.holds(result.stroke) and result.form.heart.x == result.stroke.x
+
+  // Large sprites come early, and smaller ones fill in between them.
+  lateness = F64(turn) / F64(stroke_count)
+  scale = (1.0 - 0.45 * lateness) * (0.45 + 0.55 * rng.float())
+  var best = @try_site(tick, scale, edit rng)
+  for _ in 1..sites_tried {
+    site = @try_site(tick, scale, edit rng)
+    if @merit(site) > @merit(best) { best = site }
+  }
+
+  best
+}
+
+fn Night.try_site(self, tick: Tick, scale: F64, edit rng: Rng) -> Site {
+  claim @storm.holds(result.stroke) and result.form.heart.x == result.stroke.x
+
+  stroke = @storm.strike(tick, edit rng)
+  height = F64(@paper.height)
+  radius = 1.0 + scale * F64(@paper.width) / 15.0
+  rise = 2.0 + scale * height / 8.0
+  y = (rise + 1.0 + 0.6 * height * rng.float() * rng.float()).to_int_clamped()
+  length = min((height * (0.4 + 0.6 * scale)).to_int_clamped(), @paper.height - y)
+  form = Form { heart: Spot { x: stroke.x, y }, radius, rise, length }
+  Site { stroke, form, drops: sprite.grow(@paper, @sprites.size, form, edit rng) }
+}
+
+// Roomy sites are better, and so are those that the cloud won't be under for much longer.
+fn Night.merit(self, site: Site) -> F64 {
+  F64(site.drops.size) * (1.0 + 0.3 * @storm.lag(site.stroke))
+}

@@ -1,0 +1,33 @@
+const usual = Canvas { columns: 80, rows: 22 }
+const smallest = Canvas { columns: 40, rows: 12 }
+
+test "a seed always paints the same night, and the next seed a different one" {
+  seed = each(-1, 0, 1, 2, Int.max_value() - 1)
+  expect Night(seed, usual).paper.rows == Night(seed, usual).paper.rows
+  expect Night(seed, usual).paper.rows != Night(seed + 1, usual).paper.rows
+}
+
+test "each sprite's stain starts directly above its stroke" {
+  night = Night(each(0..10), each(usual, smallest))
+  for index, each in night.sprites {
+    first = night.paper.stain_at(Spot { x: each.stroke.x, y: each.form.heart.y })
+    expect first is some(stain) and stain.sprite == index and stain.delay == 0
+    expect each.opens() > each.stroke.tick
+  }
+}
+
+test "by dawn a forest hangs across the whole sky" {
+  night = Night(each(0..20), usual)
+  expect night.sprites.size >= 12
+  for left in 0..night.paper.width by 20 {
+    expect night.paper.rows.any(row => row[left..left + 20].any(dot => dot is not none))
+  }
+}
+
+test "only one sprite is open at a time, even in the smallest sky" (seed: Int) {
+  sprites = Night(seed, smallest).sprites
+  expect sprites.size >= 4
+  for index in 1..sprites.size {
+    expect sprites[index - 1].opens() + breath_ticks <= sprites[index].opens()
+  }
+}
