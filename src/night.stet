@@ -40,6 +40,8 @@ pub type Night {
   claim every each in @sprites {
     @strokes.has(each.stroke) and each.form.heart.x == each.stroke.x
   }
+  // No sprite is still open at dawn.
+  claim every each in @sprites { each.stroke.tick + answer_ticks + breath_ticks <= storm.dawn }
 
 // A place where the next sprite might go, and what would grow there.
 type Site { stroke: Stroke, form: Form, drops: List<Drop> }
@@ -54,6 +56,8 @@ pub fn Night.new(seed: Int, canvas: Canvas) -> Night {
 }
 
 fn Night.add_stroke(edit self, turn: Int, edit rng: Rng) {
+  require 0 <= turn < stroke_count
+
   tick = storm.turn_start(turn) + rng.between(0, storm.stroke_jitter)
   site = @best_site(turn, tick, edit rng)
   @strokes.push(site.stroke)
@@ -68,6 +72,7 @@ fn Night.add_stroke(edit self, turn: Int, edit rng: Rng) {
 
 // Tries the same sprite in several places over the cloud, and keeps the one that suits it best.
 fn Night.best_site(self, turn: Int, tick: Tick, edit rng: Rng) -> Site {
+  claim result.stroke.tick == tick
   claim @storm.holds(result.stroke) and result.form.heart.x == result.stroke.x
 
   // Large sprites come early, and smaller ones fill in between them.
@@ -83,6 +88,7 @@ fn Night.best_site(self, turn: Int, tick: Tick, edit rng: Rng) -> Site {
 }
 
 fn Night.try_site(self, tick: Tick, scale: F64, edit rng: Rng) -> Site {
+  claim result.stroke.tick == tick
   claim @storm.holds(result.stroke) and result.form.heart.x == result.stroke.x
 
   stroke = @storm.strike(tick, edit rng)
