@@ -1,0 +1,100 @@
+// A picture as a grid of character cells, and the lines of text that show it.
+
+pub data Color { red: u8, green: u8, blue: u8 }
+
+// A cell keeps its shape all night, and only its colors change. So nothing can pop into view.
+pub type Shape =
+  | dots(u8)  // pigment, as the bits of a braille pattern
+  | star
+  | halves  // `front` is the upper half, and `back` the lower
+
+pub data Cell {
+  shape: Shape,
+  front: Color,
+  back: Color,
+  tone: u8,  // how much of the cell shows where there are no colors
+}
+
+pub type Picture = List<List<Cell>>
+
+// The colors that the output may use: 24-bit, the 256 of an older terminal, or none.
+pub type Palette = full | basic | plain
+
+// The bit of each dot in a braille pattern, from left to right and then downward.
+pub const dot_bits: [u8; 8] = [0x01, 0x08, 0x02, 0x10, 0x04, 0x20, 0x40, 0x80]
+
+const shades = " .:-=+*#"
+
+fn braille(bits: u8) -> Char {
+  if bits == 0 { return ' ' }
+  Char.of(0x2800 + u32(bits)) else panic("all of braille is valid")
+}
+
+fn Cell.colored_char(self) -> Char {
+  // Some terminals force text to stand out, which would give away a sprite before it opens.
+  if @front == @back { return ' ' }
+  match @shape {
+    :dots(bits) => braille(bits)
+    :star => '·'
+    :halves => '▀'
+  }
+}
+
+fn Cell.plain_char(self) -> Char {
+  match @shape {
+    :dots(bits) => {
+      var shown: u8 = 0
+      for bit in dot_bits[..(Int(@tone) + 1) / 32] { shown |= bits & bit }
+      braille(shown)
+    }
+    :star => if @tone >= 128 { '.' } else { ' ' }
+    :halves => Char(shades[@tone / 32])
+  }
+}
+
+const cube_levels = [0, 95, 135, 175, 215, 255]
+
+// The nearest of the 256 colors, which are a coarse cube and a fine ramp of grays.
+fn Color.basic_index(self) -> Int {
+  channels = [Int(@red), Int(@green), Int(@blue)]
+  steps = channels.map(level => if level < 48 { 0 } else { max((level - 35) / 40, 1) })
+  gray = ((channels.sum() / 3 - 3) / 10).clamp(0, 23)
+  var cube_error = 0, gray_error = 0
+  for index, level in channels {
+    cube_error += (level - cube_levels[steps[index]]).pow(2)
+    gray_error += (level - 8 - 10 * gray).pow(2)
+  }
+
+  if gray_error < cube_error { 232 + gray } else { 16 + 36 * steps[0] + 6 * steps[1] + steps[2] }
+}
+
+fn Color.code(self, palette: Palette) -> Text {
+  if palette is :basic { "5;{@basic_index()}" } else { "2;{@red};{@green};{@blue}" }
+}
+
+// Returns one row as text, with no line ending. It leaves the terminal's colors as they were.
+pub fn line(cells: [Cell], palette: Palette) -> Text {
+  var text = ""
+  if palette is :plain {
+    for cell in cells { text.push_char(cell.plain_char()) }
+    return text.trim_end()
+  }
+
+  var front: Color? = none, back: Color? = none
+  for cell in cells {
+    char = cell.colored_char()
+    if back != cell.back {
+      text.add("\u{1b}[48;{cell.back.code(palette)}m")
+      back = cell.back
+    }
+
+    if char != ' ' and front != cell.front {
+      text.add("\u{1b}[38;{cell.front.code(palette)}m")
+      front = cell.front
+    }
+
+    text.push_char(char)
+  }
+
+  text + "\u{1b}[0m"
+}
