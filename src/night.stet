@@ -10,8 +10,11 @@ pub const breath_ticks = 100  // how long a sprite stays open
 const sites_tried = 24        // for each stroke
 const fewest_dots = 14        // anything smaller would be a speck and not a sprite
 
-pub type Columns = Int where 40 <= it <= 500
-pub type Rows = Int where 12 <= it <= 150
+pub const max_columns = 500
+pub const max_rows = 150
+
+pub type Columns = Int where 40 <= it <= max_columns
+pub type Rows = Int where 12 <= it <= max_rows
 
 // The picture's size in character cells.
 pub data Canvas { columns: Columns, rows: Rows }

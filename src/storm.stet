@@ -7,8 +7,8 @@ pub const ticks_per_second = 20
 pub const stroke_count = 36
 pub const stroke_jitter = 24  // how late in its turn a stroke may come
 
-const dusk_ticks = 50         // before the first stroke's turn
-const turn_ticks = 124        // from one stroke's turn to the next
+const dusk_ticks = 50   // before the first stroke's turn
+const turn_ticks = 124  // from one stroke's turn to the next
 pub const daybreak = dusk_ticks + stroke_count * turn_ticks
 pub const dawn = daybreak + 12 * ticks_per_second
 
@@ -21,6 +21,7 @@ pub data Storm { sky_width: Extent, is_eastbound: Bool }
 
 pub fn turn_start(turn: Int) -> Tick {
   require 0 <= turn < stroke_count
+
   dusk_ticks + turn * turn_ticks
 }
 
