@@ -20,7 +20,7 @@ pub type Rows = Int where 12 <= it <= max_rows
 pub data Canvas { columns: Columns, rows: Rows }
 
 // The rows that the sprites hang in. The cloud and the ground are below them.
-pub fn Canvas.sky_rows(self) -> Int { @rows * 3 / 4 }
+pub fn Canvas.sky_rows(self) -> Int { @rows * 7 / 10 }
 
 pub data Sprite {
   stroke: Stroke,  // the one that it answers

@@ -1,17 +1,19 @@
 // Paints what a night looks like at any tick.
 import random
 import ./clocks { Clocks }
+import ./cloud { Cloud }
 import ./night { Canvas, Night }
 import ./picture { Cell, Picture }
 import ./pigment { Mark }
 import ./storm { Tick, dawn, daybreak }
-import ./tint { Tint, hex, ramp }
+import ./tint { Tint, hex, noise, ramp }
 
 const night_zenith = hex(0x05050f)
-const night_horizon = hex(0x14142e)
+const night_horizon = hex(0x161830)
 const dawn_zenith = hex(0x11122c)
 const dawn_haze = hex(0x3a2f58)
 const dawn_horizon = hex(0xf0a878)
+const hills = hex(0x07060e)
 const starlight = hex(0xc8d0f0)
 
 // What doesn't change about one cell.
@@ -47,18 +49,48 @@ fn daylight(tick: Tick) -> F64 { ramp(F64(daybreak - 200), F64(dawn), F64(tick))
 // `down` is 0 at the top of the picture and 1 at the bottom.
 fn sky_tint(down: F64, light: F64) -> Tint {
   morning =
-    dawn_zenith.mix(dawn_haze, ramp(0.3, 0.9, down)).mix(dawn_horizon, ramp(0.72, 1.05, down))
+    dawn_zenith.mix(dawn_haze, ramp(0.3, 0.9, down)).mix(dawn_horizon, ramp(0.62, 1.0, down))
   night_zenith.mix(night_horizon, down * down).mix(morning, light)
 }
 
 pub fn Scene.picture(self, tick: Tick) -> Picture {
   canvas = @night.canvas
+  cloud = Cloud(@night, tick)
   List.filled_by(canvas.rows, row => List.filled_by(canvas.columns, column => {
-    @cell(column, row, tick)
+    if row < canvas.sky_rows() {
+      @sky_cell(column, row, tick)
+    } else {
+      @storm_cell(cloud, column, row, tick)
+    }
   }))
 }
 
-fn Scene.cell(self, column: Int, row: Int, tick: Tick) -> Cell {
+fn Scene.storm_cell(self, cloud: Cloud, column: Int, row: Int, tick: Tick) -> Cell {
+  (upper, upper_shown) = @storm_wash(cloud, column, F64(row) + 0.25, tick)
+  (lower, lower_shown) = @storm_wash(cloud, column, F64(row) + 0.75, tick)
+  grain = 0.97 + 0.06 * @patches[row][column].grain
+  Cell {
+    shape: :halves,
+    front: tint.color(upper.scale(grain)),
+    back: tint.color(lower.scale(grain)),
+    tone: tint.level(255.0 * (upper_shown + lower_shown) / 2.0),
+  }
+}
+
+// Half a cell of sky, cloud and hills, and how much of the cloud shows there.
+fn Scene.storm_wash(self, cloud: Cloud, column: Int, row: F64, tick: Tick) -> (Tint, F64) {
+  canvas = @night.canvas
+  light = daylight(tick)
+  down = (row - F64(canvas.sky_rows())) / F64(canvas.rows - canvas.sky_rows())
+  sky = sky_tint(row / F64(canvas.rows), light)
+  (wash, shown) = cloud.paint(sky, 2.0 * F64(column) + 0.5, down, light)
+  across = F64(column) / F64(canvas.columns)
+  ridge = 0.84 + 0.13 * noise(across * 7.0, F64(@night.seed.floor_mod(241)))
+  ground = ramp(ridge - 0.05, ridge + 0.05, down)
+  (wash.mix(hills, ground), shown * (1.0 - ground))
+}
+
+fn Scene.sky_cell(self, column: Int, row: Int, tick: Tick) -> Cell {
   patch = @patches[row][column]
   light = daylight(tick)
   down = (F64(row) + 0.5) / F64(@night.canvas.rows)

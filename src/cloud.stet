@@ -1,0 +1,72 @@
+// The thunderhead, and the light of the strokes inside it. Places are given by `x`, in dots, and
+// `down`, which is 0 at the top of the cloud's band of the picture and 1 at the bottom.
+import ./night { Night }
+import ./storm { Stroke, Tick }
+import ./tint { Tint, hex, noise, ramp }
+
+const shadow = hex(0x1b1a4a)
+const indigo = hex(0x43419c)
+const sunlit = hex(0x9a6c9e)
+const lightning = hex(0xdcd4ff)
+
+const swell_ticks = 20.0
+const fade_ticks = 50.0
+
+type Glow { x: F64, strength: F64 }
+
+// The cloud at one tick.
+pub type Cloud {
+  middle: F64,
+  half_width: F64,  // negative if it's heading west, which mirrors its shape
+  pattern: F64,     // where in the noise its billows come from
+  churn: F64,
+  glows: List<Glow>,
+}
+
+pub fn Cloud.new(night: Night, tick: Tick) -> Cloud {
+  half_width = 1.4 * F64(night.storm.reach())
+  Cloud {
+    middle: F64(night.storm.middle(tick)) / 100.0,
+    half_width: if night.storm.is_eastbound { half_width } else { -half_width },
+    pattern: F64(night.seed.floor_mod(251)) * 3.7,
+    churn: F64(tick) / 900.0,
+    glows: night.strokes.filter_map(stroke => glow(stroke, tick)),
+  }
+}
+
+fn glow(stroke: Stroke, tick: Tick) -> Glow? {
+  age = F64(tick - stroke.tick)
+  strength = ramp(0.0, swell_ticks, age) - ramp(swell_ticks, swell_ticks + fade_ticks, age)
+  if strength > 0.0 { Glow { x: F64(stroke.x), strength } } else { none }
+}
+
+// 1 in the middle of an oval, 0 on its edge, and negative outside.
+fn oval(across: F64, down: F64) -> F64 { 1.0 - (across * across + down * down).sqrt() }
+
+// A low bank, a tower rising from it, and an anvil that the wind draws out ahead.
+fn outline(along: F64, down: F64) -> F64 {
+  bank = oval(along, (down - 0.64) / 0.24)
+  tower = oval((along + 0.12) / 0.42, (down - 0.42) / 0.38)
+  anvil = oval((along - 0.12) / 0.72, (down - 0.2) / 0.15)
+  max(bank, max(tower, anvil))
+}
+
+// Returns the sky with the cloud laid over it, and how much the cloud stands out, from 0 to 1.
+pub fn Cloud.paint(self, sky: Tint, x: F64, down: F64, daylight: F64) -> (Tint, F64) {
+  along = (x - @middle) / @half_width
+  billow = 0.65 * noise(@pattern + along * 6.0, down * 4.0 + @churn)
+    + 0.35 * noise(@pattern + along * 15.0, down * 9.0 - @churn)
+  density = ramp(-0.1, 0.3, outline(along, down) + 0.7 * (billow - 0.5)) * ramp(0.0, 0.1, down)
+
+  lit = (1.1 * billow + 0.3 - 0.8 * down).clamp(0.0, 1.0)
+  body = shadow.mix(indigo.mix(sunlit, 0.6 * daylight), lit)
+  inner = @glows.sum(each => {
+    across = (x - each.x) / (0.2 * @half_width)
+    up = (down - 0.55) / 0.36
+    each.strength * (-across * across - up * up).exp()
+  })
+
+  light = inner * (0.12 + density * (0.4 + 0.45 * billow))
+  shown = density * (0.2 + 0.4 * lit) + 0.7 * light
+  (sky.mix(body, 0.94 * density).mix(lightning, light), shown)
+}

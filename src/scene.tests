@@ -1,0 +1,95 @@
+// These tests look only at the pictures, as someone watching would.
+import ./picture { Color }
+
+const usual = Canvas { columns: 80, rows: 21 }
+const smallest = Canvas { columns: 40, rows: 12 }
+
+fn brightness(color: Color) -> Int { Int(color.red) + color.green + color.blue }
+
+fn change(from: Color, to: Color) -> Int {
+  max(
+    (Int(from.red) - to.red).abs(),
+    max((Int(from.green) - to.green).abs(), (Int(from.blue) - to.blue).abs()),
+  )
+}
+
+// Follows one color through the night. It flashes each time it brightens and then dims, and the
+// peaks of its flashes have to be at least two seconds apart.
+type Watcher { extreme: Int, extreme_at: Int = 0, is_rising: Bool = false, last_peak: Int? = none }
+
+fn Watcher.see(edit self, color: Color, tick: Int) {
+  level = brightness(color)
+  if @is_rising and level < @extreme - 30 {
+    if @last_peak is some(peak) { expect @extreme_at - peak >= 2 * storm.ticks_per_second }
+    @last_peak = @extreme_at
+    @is_rising = false
+  } else if not @is_rising and level > @extreme + 30 {
+    @is_rising = true
+  }
+
+  if (if @is_rising { level > @extreme } else { level < @extreme }) {
+    @extreme = level
+    @extreme_at = tick
+  }
+}
+
+test "all night, colors change gently, nothing strobes, and no stain vanishes" {
+  set_time_limit(120s)
+  scene = Scene(each(1, 2), smallest)
+  var before = scene.picture(0).flat_map(row => row)
+  var fronts = before.map(cell => Watcher { extreme: brightness(cell.front) })
+  var backs = before.map(cell => Watcher { extreme: brightness(cell.back) })
+  for tick in 1..=dawn {
+    after = scene.picture(tick).flat_map(row => row)
+    for index, cell in after {
+      was = before[index]
+      expect cell.shape == was.shape
+      expect change(was.front, cell.front) <= 20 and change(was.back, cell.back) <= 20
+      fronts[index].see(cell.front, tick)
+      backs[index].see(cell.back, tick)
+      if cell.shape is :dots(_) and was.tone == 255 {
+        expect cell.tone == 255 and change(cell.front, cell.back) >= 25
+      }
+    }
+
+    before = after
+  }
+}
+
+test "the sky is clean at dusk, and shows every stain at dawn" {
+  scene = Scene(each(0..5), usual)
+  dusk_picture = scene.picture(0)
+  dawn_picture = scene.picture(dawn)
+  expect dusk_picture.all(row => row.all(cell => cell.shape is not :dots(_) or cell.tone == 0))
+  for y, row in scene.night.paper.rows {
+    for x, dot in row {
+      cell = dawn_picture[y / 4][x / 2]
+      bit = picture.dot_bits[y % 4 * 2 + x % 2]
+      is_shown = cell.shape is :dots(bits) and (bits & bit) != 0 and cell.tone == 255
+      expect is_shown == (dot is not none)
+    }
+  }
+}
+
+test "as each sprite opens, the cloud is glowing directly below it" {
+  scene = Scene(each(0..8), usual)
+  for sprite in scene.night.sprites {
+    before = scene.picture(sprite.stroke.tick)
+    opening = scene.picture(sprite.opens())
+    gains = List.filled_by(usual.columns, column => {
+      var gain = 0
+      for row in usual.sky_rows()..usual.rows {
+        gain += brightness(opening[row][column].front) - brightness(before[row][column].front)
+      }
+
+      gain
+    })
+
+    column = sprite.form.heart.x / 2
+    brightest = gains.find_max_by(gain => gain) else panic("there are columns")
+    expect gains[column] > 300 and (brightest - column).abs() <= 3
+
+    heart = scene.picture(sprite.opens() + 30)[sprite.form.heart.y / 4][column].front
+    expect heart.red > 200 and heart.green < 80 and heart.blue < 110
+  }
+}
