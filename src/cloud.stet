@@ -10,7 +10,7 @@ const sunlit = hex(0x9a6c9e)
 const lightning = hex(0xdcd4ff)
 
 const swell_ticks = 20.0
-const fade_ticks = 50.0
+const fade_ticks = 75.0
 
 type Glow { x: F64, strength: F64 }
 

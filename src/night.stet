@@ -5,10 +5,10 @@ import ./paper { Paper, Spot }
 import ./sprite { Drop, Form }
 import ./storm { Storm, Stroke, Tick, stroke_count }
 
-const answer_ticks = 14       // from a stroke to the opening of its sprite
-pub const breath_ticks = 100  // how long a sprite stays open
-const sites_tried = 24        // for each stroke
-const fewest_dots = 14        // anything smaller would be a speck and not a sprite
+const answer_ticks = 14        // from a stroke to the opening of its sprite
+pub const breath_ticks = 100   // how long a sprite stays open
+const sites_tried = 40         // for each stroke
+const fewest_tendril_dots = 7  // with less, it would be a blot and not a sprite
 
 pub const max_columns = 500
 pub const max_rows = 150
@@ -30,6 +30,8 @@ pub data Sprite {
 
 pub fn Sprite.opens(self) -> Int { @stroke.tick + answer_ticks }
 
+pub fn Sprite.is_open(self, tick: Int) -> Bool { @opens() <= tick < @opens() + breath_ticks }
+
 pub type Night {
   pub readonly seed: Int,
   pub readonly canvas: Canvas,
@@ -49,6 +51,8 @@ pub type Night {
 // A place where the next sprite might go, and what would grow there.
 type Site { stroke: Stroke, form: Form, drops: List<Drop> }
 
+fn Site.tendril_dots(self) -> Int { @drops.count(drop => drop.stain.depth > 0.0) }
+
 pub fn Night.new(seed: Int, canvas: Canvas) -> Night {
   var rng = random.new(seed)
   paper = Paper.new(canvas.columns * 2, canvas.sky_rows() * 4)
@@ -65,7 +69,7 @@ fn Night.add_stroke(edit self, turn: Int, edit rng: Rng) {
   site = @best_site(turn, tick, edit rng)
   @strokes.push(site.stroke)
   is_answered = turn == 0 or rng.chance(0.9)
-  if not is_answered or site.drops.size < fewest_dots { return }
+  if not is_answered or site.tendril_dots() < fewest_tendril_dots { return }
 
   @sprites.push(Sprite { stroke: site.stroke, form: site.form, dot_count: site.drops.size })
   for drop in site.drops {
@@ -80,31 +84,36 @@ fn Night.best_site(self, turn: Int, tick: Tick, edit rng: Rng) -> Site {
 
   // Large sprites come early, and smaller ones fill in between them.
   lateness = F64(turn) / F64(stroke_count)
-  scale = (1.0 - 0.45 * lateness) * (0.45 + 0.55 * rng.float())
-  var best = @try_site(tick, scale, edit rng)
+  vigor = if turn == 0 { 0.8 } else { 0.25 + 0.75 * rng.float().powi(2) }
+  scale = (1.0 - 0.3 * lateness) * vigor
+
+  // They hang at all heights. Left to choose, each would take the top, where there's most room.
+  altitude = rng.float()
+  var best = @try_site(tick, scale, altitude, edit rng)
   for _ in 1..sites_tried {
-    site = @try_site(tick, scale, edit rng)
+    site = @try_site(tick, scale, altitude, edit rng)
     if @merit(site) > @merit(best) { best = site }
   }
 
   best
 }
 
-fn Night.try_site(self, tick: Tick, scale: F64, edit rng: Rng) -> Site {
+fn Night.try_site(self, tick: Tick, scale: F64, altitude: F64, edit rng: Rng) -> Site {
   claim result.stroke.tick == tick
   claim @storm.holds(result.stroke) and result.form.heart.x == result.stroke.x
 
   stroke = @storm.strike(tick, edit rng)
   height = F64(@paper.height)
-  radius = 1.0 + scale * F64(@paper.width) / 15.0
-  rise = 2.0 + scale * height / 8.0
-  y = (rise + 1.0 + 0.6 * height * rng.float() * rng.float()).to_int_clamped()
-  length = min((height * (0.4 + 0.6 * scale)).to_int_clamped(), @paper.height - y)
+  radius = 1.0 + scale * F64(@paper.width) / 14.0
+  rise = 2.0 + scale * height / 7.0
+  sag = (0.34 * (1.0 - altitude) + 0.3 * rng.float().powi(2)) * (1.0 - 0.5 * scale)
+  y = (rise + 2.0 + sag * height).to_int_clamped()
+  length = min((height * (0.45 + 0.7 * scale)).to_int_clamped(), @paper.height - y)
   form = Form { heart: Spot { x: stroke.x, y }, radius, rise, length }
   Site { stroke, form, drops: sprite.grow(@paper, @sprites.size, form, edit rng) }
 }
 
-// Roomy sites are better, and so are those that the cloud won't be under for much longer.
+// Roomy sites are better, above all for tendrils, and so are those that the cloud will soon leave.
 fn Night.merit(self, site: Site) -> F64 {
-  F64(site.drops.size) * (1.0 + 0.3 * @storm.lag(site.stroke))
+  F64(site.drops.size + 3 * site.tendril_dots()) * (1.0 + 0.3 * @storm.lag(site.stroke))
 }

@@ -1,13 +1,13 @@
 // How a sprite's pigment looks in one cell, as it arrives, bleeds and dries.
-import ./night { Night }
+import ./night { Night, Sprite, breath_ticks }
 import ./paper { Spot }
 import ./picture { Cell, dot_bits }
 import ./tint { Tint, hex, ramp }
 
 const crimson = hex(0xff2442)
 const violet = hex(0xa048f0)
-const dry_rose = hex(0xe2a0b4)
-const dry_lilac = hex(0x9a8cdc)
+const dry_rose = hex(0xf2a2b8)
+const dry_lilac = hex(0xac98f0)
 
 // All the stains in one cell, which are always a single sprite's.
 pub type Mark {
@@ -35,23 +35,37 @@ pub fn mark_at(night: Night, column: Int, row: Int) -> Mark? {
   Mark { bits, coverage: count / 8.0, depth: depth / count, arrives, sprite }
 }
 
+// Reddens the air around an open sprite. This is light and not pigment, so it leaves nothing.
+pub fn add_halo(sky: Tint, sprite: Sprite, spot: Spot, tick: Int) -> Tint {
+  breath = F64(tick - sprite.opens()) / F64(breath_ticks)
+  strength = ramp(0.0, 0.35, breath) - ramp(0.4, 1.0, breath)
+  form = sprite.form
+  across = F64(spot.x - form.heart.x) / (1.6 * form.radius + 4.0)
+  below = F64(spot.y - form.heart.y)
+  down = below / if below < 0.0 { 1.5 * form.rise + 2.0 } else { 0.5 * F64(form.length) + 2.0 }
+  sky.mix(crimson, 0.2 * strength * (-across * across - down * down).exp())
+}
+
 // Lays the pigment over the sky. `grain`, from 0 to 1, is how much of it the paper takes up here.
 pub fn Mark.paint(self, sky: Tint, grain: F64, tick: Int) -> Cell {
   age = F64(tick) - @arrives
   soaked = ramp(0.0, 20.0, age)
 
-  // The tips turn violet almost at once, while the bell holds its crimson.
-  bled = ramp(30.0 - 40.0 * @depth, 90.0 - 50.0 * @depth, age)
-  dried = ramp(60.0, 170.0, age)
+  // A tendril turns violet just behind its running tip, while the bell holds its crimson.
+  thinness = ramp(0.0, 0.45, @depth)
+  bled = ramp(60.0 - 48.0 * thinness, 115.0 - 70.0 * thinness, age)
+  dried = ramp(80.0 - 30.0 * @depth, 190.0, age)
 
   // Each sprite dries to a slightly different shade.
   shade = F64(@sprite * 5 % 8) / 8.0
-  stain = dry_rose.mix(dry_lilac, (0.5 * shade + 0.9 * @depth).clamp(0.0, 1.0))
+  stain =
+    dry_rose.mix(dry_lilac, (0.5 * shade + 0.9 * @depth + 0.4 * (0.5 - grain)).clamp(0.0, 1.0))
   hue = crimson.mix(violet, bled).mix(stain, dried)
-  strength = (1.0 - dried * (0.15 + 0.2 * shade + 0.2 * @depth)) * soaked
+  strength = (1.0 - dried * (0.36 - 0.34 * grain + 0.15 * shade + 0.08 * @depth)) * soaked
 
   // Water carries some of the pigment into the paper around the dots.
-  wash = (0.08 + 0.55 * @coverage) * (0.8 + 0.4 * grain) * (1.0 - 0.3 * dried)
+  wash = (0.04 + 0.4 * @coverage + 0.25 * @coverage * @coverage) * (0.65 + 0.6 * grain)
+    * (1.0 - 0.3 * dried)
   Cell {
     shape: :dots(@bits),
     front: tint.color(sky.mix(hue, strength)),

@@ -2,7 +2,8 @@
 import random
 import ./clocks { Clocks }
 import ./cloud { Cloud }
-import ./night { Canvas, Night }
+import ./night { Canvas, Night, Sprite }
+import ./paper { Spot }
 import ./picture { Cell, Picture }
 import ./pigment { Mark }
 import ./storm { Tick, dawn, daybreak }
@@ -38,7 +39,9 @@ pub fn Scene.new(seed: Int, canvas: Canvas) -> Scene {
       :air
     }
 
-    Patch { grain: rng.float(), content }
+    // The paper's fibers run downward, so pigment dries in streaks.
+    grain = 0.7 * noise(F64(column) * 0.55, F64(row) * 0.3) + 0.3 * rng.float()
+    Patch { grain, content }
   }))
 
   Scene { night, clocks: Clocks(seed), patches }
@@ -56,9 +59,10 @@ fn sky_tint(down: F64, light: F64) -> Tint {
 pub fn Scene.picture(self, tick: Tick) -> Picture {
   canvas = @night.canvas
   cloud = Cloud(@night, tick)
+  open = @night.sprites.filter(sprite => sprite.is_open(tick))
   List.filled_by(canvas.rows, row => List.filled_by(canvas.columns, column => {
     if row < canvas.sky_rows() {
-      @sky_cell(column, row, tick)
+      @sky_cell(open, column, row, tick)
     } else {
       @storm_cell(cloud, column, row, tick)
     }
@@ -85,16 +89,18 @@ fn Scene.storm_wash(self, cloud: Cloud, column: Int, row: F64, tick: Tick) -> (T
   sky = sky_tint(row / F64(canvas.rows), light)
   (wash, shown) = cloud.paint(sky, 2.0 * F64(column) + 0.5, down, light)
   across = F64(column) / F64(canvas.columns)
-  ridge = 0.84 + 0.13 * noise(across * 7.0, F64(@night.seed.floor_mod(241)))
+  ridge = 0.8 + 0.12 * noise(across * 7.0, F64(@night.seed.floor_mod(241)))
   ground = ramp(ridge - 0.05, ridge + 0.05, down)
   (wash.mix(hills, ground), shown * (1.0 - ground))
 }
 
-fn Scene.sky_cell(self, column: Int, row: Int, tick: Tick) -> Cell {
+fn Scene.sky_cell(self, open: [Sprite], column: Int, row: Int, tick: Tick) -> Cell {
   patch = @patches[row][column]
   light = daylight(tick)
   down = (F64(row) + 0.5) / F64(@night.canvas.rows)
-  sky = sky_tint(down, light).scale(0.95 + 0.1 * patch.grain)
+  var sky = sky_tint(down, light).scale(0.95 + 0.1 * patch.grain)
+  middle = Spot { x: 2 * column, y: 4 * row + 2 }
+  for sprite in open { sky = pigment.add_halo(sky, sprite, middle, tick) }
   back = tint.color(sky)
   match patch.content {
     :pigment(mark) => mark.paint(sky, patch.grain, tick)

@@ -30,6 +30,7 @@ type Growth { sprite: Int, form: Form, drops: Map<Spot, Stain> = Map() }
 pub fn grow(paper: Paper, sprite: Int, form: Form, edit rng: Rng) -> List<Drop> {
   var growth = Growth { sprite, form }
   growth.open_bell(paper)
+  growth.raise_wisps(paper, edit rng)
   var tips = growth.first_tips(edit rng)
   while tips.pop() is some(tip) { tips.append(growth.run_tendril(paper, tip, edit rng)) }
   growth.drops.map((spot, stain) => Drop { spot, stain })
@@ -63,14 +64,30 @@ fn Growth.open_bell(edit self, paper: Paper) {
   }
 }
 
+// Frays the top of the bell into short streaks, as a real sprite's is.
+fn Growth.raise_wisps(edit self, paper: Paper, edit rng: Rng) {
+  reach = @form.radius.to_int_clamped()
+  for offset in -reach..=reach by 2 {
+    var spot = Spot { ..@form.heart, x: @form.heart.x + offset }
+    if not @drops.has(spot) { continue }
+    while @drops.has(spot) { spot.y -= 1 }
+    for _ in 0..(0.7 * @form.rise * rng.float()).round().to_int_clamped() {
+      if not @can_enter(paper, spot) { break }
+      @drops[spot] = Stain { sprite: @sprite, delay: opening_ticks, depth: 0.0 }
+      spot.y -= 1
+    }
+  }
+}
+
 // Hangs a tendril from every few dots of the bell's underside. The middle ones are the longest.
 fn Growth.first_tips(self, edit rng: Rng) -> List<Tip> {
   var tips = List<Tip>()
   heart = @form.heart
   reach = @form.radius.to_int_clamped()
+  spacing = 3 + reach / 12
   for offset in -reach..=reach {
     var spot = Spot { x: heart.x + offset, y: heart.y }
-    if offset % 3 != 0 or not @drops.has(spot) { continue }
+    if offset % spacing != 0 or not @drops.has(spot) { continue }
     while @drops.has(Spot { ..spot, y: spot.y + 1 }) { spot.y += 1 }
     outward = F64(offset) / @form.radius
     share = (1.0 - 0.4 * outward.abs()) * (0.65 + 0.35 * rng.float())
@@ -85,7 +102,7 @@ fn Growth.first_tips(self, edit rng: Rng) -> List<Tip> {
 fn Growth.run_tendril(edit self, paper: Paper, start: Tip, edit rng: Rng) -> List<Tip> {
   var tip = start, forks = List<Tip>()
   while tip.spot.y < tip.end_y {
-    tip.lean = 0.85 * tip.lean + 0.2 * (rng.float() - 0.5) + @swerve(paper, tip.spot)
+    tip.lean = 0.85 * tip.lean + 0.3 * (rng.float() - 0.5) + @swerve(paper, tip.spot)
     tip.carry += tip.lean
     wanted = tip.carry.round().to_int_clamped(-1, 1)
     next = @step_down(paper, tip.spot, wanted) else break
@@ -95,7 +112,7 @@ fn Growth.run_tendril(edit self, paper: Paper, start: Tip, edit rng: Rng) -> Lis
     depth = F64(next.y - @form.heart.y) / F64(@form.length)
     delay = opening_ticks + (depth * F64(running_ticks)).to_int_clamped(0, running_ticks)
     @drops[next] = Stain { sprite: @sprite, delay, depth }
-    if depth > 0.25 and rng.chance(0.07) {
+    if depth > 0.25 and rng.chance(0.06) {
       lean = if rng.chance(0.5) { 0.9 } else { -0.9 }
       forks.push(Tip { spot: next, lean, end_y: rng.between(next.y, tip.end_y) })
     }

@@ -4,7 +4,7 @@ import random { Rng }
 import ./paper { Extent }
 
 pub const ticks_per_second = 20
-pub const stroke_count = 36
+pub const stroke_count = 25
 pub const stroke_jitter = 24  // how late in its turn a stroke may come
 
 const dusk_ticks = 50   // before the first stroke's turn
@@ -55,5 +55,5 @@ test "the cloud drifts one way, from one side of the sky to the other" {
   west = Storm { ..east, is_eastbound: false }
   expect (east.middle(0), east.middle(dawn)) == (2800, 7200)
   expect (west.middle(0), west.middle(dawn)) == (7200, 2800)
-  for tick in 0..dawn { expect 0 <= east.middle(tick + 1) - east.middle(tick) <= 1 }
+  for tick in 0..dawn { expect 1 <= east.middle(tick + 1) - east.middle(tick) <= 2 }
 }
