@@ -1,11 +1,11 @@
 // Reads the command line, fits the picture to the terminal, and shows the night.
 import cli
+import io
 import terminal
-import ./margin
 import ./night { Canvas, Columns, Rows, max_columns, max_rows }
 import ./picture { Palette }
 import ./scene { Scene }
-import ./storm { dawn }
+import ./stills
 
 const name = "one-second-of-red"
 const rows_below_picture = 3  // the margin, the line being typed, and room to press Enter
@@ -48,7 +48,6 @@ fn main() -> u8 {
     else return cli.report(cli.invalid(name, "the terminal needs at least 40 columns and 15 rows"))
   scene = Scene(options.seed else Random.below(100_000), canvas)
   palette = options.color else detect_palette()
-  for row in scene.picture(dawn) { Console.print(picture.line(row, palette)) }
-  for line in margin.caption(scene) { Console.print(line) }
+  stills.show(scene, palette) catch e { return io.report(1, "{name}: {e}") }
   0
 }

@@ -1,6 +1,15 @@
 // The words under the picture.
 import ./scene { Scene }
-import ./storm { dawn }
+import ./storm { Tick, dawn }
+
+// The two clocks, one at each end of the line, with the note between them if there's room.
+pub fn clocks(scene: Scene, tick: Tick, note: Str) -> Text {
+  left = " {scene.clocks.night_text(tick)}"
+  right = "{scene.clocks.red_text(scene.night, tick)} "
+  room = scene.night.canvas.columns - left.size - right.size
+  middle = if note.size + 2 <= room { centered(note, room) } else { "" }
+  left + middle.pad_end(room) + right
+}
 
 // The two lines under the finished painting.
 pub fn caption(scene: Scene) -> List<Text> {

@@ -1,0 +1,37 @@
+// The commands that can be typed, and where they take the night.
+import ./night { Night }
+import ./storm { Tick, dawn }
+
+const bloom_ticks = 80  // after it opens, when a sprite is at its fullest
+
+pub type Command = enter | next | dawn | quit
+
+pub const commands_hint = "try Enter, next, dawn or quit"
+
+pub fn parse_command(line: [u8]) -> Command? {
+  match try line.trim().lower_ascii().utf8() {
+    "" => :enter
+    "next" | "n" => :next
+    "dawn" | "d" => :dawn
+    "quit" | "q" => :quit
+    else => none
+  }
+}
+
+// The next tick when a sprite is at its fullest, or dawn if there are no more.
+pub fn next_bloom(night: Night, now: Tick) -> Tick {
+  claim result > now or result == dawn
+
+  for sprite in night.sprites {
+    bloom = sprite.opens() + bloom_ticks
+    if bloom > now { return bloom }
+  }
+
+  dawn
+}
+
+expect parse_command(" Next\t") == :next
+expect parse_command("") == :enter
+expect parse_command("q") == :quit
+expect parse_command("dusk") is none
+expect parse_command([0xff]) is none

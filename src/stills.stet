@@ -1,0 +1,33 @@
+// Shows the night where a picture can't be printed over the last one, as in a pipe or a file. Time
+// stands still between lines of input, and the end of the input brings the dawn.
+import io
+import ./margin
+import ./picture { Palette }
+import ./playhead
+import ./scene { Scene }
+import ./storm { Tick, dawn }
+
+pub fn show(scene: Scene, palette: Palette) {
+  if Terminal.is_terminal(:input) {
+    io.print_error("Waiting for a command: {playhead.commands_hint}.")
+  }
+
+  var input = io.stdin()
+  var tick: Tick = 0
+  while tick < dawn {
+    line = input.read_line()
+    match if line is some(typed) { playhead.parse_command(typed) } else { :dawn } {
+      some(:enter | :next) => tick = playhead.next_bloom(scene.night, tick)
+      some(:dawn) => tick = dawn
+      some(:quit) => return
+      none => {
+        io.print_error("That isn't a command: {playhead.commands_hint}.")
+        continue
+      }
+    }
+
+    for row in scene.picture(tick) { Console.print(picture.line(row, palette)) }
+    words = if tick == dawn { margin.caption(scene) } else { [margin.clocks(scene, tick, ""), ""] }
+    for each in words { Console.print(each) }
+  }
+}
