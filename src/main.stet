@@ -2,13 +2,13 @@
 import cli
 import io
 import terminal
+import ./display { rows_below_picture }
 import ./night { Canvas, Columns, Rows, max_columns, max_rows }
 import ./picture { Palette }
 import ./scene { Scene }
 import ./stills
 
 const name = "one-second-of-red"
-const rows_below_picture = 3  // the margin, the line being typed, and room to press Enter
 
 // Paints a night of red sprites above a distant storm.
 data Options {

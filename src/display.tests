@@ -1,0 +1,32 @@
+import ./picture { Cell, Color }
+
+const roomy = Window { columns: 10, rows: 10 }
+
+// Two rows of three cells. The top row is always blank.
+fn picture_with_tone(tone: u8) -> Picture {
+  black = Color { red: 0, green: 0, blue: 0 }
+  blank = Cell { shape: :dots(0xff), front: black, back: black, tone: 0 }
+  [List.filled(3, blank), [Cell { ..blank, tone }, blank, blank]]
+}
+
+test "a frame prints just the lines that changed, and puts the cursor back" {
+  var display = Display(picture_with_tone(60), :plain, roomy)
+  expect display.frame(picture_with_tone(60), 20, "abc", roomy)
+    == "\u{1b}7\u{1b}[1H   \n⠁  \nabc\n\u{1b}8"
+  expect display.frame(picture_with_tone(60), 20, "abc", roomy) == ""
+
+  // It only gets part of the way to a much brighter picture.
+  expect display.frame(picture_with_tone(255), 20, "abc", roomy)
+    == "\u{1b}7\u{1b}[1H\n⠉  \n\n\u{1b}8"
+}
+
+test "a window that shrinks is cleared, and shows as much as fits" {
+  var display = Display(picture_with_tone(0), :plain, roomy)
+  text = display.frame(picture_with_tone(0), 20, "abc", Window { columns: 2, rows: 4 })
+  expect text.starts_with("\u{1b}[1H\u{1b}[0m\u{1b}[J\u{1b}7\u{1b}[1H  \nab\n\u{1b}8")
+}
+
+test "no window is too small" (window: Window) {
+  var display = Display(picture_with_tone(0), :full, roomy)
+  expect display.frame(picture_with_tone(0), 20, "abc", window).count("\n") <= window.rows
+}
