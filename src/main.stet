@@ -1,8 +1,10 @@
 // Reads the command line, fits the picture to the terminal, and shows the night.
 import cli
 import io
+import sockets
 import terminal
 import ./display { rows_below_picture }
+import ./live
 import ./night { Canvas, Columns, Rows, max_columns, max_rows }
 import ./picture { Palette }
 import ./scene { Scene }
@@ -22,15 +24,11 @@ Options is cli.Cli { color as "--color" }
 
 // Returns none if the terminal is too small for a picture.
 fn choose_canvas(options: Options) -> Canvas? {
-  (width, height) = if Terminal.size(:output) is :ok(columns, rows) and columns > 0 and rows > 0 {
-    (columns, rows)
-  } else {
-    (80, 24)
-  }
+  window = live.window()
 
   Canvas {
-    columns: try (options.columns else Columns.of(min(width, max_columns))),
-    rows: try (options.rows else Rows.of(min(height - rows_below_picture, max_rows))),
+    columns: try (options.columns else Columns.of(min(window.columns, max_columns))),
+    rows: try (options.rows else Rows.of(min(window.rows - rows_below_picture, max_rows))),
   }
 }
 
@@ -42,12 +40,20 @@ fn detect_palette() -> Palette {
   }
 }
 
+fn show(scene: Scene, palette: Palette) {
+  // A pipe, a file or a dumb terminal can't print one picture over another.
+  if terminal.palette(:output) is :plain { return stills.show(scene, palette) }
+
+  (_, received) = sockets.until_signal([:int, :term], 2s, () => live.show(scene, palette))
+  if received is some(signal) { Signals.exit_with_signal(signal) }
+}
+
 fn main() -> u8 {
   options = cli.read<Options>(name) catch e { return cli.report(e) }
   canvas = choose_canvas(options)
     else return cli.report(cli.invalid(name, "the terminal needs at least 40 columns and 15 rows"))
   scene = Scene(options.seed else Random.below(100_000), canvas)
   palette = options.color else detect_palette()
-  stills.show(scene, palette) catch e { return io.report(1, "{name}: {e}") }
+  show(scene, palette) catch e { return io.report(1, "{name}: {e}") }
   0
 }

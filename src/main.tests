@@ -1,5 +1,7 @@
 // These tests run the real main on a simulated machine.
-import server/scenarios { CommandResult, run_command }
+import tasks
+import extra/tui
+import server/scenarios { CommandResult, HostProcess, run_command, start_command }
 
 fn with_tool(scene: fn()) { scenarios.run(main, autostart: false, scene) }
 
@@ -54,5 +56,98 @@ test "an unknown command gets a hint, and quit prints nothing" with scenarios {
   with_tool(() => {
     expect run_command("", input: "dusk\nquit\n")
       == CommandResult { stderr: "That isn't a command: try Enter, next, dawn or quit.\n" }
+  })
+}
+
+fn watch(settings: Str = "") -> HostProcess {
+  start_command("{settings} --seed 7 --columns 40 --rows 12 --color plain", has_terminal: true)
+}
+
+// The lines on the terminal, which is 80 by 24.
+fn screen(process: HostProcess) -> List<Text> {
+  var pane = tui.Pane.new(80, 24, 0)
+  _ = pane.push(process.terminal_output().replace("\n", "\r\n").bytes)
+  pane.frame(0).text().lines().map(line => Text(line.trim_end()))
+}
+
+fn painting() -> List<Text> {
+  run_command("--seed 7 --columns 40 --rows 12").stdout.lines().map(line => Text(line))
+}
+
+test "on a terminal the night plays by itself, and the painting remains" with scenarios {
+  set_time_limit(120s)
+  with_tool(() => {
+    process = watch()
+    expect process.wait_for_exit(165s) is none
+    expect process.wait_for_exit(15s) == 0
+    expect screen(process)[..14] == painting()
+  })
+}
+
+test "Enter pauses and goes on, and next waits at a sprite" with scenarios {
+  with_tool(() => {
+    process = watch()
+    process.type_text("next\r")
+    _ = tasks.sleep(10s)
+    at_bloom = screen(process)
+    expect at_bloom[..13]
+      == run_command("--seed 7 --columns 40 --rows 12", input: "\nq\n").stdout
+        .lines()[..13]
+        .map(line => Text(line.trim_end()))
+
+    process.type_text("\r")
+    _ = tasks.sleep(2s)
+    process.type_text("\r")
+    _ = tasks.sleep(1s)
+    paused = screen(process)
+    expect paused[12] > at_bloom[12]
+    _ = tasks.sleep(5s)
+    expect screen(process) == paused
+
+    process.type_text("quit\r")
+    expect process.wait_for_exit(1s) == 0
+    expect screen(process)[..13] == paused[..13]
+  })
+}
+
+test "a skip to dawn fades slowly into the same painting" with scenarios {
+  with_tool(() => {
+    process = watch()
+    process.type_text("da")
+    _ = tasks.sleep(1s)
+    process.type_text("wn\r")
+    expect process.wait_for_exit(2s) is none
+    expect process.wait_for_exit(3s) == 0
+    expect screen(process)[..14] == painting()
+  })
+}
+
+test "an unknown command gets a hint in the margin" with scenarios {
+  with_tool(() => {
+    process = start_command("--color plain", has_terminal: true)
+    process.type_text("dusk\r")
+    _ = tasks.sleep(1s)
+    expect screen(process)[21].contains("try Enter, next, dawn or quit")
+    process.signal(:int)
+    expect process.wait_for_exit(1s) == 130
+    expect screen(process)[21].ends_with("0.000s of red")
+  })
+}
+
+test "a paused night goes on when its input ends" with scenarios {
+  set_time_limit(120s)
+  with_tool(() => {
+    process =
+      start_command("--columns 40 --rows 12 --color plain", piped_input: "\n", has_terminal: true)
+    expect process.wait_for_exit(3m) == 0
+  })
+}
+
+test "a dumb terminal gets one picture after another" with scenarios {
+  with_tool(() => {
+    process = watch("TERM=dumb")
+    process.type_text("dawn\r")
+    expect process.wait_for_exit(1s) == 0
+    expect not process.terminal_output().contains("\u{1b}")
   })
 }

@@ -30,6 +30,36 @@ pub fn next_bloom(night: Night, now: Tick) -> Tick {
   dawn
 }
 
+// A night that's playing by itself.
+pub type Playhead { pub readonly tick: Tick = 0, pause_at: Tick = dawn }
+
+pub fn Playhead.new() -> Playhead { Playhead {} }
+
+pub fn Playhead.is_paused(self) -> Bool { @pause_at <= @tick < dawn }
+
+pub fn Playhead.play_on(edit self) { @pause_at = dawn }
+
+pub fn Playhead.advance(edit self) {
+  claim old @tick <= @tick <= old @tick + 1
+
+  if @tick < @pause_at { @tick += 1 }
+}
+
+// Returns false if it's time to leave.
+pub fn Playhead.obey(edit self, command: Command, night: Night) -> Bool {
+  // No command turns the night back, which would make stains vanish.
+  claim @tick >= old @tick
+
+  match command {
+    :enter => @pause_at = if @is_paused() { dawn } else { @tick }
+    :next => @pause_at = next_bloom(night, @tick)
+    :dawn => @tick = dawn
+    :quit => return false
+  }
+
+  true
+}
+
 expect parse_command(" Next\t") == :next
 expect parse_command("") == :enter
 expect parse_command("q") == :quit

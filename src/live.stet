@@ -1,0 +1,85 @@
+// Plays the night on a terminal, and reads typed lines between its frames.
+import io
+import tasks
+import ./display { Display, Window }
+import ./fade { Pace }
+import ./margin
+import ./picture { Palette }
+import ./playhead { Playhead }
+import ./scene { Scene }
+import ./storm { dawn, ticks_per_second }
+
+const frame_time = 1s / ticks_per_second
+const night_pace: Pace = 20  // enough to keep up with any sprite
+const dawn_pace: Pace = 4    // a skip to dawn changes the whole picture, so it's much slower
+
+type Input = line(List<u8>) | nothing_yet | ended
+
+// The terminal's size, or the usual one if it has none.
+pub fn window() -> Window {
+  if Terminal.size(:output) is :ok(columns, rows) and columns > 0 and rows > 0 {
+    Window { columns, rows }
+  } else {
+    Window { columns: 80, rows: 24 }
+  }
+}
+
+pub fn show(scene: Scene, palette: Palette) {
+  var display = Display(scene.picture(0), palette, window())
+  io.write_stdout(display.make_room())
+  words = play(scene, edit display) catch io.Error { reason: :canceled, .. } { [] }
+  as_cleanup(() => io.write_stdout(display.sign_off(words)))
+}
+
+// Plays until dawn or until it's told to stop, and returns the words to leave under the picture.
+fn play(scene: Scene, edit display: Display) -> List<Text> {
+  var reader = io.stdin(), has_input = true
+  var head = Playhead(), is_puzzled = false
+  loop {
+    // This counts from now, so a slow terminal slows the night, which never rushes to catch up.
+    frame_end = Clock.monotonic() + frame_time
+    target = scene.picture(head.tick)
+    pace = if head.tick == dawn { dawn_pace } else { night_pace }
+    clocks = margin.clocks(scene, head.tick, note(head, is_puzzled))
+    io.write_stdout(display.frame(target, pace, clocks, window()))
+    if head.tick == dawn and display.shown == target { return margin.caption(scene) }
+
+    match if has_input { read_until(edit reader, frame_end) } else { :nothing_yet } {
+      :line(typed) => {
+        io.write_stdout(display.clear_typing())
+        command = playhead.parse_command(typed)
+        is_puzzled = command is none
+        if command is some(known) and not head.obey(known, scene.night) { break }
+      }
+      :ended => {
+        has_input = false
+        head.play_on()  // Nobody is left to end a pause.
+      }
+      :nothing_yet => {}
+    }
+
+    if tasks.sleep(max(frame_end - Clock.monotonic(), 0s)) is not :woke { break }
+    head.advance()
+  }
+
+  [margin.clocks(scene, head.tick, "")]
+}
+
+fn note(head: Playhead, is_puzzled: Bool) -> Str {
+  if is_puzzled { return playhead.commands_hint }
+  if head.is_paused() { return "paused: Enter, next, dawn or quit" }
+  if head.tick < 15 * ticks_per_second { "Enter pauses; or type next, dawn or quit" } else { "" }
+}
+
+fn read_until(edit reader: io.Reader, deadline: MonotonicTime) -> Input {
+  // Even after a slow frame there's a moment to look, or typing would never be noticed.
+  patience = max(deadline - Clock.monotonic(), 1ms)
+  line = tasks.limit_waits(patience, () => reader.read_line()) catch io.Error {
+    reason: :busy | :canceled,
+    ..,
+  } {
+    return :nothing_yet
+  }
+
+  if line is some(typed) { :line(typed) } else { :ended }
+}
