@@ -40,7 +40,7 @@ fn play(scene: Scene, edit display: Display) -> List<Text> {
     frame_end = Clock.monotonic() + frame_time
     target = scene.picture(head.tick)
     pace = if head.tick == dawn { dawn_pace } else { night_pace }
-    clocks = margin.clocks(scene, head.tick, note(head, is_puzzled))
+    clocks = margin.clocks(scene, head.tick, note(head, is_puzzled), margin_width(scene))
     io.write_stdout(display.frame(target, pace, clocks, window()))
     if head.tick == dawn and display.shown == target { return margin.caption(scene) }
 
@@ -62,8 +62,10 @@ fn play(scene: Scene, edit display: Display) -> List<Text> {
     head.advance()
   }
 
-  [margin.clocks(scene, head.tick, "")]
+  [margin.clocks(scene, head.tick, "", margin_width(scene))]
 }
+
+fn margin_width(scene: Scene) -> Int { min(scene.night.canvas.columns, window().columns) }
 
 fn note(head: Playhead, is_puzzled: Bool) -> Str {
   if is_puzzled { return playhead.commands_hint }

@@ -151,3 +151,16 @@ test "a dumb terminal gets one picture after another" with scenarios {
     expect not process.terminal_output().contains("\u{1b}")
   })
 }
+
+test "both clocks stay in view when the window shrinks" with scenarios {
+  with_tool(() => {
+    process = start_command("--color plain", has_terminal: true)
+    _ = tasks.sleep(1s)
+    process.resize(50, 18)
+    _ = tasks.sleep(1s)
+    clocks = screen(process)[15]
+    expect clocks.size == 49 and clocks.starts_with(" 0h") and clocks.ends_with("0.000s of red")
+    process.type_text("quit\r")
+    expect process.wait_for_exit(1s) == 0
+  })
+}

@@ -3,10 +3,10 @@ import ./scene { Scene }
 import ./storm { Tick, dawn }
 
 // The two clocks, one at each end of the line, with the note between them if there's room.
-pub fn clocks(scene: Scene, tick: Tick, note: Str) -> Text {
+pub fn clocks(scene: Scene, tick: Tick, note: Str, width: Int) -> Text {
   left = " {scene.clocks.night_text(tick)}"
   right = "{scene.clocks.red_text(scene.night, tick)} "
-  room = scene.night.canvas.columns - left.size - right.size
+  room = max(width - left.size - right.size, 0)
   middle = if note.size + 2 <= room { centered(note, room) } else { "" }
   left + middle.pad_end(room) + right
 }

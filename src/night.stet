@@ -105,7 +105,7 @@ fn Night.try_site(self, tick: Tick, scale: F64, altitude: F64, edit rng: Rng) ->
   stroke = @storm.strike(tick, edit rng)
   height = F64(@paper.height)
   radius = 1.0 + scale * F64(@paper.width) / 14.0
-  rise = 2.0 + scale * height / 7.0
+  rise = min(2.0 + scale * height / 7.0, 1.4 * radius)
   sag = (0.34 * (1.0 - altitude) + 0.3 * rng.float().powi(2)) * (1.0 - 0.5 * scale)
   y = (rise + 2.0 + sag * height).to_int_clamped()
   length = min((height * (0.45 + 0.7 * scale)).to_int_clamped(), @paper.height - y)

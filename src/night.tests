@@ -31,3 +31,11 @@ test "only one sprite is open at a time, even in the smallest sky" (seed: Int) {
     expect sprites[index - 1].opens() + breath_ticks <= sprites[index].opens()
   }
 }
+
+test "a sky of any shape gets its sprites" (seed: Int, canvas: Canvas) {
+  set_time_limit(120s)
+  night = Night(seed, canvas)
+  expect night.sprites.size >= 4
+  expect night.sprites.sum(sprite => sprite.dot_count)
+    == night.paper.rows.sum(row => row.count(dot => dot is not none))
+}

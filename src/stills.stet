@@ -27,7 +27,12 @@ pub fn show(scene: Scene, palette: Palette) {
     }
 
     for row in scene.picture(tick) { Console.print(picture.line(row, palette)) }
-    words = if tick == dawn { margin.caption(scene) } else { [margin.clocks(scene, tick, ""), ""] }
+    words = if tick == dawn {
+      margin.caption(scene)
+    } else {
+      [margin.clocks(scene, tick, "", scene.night.canvas.columns), ""]
+    }
+
     for each in words { Console.print(each) }
   }
 }
