@@ -1,0 +1,77 @@
+#!/usr/bin/env python3
+"""Watches the built program, $PROGRAM, on a real terminal, and checks the colors that it sends."""
+import fcntl
+import os
+import pty
+import re
+import struct
+import subprocess
+import termios
+
+PROGRAM = os.environ["PROGRAM"]
+TOKEN = re.compile(r"\x1b\[(38|48);2;(\d+);(\d+);(\d+)m|\x1b\[0m|(.)")
+FRAME = re.compile(r"\x1b7\x1b\[1H(.*?)\x1b8", re.S)
+
+
+def watch(columns, rows, frames_before_dawn):
+    """Types `dawn` after that many frames, and returns the exit code and all that was printed."""
+    ours, theirs = pty.openpty()
+    fcntl.ioctl(theirs, termios.TIOCSWINSZ, struct.pack("HHHH", rows, columns, 0, 0))
+    modes = termios.tcgetattr(theirs)
+    modes[3] &= ~termios.ECHO  # The echo could land in the middle of a frame.
+    termios.tcsetattr(theirs, termios.TCSANOW, modes)
+    settings = {"TERM": "xterm-256color", "COLORTERM": "truecolor"}
+    process = subprocess.Popen(
+        [PROGRAM, "--seed", "7"], stdin=theirs, stdout=theirs, stderr=theirs, env=settings
+    )
+    os.close(theirs)
+    output, has_typed = bytearray(), False
+    while True:
+        try:
+            chunk = os.read(ours, 1 << 16)
+        except OSError:  # This is how Linux says that the program has closed its terminal.
+            break
+        if not chunk:
+            break
+        output += chunk
+        if not has_typed and output.count(b"\x1b8") >= frames_before_dawn:
+            os.write(ours, b"dawn\n")
+            has_typed = True
+    return process.wait(), output.decode().replace("\r\n", "\n")
+
+
+def levels(line):
+    """The red, green and blue of each cell's text and background, as they appear."""
+    colors, found = {}, []
+    for layer, red, green, blue, char in TOKEN.findall(line):
+        if layer:
+            colors[layer] = [int(red), int(green), int(blue)]
+        elif char:
+            found += colors["48" if char == " " else "38"] + colors["48"]
+    return found
+
+
+# The first stroke and sprite, and then a skip to dawn.
+code, output = watch(80, 24, 150)
+assert code == 0, code
+shown = [None] * 21
+for frame in FRAME.findall(output):
+    for row, line in enumerate(frame.split("\n")[:21]):
+        if line:
+            if shown[row]:
+                pairs = zip(levels(shown[row]), levels(line), strict=True)
+                assert max(abs(before - after) for before, after in pairs) <= 20, row
+            shown[row] = line
+
+piped = subprocess.run(
+    [PROGRAM, "--seed", "7", "--color", "full"], input=b"", capture_output=True, check=True
+)
+painting = piped.stdout.decode().splitlines()
+assert shown == painting[:21]
+assert output.endswith("\n".join(painting[21:]) + "\n")
+
+# A terminal that's larger than the largest picture, and one that's too small for any.
+code, output = watch(600, 200, 3)
+assert code == 0 and output.endswith("of red\n"), code
+code, output = watch(39, 24, 1)
+assert code == 2 and "at least 40 columns" in output, output
