@@ -15,3 +15,16 @@
 5. The clocks never run backward, the red one runs only while a sprite is open, and by dawn it has
    counted about a second.
 6. A seed always paints the same night, and another seed paints a different one.
+
+## Other rules
+- A night has 25 strokes. One goes unanswered if there's no room above it, or one time in ten by
+  chance. The first is always answered.
+- The night clock counts from dusk, and a night lasts 7 to 10 hours, by its seed.
+- The second of red is shared among the sprites by their sizes.
+- A seed is any 64-bit integer. Without one, it's chosen below 100,000, and shown in the caption.
+- The picture is 40 to 500 columns by 12 to 150 rows. It fits the terminal, less three rows, or is 80 by
+  21 if there's no terminal. A terminal that's too small, or a bad option, exits with 2.
+- The size is fixed at the start. If the window is or becomes smaller, the picture is cut off.
+- A slow terminal slows the night. Frames are never skipped or hurried.
+- A line that isn't a command gets a hint, and changes nothing. Case and outer spaces are ignored.
+- `NO_COLOR`, or a terminal with only 16 colors, gets no color. A dumb terminal is treated as a pipe.
