@@ -1,4 +1,8 @@
+import ./night { Canvas }
 import ./picture { Cell, Color }
+import ./scene { Scene }
+import ./storm { dawn }
+import ./viewer { Viewer }
 
 const roomy = Window { columns: 10, rows: 10 }
 
@@ -29,4 +33,14 @@ test "a window that shrinks is cleared, and shows as much as fits" {
 test "no window is too small" (window: Window) {
   var display = Display(picture_with_tone(0), :full, roomy)
   expect display.frame(picture_with_tone(0), 20, "abc", window).count("\n") <= window.rows
+}
+
+test "with 256 colors, night 7 plays until dawn with no flicker" {
+  set_time_limit(240s)
+  scene = Scene(7, Canvas { columns: 80, rows: 21 })
+  window = Window { columns: 80, rows: 24 }
+  var display = Display(scene.picture(0), :basic, window), watching = Viewer(21)
+  for tick in 0..=dawn {
+    watching.see(display.frame(scene.picture(tick), 20, "", window))
+  }
 }

@@ -2,6 +2,7 @@
 import tasks
 import extra/tui
 import server/scenarios { CommandResult, HostProcess, run_command, start_command }
+import ./viewer { Viewer }
 
 fn with_tool(scene: fn()) { scenarios.run(main, autostart: false, scene) }
 
@@ -163,4 +164,35 @@ test "both clocks stay in view when the window shrinks" with scenarios {
     process.type_text("quit\r")
     expect process.wait_for_exit(1s) == 0
   })
+}
+
+// Types each line after waiting its number of frames, and fails if any frame flickers. The last
+// line has to bring the dawn, and leave the painting that a pipe prints.
+fn watch_closely(arguments: Str, script: [(Int, Text)]) {
+  piped = run_command(arguments).stdout.lines().map(line => Text(line))
+  rows = piped.size - 2
+  process = start_command(arguments, has_terminal: true)
+  var watching = Viewer(rows), seen = 0
+  _ = tasks.sleep(25ms)  // This is halfway between two frames.
+  for (frames, line) in script {
+    for _ in 0..frames { look(process, edit watching, edit seen) }
+    process.type_text("{line}\r")
+  }
+
+  for _ in 0..7 * 20 { look(process, edit watching, edit seen) }
+  expect process.exit_code() == 0
+  expect watching.lines == piped[..rows]
+}
+
+fn look(process: HostProcess, edit watching: Viewer, edit seen: Int) {
+  output = process.terminal_output()
+  watching.see(output[seen..])
+  seen = output.size
+  _ = tasks.sleep(50ms)
+}
+
+test "with 256 colors, a skip to dawn while the first sprite is open doesn't flicker"
+    with scenarios {
+  frames = each(90, 130)
+  with_tool(() => watch_closely("--seed 7 --color basic", [(frames, "dawn")]))
 }

@@ -1,0 +1,122 @@
+// Watches the text that's sent to a terminal, and fails the test if it flickers. It shares no code
+// with the program, so it sees just what a person would.
+import arrays
+import ./picture { Color }
+
+const frames_per_second = 20
+
+// A cell as it appears. A space is all background.
+pub data Seen { char: Char, front: Color, back: Color }
+
+// In hundredths of a level.
+pub fn brightness(color: Color) -> Int {
+  30 * Int(color.red) + 59 * Int(color.green) + 11 * Int(color.blue)
+}
+
+fn is_jump(from: Color, to: Color) -> Bool {
+  (Int(from.red) - to.red).abs() > 20
+    or (Int(from.green) - to.green).abs() > 20
+    or (Int(from.blue) - to.blue).abs() > 20
+}
+
+fn read_color(numbers: [Int]) -> Color {
+  levels = match numbers {
+    [2, red, green, blue] => [red, green, blue]
+    [5, index] if index >= 232 => [10 * index - 2312; 3]
+    [5, index] if index >= 16 => arrays.map([36, 6, 1], place => {
+      step = (index - 16) / place % 6
+      if step == 0 { 0 } else { 55 + 40 * step }
+    })
+    else => panic("this color isn't the same on every terminal")
+  }
+
+  Color { red: u8(levels[0]), green: u8(levels[1]), blue: u8(levels[2]) }
+}
+
+pub fn read_line(line: Str) -> List<Seen> {
+  black = Color { red: 0, green: 0, blue: 0 }
+  var cells = List<Seen>(), front = black, back = black
+  for piece in line.split_text("\u{1b}[") {
+    (code, some(text)) = piece.cut('m') else continue
+    numbers = code.split(';').map(number => number.to_int() else panic("a code is all numbers"))
+    if numbers[0] == 38 { front = read_color(numbers[1..]) }
+    if numbers[0] == 48 { back = read_color(numbers[1..]) }
+    for char in text.chars {
+      cells.push(Seen { char, front: if char == ' ' { back } else { front }, back })
+    }
+  }
+
+  cells
+}
+
+// Follows a cell's text or its background. Flashes are timed from peak to peak.
+type Eye {
+  color: Color,
+  extreme: Int,
+  extreme_at: Int = 0,
+  is_rising: Bool = false,
+  last_peak: Int? = none,
+  jumped_from: List<(Color, Int)> = [],
+}
+
+fn Eye.new(color: Color) -> Eye { Eye { color, extreme: brightness(color) } }
+
+fn Eye.see(edit self, color: Color, frame: Int) {
+  if color == @color { return }
+  level = brightness(color)
+  expect (level - brightness(@color)).abs() <= 4000
+
+  // Coming within a jump of the old color counts as going back to it.
+  @jumped_from.retain(((_, at)) => frame - at <= frames_per_second / 2)
+  for (earlier, _) in @jumped_from { expect is_jump(earlier, color) }
+  if is_jump(@color, color) { @jumped_from.push((@color, frame)) }
+  @color = color
+
+  if @is_rising and level < @extreme - 1000 {
+    if @last_peak is some(peak) { expect @extreme_at - peak > 2 * frames_per_second }
+    @last_peak = @extreme_at
+    @is_rising = false
+  } else if not @is_rising and level > @extreme + 1000 {
+    @is_rising = true
+  }
+
+  if (if @is_rising { level > @extreme } else { level < @extreme }) {
+    @extreme = level
+    @extreme_at = frame
+  }
+}
+
+pub type Viewer {
+  pub readonly lines: List<Text>,  // the picture's, as they were last sent
+  eyes: List<List<(Eye, Eye)>>,
+  frame: Int = 0,
+}
+
+pub fn Viewer.new(rows: Size) -> Viewer {
+  Viewer { lines: List.filled(rows, ""), eyes: List.filled(rows, []) }
+}
+
+// Takes all that was sent in one twentieth of a second.
+pub fn Viewer.see(edit self, sent: Str) {
+  for overprint in sent.split_text("\u{1b}7\u{1b}[1H").list()[1..] {
+    for row, line in overprint.lines()[..@lines.size] {
+      if line != "" and line != @lines[row] { @see_line(row, line) }
+    }
+  }
+
+  @frame += 1
+}
+
+fn Viewer.see_line(edit self, row: Int, line: Str) {
+  cells = read_line(line)
+  if @lines[row] == "" {
+    @eyes[row] = cells.map(cell => (Eye(cell.front), Eye(cell.back)))
+  }
+
+  @lines[row] = line
+  for column, cell in cells {
+    edit eyes = @eyes[row][column]
+    eyes.0.see(cell.front, @frame)
+    eyes.1.see(cell.back, @frame)
+  }
+}
