@@ -44,3 +44,19 @@ test "with 256 colors, night 7 plays until dawn with no flicker" {
     watching.see(display.frame(scene.picture(tick), 20, "", window))
   }
 }
+
+// The colors of one cell, and how many frames they're asked for.
+data Wish { front: Color, back: Color, frames: WishFrames }
+type WishFrames = Int where 1 <= it <= 50
+
+test "with 256 colors nothing flickers, whatever pictures are asked for" (
+  first: Cell,
+  wishes: List<Wish>,
+  pace: Pace,
+) {
+  var display = Display([[first]], :basic, roomy), watching = Viewer(1)
+  for wish in wishes {
+    target: Picture = [[Cell { ..first, front: wish.front, back: wish.back }]]
+    for _ in 0..wish.frames { watching.see(display.frame(target, pace, "", roomy)) }
+  }
+}

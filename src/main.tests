@@ -196,3 +196,29 @@ test "with 256 colors, a skip to dawn while the first sprite is open doesn't fli
   frames = each(90, 130)
   with_tool(() => watch_closely("--seed 7 --color basic", [(frames, "dawn")]))
 }
+
+// A few lines to type, and the frames to wait before each. Small pictures keep the test quick.
+type Typed = enter | next
+type Wait = Int where 0 <= it <= 120
+type Script = List<(Wait, Typed)> where it.size <= 4
+type Extra = Int where 0 <= it <= 8
+
+test "in any colors, no seed, size or command makes the night flicker" (
+  seed: Int,
+  extra_columns: Extra,
+  extra_rows: Extra,
+  script: Script,
+  last_wait: Wait,
+  has_full_color: Bool,
+) with scenarios {
+  set_time_limit(240s)
+  size = "--columns {40 + extra_columns} --rows {12 + extra_rows}"
+  color = if has_full_color { "full" } else { "basic" }
+  var lines =
+    script.map(((wait, typed)) => (Int(wait), Text(if typed is :next { "next" } else { "" })))
+  lines.push((last_wait, "dawn"))
+
+  // Nothing much happens in the first three seconds.
+  lines[0].0 += 60
+  with_tool(() => watch_closely("--seed {seed} {size} --color {color}", lines))
+}
