@@ -1,22 +1,21 @@
 # Notes
 
 ## Open questions
-- **How does a moving picture fit a program that "reads and prints whole lines"?** Taken to mean: no
-  raw keys and no alternate screen. Commands are lines, and a picture is a run of whole lines. On a
-  terminal each picture is printed over the last one. Anywhere else they follow one another.
-- **Does every stroke raise a sprite?** The spec only says that every sprite answers a stroke. Here,
-  as in real storms, some strokes go unanswered.
+None.
 
 ## Rules that must always hold
 1. Every sprite answers a stroke in the cloud directly below it.
 2. A stain never vanishes.
 3. No sprite crosses or touches another: a dark channel always lies between them.
-4. Brightness always changes gently, and nothing strobes.
+4. Brightness always changes gently, and nothing strobes or flickers, whatever colors the terminal has.
+   README.md gives the limits for 256 colors.
 5. The clocks never run backward, the red one runs only while a sprite is open, and by dawn it has
    counted about a second.
 6. A seed always paints the same night, and another seed paints a different one.
 
 ## Other rules
+- Commands are whole lines, and so are pictures: there are no raw keys and no alternate screen. On a
+  terminal each picture is printed over the last one. Anywhere else they follow one another.
 - A night has 25 strokes. One goes unanswered if there's no room above it, or one time in ten by
   chance. The first is always answered.
 - The night clock counts from dusk, and a night lasts 7 to 10 hours, by its seed.

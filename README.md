@@ -25,6 +25,21 @@ It reads commands as whole lines:
 | `quit` or `q` | leaves the picture as it is | stops |
 | the end of the input | plays on until dawn | prints the finished painting |
 
+## With 256 colors
+
+`--color basic` uses 256 colors, which is what the program often chooses inside tmux. The steps between
+them are coarse, so these limits hold for every spot, which is a cell's text or its background.
+Brightness is 0.3 red + 0.59 green + 0.11 blue.
+
+- No spot flashes twice within two seconds. A flash is a rise of more than 10 in brightness, and then a
+  fall of more than 10.
+- No spot jumps to another color and back within half a second. A jump moves red, green or blue by more
+  than 20, and coming within 20 of the old color counts as going back.
+- No spot's brightness moves by more than 40 in one frame.
+
+A spot waits if a change would break a limit. So it can lag by about two seconds, and the night can end
+that much later. The painting that remains is the one that a pipe prints.
+
 ## What's proved
 
 - Adding pigment to the paper never erases or covers a stain, and two sprites are always parted by a
@@ -33,6 +48,8 @@ It reads commands as whole lines:
   within the cloud's reach at that moment.
 - From one frame to the next on a terminal, no cell changes its shape, and no level of its colors moves
   by more than 20 in 255. This is about the cells, before they're turned into text.
+- With 256 colors, whatever a spot is asked to show, its colors keep the three limits above, counting 20
+  frames to a second.
 - The counts behind both clocks never fall as the night goes on, and no command turns the night back.
 - At dawn the red clock has counted from 960 to 1,040 thousandths of a second. That there was a sprite
   to count is checked at run time.
@@ -41,9 +58,9 @@ It reads commands as whole lines:
 
 - That the pictures are true to the plan: the cloud glows under each opening sprite, every stain is
   drawn, and none fades from sight.
-- That nothing strobes: no spot flashes twice within two seconds.
-- That the text sent to a terminal keeps those gentle steps, in 24-bit color. With 256 colors each one
-  is rounded to the nearest that there is, so the steps are coarser.
+- That nothing strobes in 24-bit color: no spot flashes twice within two seconds.
+- That the text sent to a terminal is true to the cells and spots, and so keeps their limits in real
+  time, and that it ends in the painting that a pipe prints.
 - That the red clock stands still between sprites, that a seed repeats its night, and that other seeds
   differ.
 - The sprites' shapes, the commands, the margin and the caption.
@@ -52,4 +69,5 @@ It reads commands as whole lines:
 
 `night` plans everything from the seed, with `storm`, `sprite` and `paper`. `scene` paints any moment of
 that plan, with `cloud` and `pigment`. `live` plays it through `fade` and `display`, and `stills` prints
-it to a pipe.
+it to a pipe. For 256 colors, `basic` rounds each picture, and `steady` shows it through a `spot` for
+each color, which keeps the limits.

@@ -1,7 +1,9 @@
 // Prints each picture over the last one on a terminal, a whole line at a time. The line under the
 // margin is left to the terminal, for whatever is being typed.
+import ./basic
 import ./fade { Pace }
 import ./picture { Palette, Picture }
+import ./steady { Steady }
 
 pub const rows_below_picture = 3  // the margin, the line being typed, and room to press Enter
 
@@ -16,13 +18,20 @@ pub data Window { columns: Int, rows: Int } where columns >= 1, rows >= 1
 pub type Display {
   palette: Palette,
   pub readonly shown: Picture,
+  steady: Steady?,  // with 256 colors, what's printed in place of `shown`
   window: Window,
   lines: List<Text> = [],  // what's on the terminal now
   frames: Int = 0,
 }
 
 pub fn Display.new(take first: Picture, palette: Palette, window: Window) -> Display {
-  Display { palette, shown: first, window }
+  steady: Steady? = if palette is :basic { Steady(basic.round(first)) } else { none }
+  Display { palette, shown: first, steady, window }
+}
+
+// Says whether the terminal shows this picture, just as a pipe would print it.
+pub fn Display.has_reached(self, target: Picture) -> Bool {
+  @shown == target and (@steady is not some(rounded) or rounded.shown() == basic.round(target))
 }
 
 fn go_to_row(row: Int) -> Text { "\u{1b}[{row + 1}H" }
@@ -48,6 +57,7 @@ pub fn Display.frame(edit self, target: Picture, pace: Pace, margin: Str, window
   }
 
   @shown = fade.step(@shown, target, pace)
+  if edit @steady is some(rounded) { rounded.follow(basic.round(@shown)) }
   is_resized = window != @window
   @window = window
   if is_resized or @frames % repaint_every == 0 { @lines.clear() }
@@ -60,7 +70,8 @@ pub fn Display.frame(edit self, target: Picture, pace: Pace, margin: Str, window
 }
 
 fn Display.visible_lines(self, margin: Str) -> List<Text> {
-  var lines = @shown[..@visible_rows()].map(row => {
+  printed = if @steady is some(rounded) { rounded.shown() } else { @shown }
+  var lines = printed[..@visible_rows()].map(row => {
     cells = row.first_items(@window.columns)
 
     // A plain line has no trailing spaces of its own to cover the one before it.

@@ -42,7 +42,7 @@ fn play(scene: Scene, edit display: Display) -> List<Text> {
     pace = if head.tick == dawn { dawn_pace } else { night_pace }
     clocks = margin.clocks(scene, head.tick, note(head, is_puzzled), margin_width(scene))
     io.write_stdout(display.frame(target, pace, clocks, window()))
-    if head.tick == dawn and display.shown == target { return margin.caption(scene) }
+    if head.tick == dawn and display.has_reached(target) { return margin.caption(scene) }
 
     match if has_input { read_until(edit reader, frame_end) } else { :nothing_yet } {
       :line(typed) => {

@@ -2,6 +2,9 @@
 
 pub data Color { red: u8, green: u8, blue: u8 }
 
+// In hundredths of a level, so that it's exact.
+pub fn Color.brightness(self) -> Int { 30 * Int(@red) + 59 * Int(@green) + 11 * Int(@blue) }
+
 // A cell keeps its shape all night, and only its colors change. So nothing can pop into view.
 pub type Shape =
   | dots(u8)  // pigment, as the bits of a braille pattern
@@ -54,8 +57,25 @@ fn Cell.plain_char(self) -> Char {
 
 const cube_levels = [0, 95, 135, 175, 215, 255]
 
+// One of the 256 colors. The first 16 are left out, since each terminal chooses its own.
+pub fn basic_color(index: Int) -> Color {
+  require 16 <= index <= 255
+
+  if index >= 232 {
+    gray = u8(8 + 10 * (index - 232))
+    return Color { red: gray, green: gray, blue: gray }
+  }
+
+  place = index - 16
+  Color {
+    red: u8(cube_levels[place / 36]),
+    green: u8(cube_levels[place / 6 % 6]),
+    blue: u8(cube_levels[place % 6]),
+  }
+}
+
 // The nearest of the 256 colors, which are a coarse cube and a fine ramp of grays.
-fn Color.basic_index(self) -> Int {
+pub fn Color.basic_index(self) -> Int {
   channels = [Int(@red), Int(@green), Int(@blue)]
   steps = channels.map(level => if level < 48 { 0 } else { max((level - 35) / 40, 1) })
   gray = ((channels.sum() / 3 - 3) / 10).clamp(0, 23)

@@ -19,3 +19,7 @@ test "without color, dots fill in from the top and a wash is shaded" {
 }
 
 test "every color has a basic one" (color: Color) { expect 16 <= color.basic_index() <= 255 }
+
+test "each of the 256 colors is sent as itself" {
+  for index in 16..256 { expect basic_color(index).basic_index() == index }
+}

@@ -1,6 +1,7 @@
 // Shows the night where a picture can't be printed over the last one, as in a pipe or a file. Time
 // stands still between lines of input, and the end of the input brings the dawn.
 import io
+import ./basic
 import ./margin
 import ./picture { Palette }
 import ./playhead
@@ -26,7 +27,9 @@ pub fn show(scene: Scene, palette: Palette) {
       }
     }
 
-    for row in scene.picture(tick) { Console.print(picture.line(row, palette)) }
+    exact = scene.picture(tick)
+    still = if palette is :basic { basic.round(exact) } else { exact }
+    for row in still { Console.print(picture.line(row, palette)) }
     words = if tick == dawn {
       margin.caption(scene)
     } else {
