@@ -45,6 +45,24 @@ test "with 256 colors, night 7 plays until dawn with no flicker" {
   }
 }
 
+test "with 256 colors, the dots of night 7's first sprite stay once they've appeared" {
+  scene = Scene(7, Canvas { columns: 80, rows: 21 })
+  window = Window { columns: 80, rows: 24 }
+  var display = Display(scene.picture(0), :basic, window), watching = Viewer(21)
+  var stained = Set<(Int, Int)>()
+  for tick in 0..300 {
+    watching.see(display.frame(scene.picture(tick), 20, "", window))
+    for row, line in watching.lines {
+      for column, cell in viewer.read_line(line) {
+        if cell.has_dots() { _ = stained.add((row, column)) }
+        expect cell.has_dots() == stained.has((row, column))
+      }
+    }
+  }
+
+  expect stained.size > 50
+}
+
 // The colors of one cell, and how many frames they're asked for.
 data Wish { front: Color, back: Color, frames: WishFrames }
 type WishFrames = Int where 1 <= it <= 50

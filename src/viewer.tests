@@ -8,6 +8,8 @@ const frames_per_second = 20
 // A cell as it appears. A space is all background.
 pub data Seen { char: Char, front: Color, back: Color }
 
+pub fn Seen.has_dots(self) -> Bool { @char is '⠁'..='⣿' and @front != @back }
+
 // In hundredths of a level.
 pub fn brightness(color: Color) -> Int {
   30 * Int(color.red) + 59 * Int(color.green) + 11 * Int(color.blue)
