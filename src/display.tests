@@ -67,7 +67,7 @@ test "with 256 colors, the dots of night 7's first sprite stay once they've appe
 data Wish { front: Color, back: Color, frames: WishFrames }
 type WishFrames = Int where 1 <= it <= 50
 
-test "with 256 colors nothing flickers, whatever pictures are asked for" (
+test "with 256 colors nothing flickers and no stain vanishes, whatever pictures are asked for" (
   first: Cell,
   wishes: List<Wish>,
   pace: Pace,

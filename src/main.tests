@@ -203,7 +203,7 @@ type Wait = Int where 0 <= it <= 120
 type Script = List<(Wait, Typed)> where it.size <= 4
 type Extra = Int where 0 <= it <= 8
 
-test "in any colors, no seed, size or command makes the night flicker" (
+test "in any colors, no seed, size or command makes the night flicker or a stain vanish" (
   seed: Int,
   extra_columns: Extra,
   extra_rows: Extra,

@@ -17,8 +17,13 @@ fn SteadyCell.shown(self) -> Cell {
   Cell { shape: @shape, front: @front.color, back: @back.color, tone: @tone }
 }
 
+spec fn SteadyCell.shows_stain(self) -> Bool { @shape is :dots(_) and @front.color != @back.color }
+
 fn SteadyCell.follow(edit self, wanted: Cell) {
   claim @front.frame == old @front.frame + 1 and @back.frame == old @back.frame + 1
+
+  // A stain never vanishes, even for one frame.
+  claim if (old self).shows_stain() { @shows_stain() }
 
   @front.show(@front.next_color(wanted.front))
   @back.show(@back.next_color(wanted.back))

@@ -1,5 +1,5 @@
-// Watches the text that's sent to a terminal, and fails the test if it flickers. It shares no code
-// with the program, so it sees just what a person would.
+// Watches the text that's sent to a terminal, and fails the test if it flickers or a stain
+// vanishes. It shares no code with the program, so it sees just what a person would.
 import arrays
 import ./picture { Color }
 
@@ -8,18 +8,21 @@ const frames_per_second = 20
 // A cell as it appears. A space is all background.
 pub data Seen { char: Char, front: Color, back: Color }
 
-pub fn Seen.has_dots(self) -> Bool { @char is '⠁'..='⣿' and @front != @back }
+// Any two of the 256 colors can be told apart, but 24-bit ones that are very close can't.
+pub fn Seen.has_dots(self) -> Bool { @char is '⠁'..='⣿' and differ_by(@front, @back, 2) }
 
 // In hundredths of a level.
 pub fn brightness(color: Color) -> Int {
   30 * Int(color.red) + 59 * Int(color.green) + 11 * Int(color.blue)
 }
 
-fn is_jump(from: Color, to: Color) -> Bool {
-  (Int(from.red) - to.red).abs() > 20
-    or (Int(from.green) - to.green).abs() > 20
-    or (Int(from.blue) - to.blue).abs() > 20
+fn differ_by(from: Color, to: Color, levels: Int) -> Bool {
+  (Int(from.red) - to.red).abs() > levels
+    or (Int(from.green) - to.green).abs() > levels
+    or (Int(from.blue) - to.blue).abs() > levels
 }
+
+fn is_jump(from: Color, to: Color) -> Bool { differ_by(from, to, 20) }
 
 fn read_color(numbers: [Int]) -> Color {
   levels = match numbers {
@@ -111,6 +114,12 @@ pub fn Viewer.see(edit self, sent: Str) {
 
 fn Viewer.see_line(edit self, row: Int, line: Str) {
   cells = read_line(line)
+  for column, before in read_line(@lines[row]) {
+    if before.has_dots() {
+      expect cells[column].has_dots() and cells[column].char == before.char
+    }
+  }
+
   if @lines[row] == "" {
     @eyes[row] = cells.map(cell => (Eye(cell.front), Eye(cell.back)))
   }
