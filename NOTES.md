@@ -5,7 +5,7 @@ None.
 
 ## Rules that must always hold
 1. Every sprite answers a stroke in the cloud directly below it.
-2. A stain never vanishes.
+2. A stain never vanishes, even for one frame.
 3. No sprite crosses or touches another: a dark channel always lies between them.
 4. Brightness always changes gently, and nothing strobes or flickers, whatever colors the terminal has.
    README.md gives the limits for 256 colors.

@@ -49,7 +49,7 @@ that much later. The painting that remains is the one that a pipe prints.
 - From one frame to the next on a terminal, no cell changes its shape, and no level of its colors moves
   by more than 20 in 255. This is about the cells, before they're turned into text.
 - With 256 colors, whatever a spot is asked to show, its colors keep the three limits above, counting 20
-  frames to a second.
+  frames to a second. Once a cell's dots differ from their background, they differ in every later frame.
 - The counts behind both clocks never fall as the night goes on, and no command turns the night back.
 - At dawn the red clock has counted from 960 to 1,040 thousandths of a second. That there was a sprite
   to count is checked at run time.

@@ -1,10 +1,18 @@
-// A moving picture in 256 colors, in which every color is a Spot, so none can flicker.
+// A moving picture in 256 colors, in which every color is a Spot, so none can flicker. A stain's
+// dots and wash wait for each other too, so that they never meet in one color.
 import ./picture { Cell, Picture, Shape }
 import ./spot { Spot }
 
 type SteadyCell { shape: Shape, front: Spot, back: Spot, tone: u8 }
+  claim if @shape is :dots(_) {
+    @front.color == @back.color or @front.color.brightness() > @back.color.brightness()
+  }
 
 fn SteadyCell.new(first: Cell) -> SteadyCell {
+  require if first.shape is :dots(_) {
+    first.front == first.back or first.front.brightness() > first.back.brightness()
+  }
+
   SteadyCell {
     shape: first.shape,
     front: Spot(first.front),
@@ -25,8 +33,16 @@ fn SteadyCell.follow(edit self, wanted: Cell) {
   // A stain never vanishes, even for one frame.
   claim if (old self).shows_stain() { @shows_stain() }
 
-  @front.show(@front.next_color(wanted.front))
-  @back.show(@back.next_color(wanted.back))
+  var front = @front.next_color(wanted.front), back = @back.next_color(wanted.back)
+  stays_blank = @front.color == @back.color and front == back
+  if @shape is :dots(_) and not stays_blank and front.brightness() <= back.brightness() {
+    // A step that parts them is still taken, or each could wait for the other forever.
+    if front.brightness() <= @front.color.brightness() { front = @front.color }
+    if back.brightness() >= @back.color.brightness() { back = @back.color }
+  }
+
+  @front.show(front)
+  @back.show(back)
   @tone = wanted.tone
 }
 
