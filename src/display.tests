@@ -35,13 +35,16 @@ test "no window is too small" (window: Window) {
   expect display.frame(picture_with_tone(0), 20, "abc", window).count("\n") <= window.rows
 }
 
-test "with 256 colors, night 7 plays until dawn with no flicker" {
+test "with 256 colors, night 7 plays until dawn with no flicker, and its cloud isn't gray" {
   set_time_limit(240s)
   scene = Scene(7, Canvas { columns: 80, rows: 21 })
   window = Window { columns: 80, rows: 24 }
   var display = Display(scene.picture(0), :basic, window), watching = Viewer(21)
   for tick in 0..=dawn {
-    watching.see(display.frame(scene.picture(tick), 20, "", window))
+    exact = scene.picture(tick)
+    watching.see(display.frame(exact, 20, "", window))
+    cloud = viewer.cloud_colors(watching.lines, exact)
+    expect 2 * cloud.count(viewer.is_blue_or_violet) > cloud.size
   }
 }
 

@@ -1,7 +1,7 @@
 // Watches the text that's sent to a terminal, and fails the test if it flickers or a stain
 // vanishes. It shares no code with the program, so it sees just what a person would.
 import arrays
-import ./picture { Color }
+import ./picture { Color, Picture }
 
 const frames_per_second = 20
 
@@ -52,6 +52,23 @@ pub fn read_line(line: Str) -> List<Seen> {
   }
 
   cells
+}
+
+pub fn is_blue_or_violet(color: Color) -> Bool {
+  color.blue >= color.red and color.blue >= Int(color.green) + 30
+}
+
+// The colors that the lines have wherever the picture has cloud, as it shows without color.
+pub fn cloud_colors(lines: [Text], exact: Picture) -> List<Color> {
+  var colors = List<Color>()
+  for row, cells in exact {
+    if cells[0].shape is not :halves { continue }
+    for column, seen in read_line(lines[row]) {
+      if cells[column].tone >= 32 { colors.extend([seen.front, seen.back]) }
+    }
+  }
+
+  colors
 }
 
 // Follows a cell's text or its background. Flashes are timed from peak to peak.
