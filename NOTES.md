@@ -11,7 +11,8 @@ None.
    README.md gives the limits for 256 colors.
 5. The clocks never run backward, the red one runs only while a sprite is open, and by dawn it has
    counted about a second.
-6. A seed always paints the same night, and another seed paints a different one.
+6. A seed always paints the same night, and another seed paints a different one. It paints the
+   same sprites in every color setting.
 
 ## Other rules
 - Commands are whole lines, and so are pictures: there are no raw keys and no alternate screen. On a
@@ -26,4 +27,6 @@ None.
 - The size is fixed at the start. If the window is or becomes smaller, the picture is cut off.
 - A slow terminal slows the night. Frames are never skipped or hurried.
 - A line that isn't a command gets a hint, and changes nothing. Case and outer spaces are ignored.
+- With 256 colors, a sprite's dots appear once about a third of their pigment has soaked in. None of the
+  first 16 colors is used, since terminals differ in those.
 - `NO_COLOR`, or a terminal with only 16 colors, gets no color. A dumb terminal is treated as a pipe.

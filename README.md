@@ -27,9 +27,11 @@ It reads commands as whole lines:
 
 ## With 256 colors
 
-`--color basic` uses 256 colors, which is what the program often chooses inside tmux. The steps between
-them are coarse, so these limits hold for every spot, which is a cell's text or its background.
-Brightness is 0.3 red + 0.59 green + 0.11 blue.
+`--color basic` uses 256 colors, which is what the program often chooses inside tmux. The cloud is then
+a deeper blue and violet, the sky is nearly black, and the sprites have no halo.
+
+The steps between those colors are coarse, so these limits hold for every spot, which is a cell's text
+or its background. Brightness is 0.3 red + 0.59 green + 0.11 blue.
 
 - No spot flashes twice within two seconds. A flash is a rise of more than 10 in brightness, and then a
   fall of more than 10.
@@ -63,6 +65,8 @@ that much later. The painting that remains is the one that a pipe prints.
   time, and that it ends in the painting that a pipe prints.
 - That the red clock stands still between sprites, that a seed repeats its night, and that other seeds
   differ.
+- That with 256 colors the cloud is mostly blue or violet and shows its glow, and that the sprites are
+  the same ones, and go from crimson to violet to pale rose or lilac.
 - The sprites' shapes, the commands, the margin and the caption.
 
 ## The code

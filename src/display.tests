@@ -80,4 +80,10 @@ test "with 256 colors nothing flickers and no stain vanishes, whatever pictures 
     target: Picture = [[Cell { ..first, front: wish.front, back: wish.back }]]
     for _ in 0..wish.frames { watching.see(display.frame(target, pace, "", roomy)) }
   }
+
+  // Wherever that left it, it arrives at a picture that stands still, as it has to at dawn.
+  last: Picture = [[Cell { ..first, tone: 255 }]]
+  for _ in 0..255.ceil_div(pace) + 5 * 20 { watching.see(display.frame(last, pace, "", roomy)) }
+  expect display.has_reached(last)
+  expect watching.lines == [picture.line(basic.round(last)[0], :basic)]
 }

@@ -75,7 +75,7 @@ pub fn basic_color(index: Int) -> Color {
 }
 
 // The nearest of the 256 colors, which are a coarse cube and a fine ramp of grays.
-pub fn Color.basic_index(self) -> Int {
+fn Color.basic_index(self) -> Int {
   channels = [Int(@red), Int(@green), Int(@blue)]
   steps = channels.map(level => if level < 48 { 0 } else { max((level - 35) / 40, 1) })
   gray = ((channels.sum() / 3 - 3) / 10).clamp(0, 23)
