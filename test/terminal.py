@@ -13,14 +13,14 @@ TOKEN = re.compile(r"\x1b\[(38|48);2;(\d+);(\d+);(\d+)m|\x1b\[0m|(.)")
 FRAME = re.compile(r"\x1b7\x1b\[1H(.*?)\x1b8", re.S)
 
 
-def watch(columns, rows, frames_before_dawn):
+def watch(columns, rows, frames_before_dawn, has_full_color=True):
     """Types `dawn` after that many frames, and returns the exit code and all that was printed."""
     ours, theirs = pty.openpty()
     fcntl.ioctl(theirs, termios.TIOCSWINSZ, struct.pack("HHHH", rows, columns, 0, 0))
     modes = termios.tcgetattr(theirs)
     modes[3] &= ~termios.ECHO  # The echo could land in the middle of a frame.
     termios.tcsetattr(theirs, termios.TCSANOW, modes)
-    settings = {"TERM": "xterm-256color", "COLORTERM": "truecolor"}
+    settings = {"TERM": "xterm-256color", "COLORTERM": "truecolor" if has_full_color else ""}
     process = subprocess.Popen(
         [PROGRAM, "--seed", "7"], stdin=theirs, stdout=theirs, stderr=theirs, env=settings
     )
@@ -75,3 +75,14 @@ code, output = watch(600, 200, 3)
 assert code == 0 and output.endswith("of red\n"), code
 code, output = watch(39, 24, 1)
 assert code == 2 and "at least 40 columns" in output, output
+
+# The largest picture again, on a terminal with 256 colors. It ends as the one that a pipe prints.
+code, output = watch(600, 200, 3, has_full_color=False)
+assert code == 0, code
+shown = [None] * 150
+for frame in FRAME.findall(output):
+    shown = [line or before for line, before in zip(frame.split("\n"), shown)]
+
+options = ["--seed", "7", "--columns", "500", "--rows", "150", "--color", "basic"]
+piped = subprocess.run([PROGRAM, *options], input=b"", capture_output=True, check=True)
+assert shown == piped.stdout.decode().splitlines()[:150]
