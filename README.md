@@ -49,9 +49,13 @@ that much later. The painting that remains is the one that a pipe prints.
 - In the night's plan, each sprite's heart is directly above one of the strokes, and each stroke is
   within the cloud's reach at that moment.
 - From one frame to the next on a terminal, no cell changes its shape, and no level of its colors moves
-  by more than 20 in 255. This is about the cells, before they're turned into text.
+  by more than 20 in 255. This is about the cells, before they're rounded to 256 colors or turned into
+  text.
 - With 256 colors, whatever a spot is asked to show, its colors keep the three limits above, counting 20
   frames to a second. Once a cell's dots differ from their background, they differ in every later frame.
+  That a spot ever reaches the color it's asked for is only tested.
+- Rounding a cell to 256 colors keeps its shape, and leaves dots that have soaked in brighter than their
+  background.
 - The counts behind both clocks never fall as the night goes on, and no command turns the night back.
 - At dawn the red clock has counted from 960 to 1,040 thousandths of a second. That there was a sprite
   to count is checked at run time.
@@ -61,8 +65,8 @@ that much later. The painting that remains is the one that a pipe prints.
 - That the pictures are true to the plan: the cloud glows under each opening sprite, every stain is
   drawn, and none fades from sight.
 - That nothing strobes in 24-bit color: no spot flashes twice within two seconds.
-- That the text sent to a terminal is true to the cells and spots, and so keeps their limits in real
-  time, and that it ends in the painting that a pipe prints.
+- That the text sent to a terminal is true to the cells and spots, a frame at a time, and so keeps their
+  limits, and that it ends in the painting that a pipe prints.
 - That the red clock stands still between sprites, that a seed repeats its night, and that other seeds
   differ.
 - That with 256 colors the cloud is mostly blue or violet and shows its glow, and that the sprites are
