@@ -1,6 +1,5 @@
 // Watches the text that's sent to a terminal, and fails the test if it flickers or a stain
 // vanishes. It shares no code with the program, so it sees just what a person would.
-import arrays
 import ./picture { Color, Picture }
 
 const frames_per_second = 20
@@ -24,14 +23,18 @@ fn differ_by(from: Color, to: Color, levels: Int) -> Bool {
 
 fn is_jump(from: Color, to: Color) -> Bool { differ_by(from, to, 20) }
 
+fn cube_level(step: Int) -> Int {
+  if step == 0 { 0 } else { 55 + 40 * step }
+}
+
 fn read_color(numbers: [Int]) -> Color {
   levels = match numbers {
     [2, red, green, blue] => [red, green, blue]
-    [5, index] if index >= 232 => [10 * index - 2312; 3]
-    [5, index] if index >= 16 => arrays.map([36, 6, 1], place => {
-      step = (index - 16) / place % 6
-      if step == 0 { 0 } else { 55 + 40 * step }
-    })
+    [5, index] if index >= 232 => [8 + 10 * (index - 232); 3]
+    [5, index] if index >= 16 => {
+      place = index - 16
+      [cube_level(place / 36), cube_level(place / 6 % 6), cube_level(place % 6)]
+    }
     else => panic("this color isn't the same on every terminal")
   }
 
