@@ -18,6 +18,23 @@ test "the finished painting is captioned with its seed and both clocks" with sce
   })
 }
 
+const night_7_full: [u8] = embed "golden/night-7-full.txt"
+const night_7_plain: [u8] = embed "golden/night-7-plain.txt"
+const night_12_first_sprite: [u8] = embed "golden/night-12-first-sprite.txt"
+
+test "a seed paints the night that it has always painted" with scenarios {
+  (arguments, input, expected) = each(
+    ("--seed 7 --color full", "", night_7_full),
+    ("--seed 7 --color plain", "", night_7_plain),
+    ("--seed 12 --color plain", "next\nquit\n", night_12_first_sprite),
+  )
+
+  with_tool(() => {
+    expect run_command("{arguments} --columns 40 --rows 12", input: input)
+      == CommandResult { stdout: expected.utf8_lossy() }
+  })
+}
+
 test "the size and the colors can be chosen" with scenarios {
   with_tool(() => {
     lines = run_command("--seed -3 --columns 40 --rows 12 --color full").stdout.lines()
@@ -27,7 +44,8 @@ test "the size and the colors can be chosen" with scenarios {
 }
 
 test "an option that's out of range is refused" with scenarios {
-  arguments = each("--columns 39", "--columns 501", "--rows 11", "--rows 151", "--seed red")
+  arguments =
+    each("--columns 39", "--columns 501", "--rows 11", "--rows 151", "--seed red", "--color 256")
   with_tool(() => {
     result = run_command(arguments)
     expect result.exit_code == 2 and result.stdout == "" and result.stderr != ""

@@ -7,6 +7,11 @@ test "a seed always paints the same night, and the next seed a different one" {
   expect Night(seed, usual).paper.rows != Night(seed + 1, usual).paper.rows
 }
 
+test "seeds that differ in any one bit paint different nights" (seed: Int, choice: u8) {
+  other = if choice % 64 == 63 { seed ^ Int.min_value() } else { seed ^ (1 << (choice % 64)) }
+  expect Night(seed, smallest).paper.rows != Night(other, smallest).paper.rows
+}
+
 test "each sprite's stain starts directly above its stroke" {
   night = Night(each(0..10), each(usual, smallest))
   for index, each in night.sprites {

@@ -1,0 +1,14 @@
+⢀⣸⣸⣸⢀                .
+⣿⣿⣿⣿⣿                   .
+⢻⠛⡟⢻⠛⠁
+⢸ ⢸⢸
+⢹ ⡜⠘⡄
+⢸.⡇ ⢱
+ ⠻
+ ⠈
+  .:...........:::::...
+    .:----:::--:....
+:...:--::-:::---:::::--:.
+     ..................
+ 0h 21m of night          0.146s of red 
+
