@@ -1,20 +1,11 @@
 // These tests look at the lines that show a night in 256 colors, as a pipe prints them.
-import ./night { Canvas }
 import ./picture { Color }
+import ./samples { SmallCanvas, scene_of }
 import ./scene { Scene }
 import ./storm { Tick, dawn }
 import ./viewer { Seen, brightness }
 
-// Larger pictures take too long, and only have more of the same colors.
-data SmallCanvas { columns: Int, rows: Int } where 40 <= columns <= 100, 12 <= rows <= 30
-
-fn scene_of(seed: Int, size: SmallCanvas) -> Scene {
-  Scene(seed, Canvas { columns: size.columns, rows: size.rows })
-}
-
-fn lines_at(scene: Scene, tick: Tick) -> List<Text> {
-  round(scene.picture(tick)).map(row => picture.line(row, :basic))
-}
+fn lines_at(scene: Scene, tick: Tick) -> List<Text> { samples.printed(scene.picture(tick), :basic) }
 
 fn cells_at(scene: Scene, tick: Tick) -> List<List<Seen>> {
   lines_at(scene, tick).map(line => viewer.read_line(line))
@@ -54,7 +45,7 @@ test "a stroke glows in the cloud, and its sprite is crimson and then violet" (
   sprite = scene.night.sprites[choice % scene.night.sprites.size]
   (column, row) = (sprite.form.heart.x / 2, sprite.form.heart.y / 4)
 
-  // A stroke in a gap of the cloud glows less, so it's measured against the 24-bit night.
+  // Rounding keeps most of the glow. cloud.tests says how bright it is at the least.
   before = scene.picture(sprite.stroke.tick)
   glowing = scene.picture(sprite.stroke.tick + 20)
   expect 3 * glow(round(before), round(glowing), column) >= 2 * glow(before, glowing, column)

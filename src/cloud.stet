@@ -1,6 +1,6 @@
 // The thunderhead, and the light of the strokes inside it. Places are given by `x`, in dots, and
 // `down`, which is 0 at the top of the cloud's band of the picture and 1 at the bottom.
-import ./night { Night }
+import ./night { Night, answer_ticks, breath_ticks }
 import ./storm { Stroke, Tick }
 import ./tint { Tint, hex, noise, ramp }
 
@@ -12,7 +12,15 @@ const lightning = hex(0xdcd4ff)
 const swell_ticks = 20.0
 const fade_ticks = 75.0
 
+const gather_ticks = 40.0
+const disperse_ticks = 80.0
+const knot_density = 0.7
+
 type Glow { x: F64, strength: F64 }
+
+// The billows can leave a gap anywhere. So a knot of cloud gathers where each stroke will come, and
+// stays until its sprite has closed. It only shows where the cloud is otherwise thin.
+type Knot { x: F64, gathered: F64 }
 
 // The cloud at one tick.
 pub type Cloud {
@@ -21,6 +29,7 @@ pub type Cloud {
   pattern: F64,     // where in the noise its billows come from
   churn: F64,
   glows: List<Glow>,
+  knots: List<Knot>,
 }
 
 pub fn Cloud.new(night: Night, tick: Tick) -> Cloud {
@@ -31,6 +40,7 @@ pub fn Cloud.new(night: Night, tick: Tick) -> Cloud {
     pattern: F64(night.seed.floor_mod(251)) * 3.7,
     churn: F64(tick) / 900.0,
     glows: night.strokes.filter_map(stroke => glow(stroke, tick)),
+    knots: night.strokes.filter_map(stroke => knot(stroke, tick)),
   }
 }
 
@@ -38,6 +48,20 @@ fn glow(stroke: Stroke, tick: Tick) -> Glow? {
   age = F64(tick - stroke.tick)
   strength = ramp(0.0, swell_ticks, age) - ramp(swell_ticks, swell_ticks + fade_ticks, age)
   if strength > 0.0 { Glow { x: F64(stroke.x), strength } } else { none }
+}
+
+fn knot(stroke: Stroke, tick: Tick) -> Knot? {
+  age = F64(tick - stroke.tick)
+  closes = F64(answer_ticks + breath_ticks)
+  gathered = ramp(-gather_ticks, 0.0, age) - ramp(closes, closes + disperse_ticks, age)
+  if gathered > 0.0 { Knot { x: F64(stroke.x), gathered } } else { none }
+}
+
+// A knot lies in the cloud's low bank, and is thickest for a cell or so around its stroke.
+fn Knot.density(self, x: F64, down: F64, half_width: F64) -> F64 {
+  across = 1.0 - ramp(2.0, 3.0 + 0.25 * half_width.abs(), (x - @x).abs())
+  height = ramp(0.35, 0.52, down) - ramp(0.76, 0.9, down)
+  knot_density * @gathered * across * height
 }
 
 // 1 in the middle of an oval, 0 on its edge, and negative outside.
@@ -56,7 +80,8 @@ pub fn Cloud.paint(self, sky: Tint, x: F64, down: F64, daylight: F64) -> (Tint, 
   along = (x - @middle) / @half_width
   billow = 0.65 * noise(@pattern + along * 6.0, down * 4.0 + @churn)
     + 0.35 * noise(@pattern + along * 15.0, down * 9.0 - @churn)
-  density = ramp(-0.1, 0.3, outline(along, down) + 0.7 * (billow - 0.5)) * ramp(0.0, 0.1, down)
+  var density = ramp(-0.1, 0.3, outline(along, down) + 0.7 * (billow - 0.5)) * ramp(0.0, 0.1, down)
+  for each in @knots { density = max(density, each.density(x, down, @half_width)) }
 
   lit = (1.1 * billow + 0.3 - 0.8 * down).clamp(0.0, 1.0)
   body = shadow.mix(indigo.mix(sunlit, 0.6 * daylight), lit)

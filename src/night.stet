@@ -5,7 +5,7 @@ import ./paper { Paper, Spot }
 import ./sprite { Drop, Form }
 import ./storm { Storm, Stroke, Tick, stroke_count }
 
-const answer_ticks = 14        // from a stroke to the opening of its sprite
+pub const answer_ticks = 14    // from a stroke to the opening of its sprite
 pub const breath_ticks = 100   // how long a sprite stays open
 const sites_tried = 40         // for each stroke
 const fewest_tendril_dots = 7  // with less, it would be a blot and not a sprite
