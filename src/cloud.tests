@@ -17,9 +17,9 @@ fn colors(cells: Picture, palette: Palette) -> List<Color> {
   })
 }
 
-// How much ink each cell has without color.
+// How much ink each cell has without color, where a blank line is a space.
 fn inks(cells: Picture) -> List<Int> {
-  printed(cells, :plain).map(line => if line == "" { 0 } else { " .:-=+*#".find(line[0]) else 0 })
+  printed(cells, :plain).map(line => brightness(viewer.read_line(line.pad_end(1))[0].front))
 }
 
 fn greatest_gain(before: [Int], after: [Int]) -> Int {
@@ -39,7 +39,7 @@ fn expect_glowing_cloud_below_sprites(scene: Scene) {
       expect colors(cells, :full).any(color => color.blue > color.red and color.blue >= 60)
     }
 
-    expect greatest_gain(inks(striking), inks(opening)) >= 1
+    expect greatest_gain(inks(striking), inks(opening)) > 0
     for palette in [Palette.full, :basic] {
       before = colors(striking, palette).map(brightness)
       expect greatest_gain(before, colors(opening, palette).map(brightness)) >= 5000

@@ -3,6 +3,7 @@
 import ./basic
 import ./fade { Pace }
 import ./picture { Palette, Picture }
+import ./plain { Sketch }
 import ./steady { Steady }
 
 pub const rows_below_picture = 3  // the margin, the line being typed, and room to press Enter
@@ -15,23 +16,35 @@ const repaint_every = 20  // frames, to mend whatever else has written on the te
 // A terminal's size.
 pub data Window { columns: Int, rows: Int } where columns >= 1, rows >= 1
 
+// The coarser palettes would flicker, so each prints a steadier picture in place of the exact one.
+type Medium = full | basic(Steady) | plain(Sketch)
+
 pub type Display {
-  palette: Palette,
   pub readonly shown: Picture,
-  steady: Steady?,  // with 256 colors, what's printed in place of `shown`
+  medium: Medium,
   window: Window,
   lines: List<Text> = [],  // what's on the terminal now
   frames: Int = 0,
 }
 
 pub fn Display.new(take first: Picture, palette: Palette, window: Window) -> Display {
-  steady: Steady? = if palette is :basic { Steady(basic.round(first)) } else { none }
-  Display { palette, shown: first, steady, window }
+  medium: Medium = match palette {
+    :full => :full
+    :basic => :basic(Steady(basic.round(first)))
+    :plain => :plain(Sketch(first))
+  }
+
+  Display { shown: first, medium, window }
 }
 
 // Says whether the terminal shows this picture, just as a pipe would print it.
 pub fn Display.has_reached(self, target: Picture) -> Bool {
-  @shown == target and (@steady is not some(rounded) or rounded.shown() == basic.round(target))
+  if @shown != target { return false }
+  match @medium {
+    :full => true
+    :basic(steady) => steady.shown() == basic.round(target)
+    :plain(sketch) => sketch.shown() == target.map(row => row.map(cell => cell.glyph()))
+  }
 }
 
 fn go_to_row(row: Int) -> Text { "\u{1b}[{row + 1}H" }
@@ -57,7 +70,12 @@ pub fn Display.frame(edit self, target: Picture, pace: Pace, margin: Str, window
   }
 
   @shown = fade.step(@shown, target, pace)
-  if edit @steady is some(rounded) { rounded.follow(basic.round(@shown)) }
+  match edit @medium {
+    :full => {}
+    :basic(steady) => steady.follow(basic.round(@shown))
+    :plain(sketch) => sketch.follow(@shown)
+  }
+
   is_resized = window != @window
   @window = window
   if is_resized or @frames % repaint_every == 0 { @lines.clear() }
@@ -70,13 +88,14 @@ pub fn Display.frame(edit self, target: Picture, pace: Pace, margin: Str, window
 }
 
 fn Display.visible_lines(self, margin: Str) -> List<Text> {
-  printed = if @steady is some(rounded) { rounded.shown() } else { @shown }
-  var lines = printed[..@visible_rows()].map(row => {
-    cells = row.first_items(@window.columns)
-
-    // A plain line has no trailing spaces of its own to cover the one before it.
-    picture.line(cells, @palette).pad_end(cells.size)
-  })
+  (rows, columns) = (@visible_rows(), @window.columns)
+  var lines = match @medium {
+    :full => @shown[..rows].map(row => picture.line(row.first_items(columns), :full))
+    :basic(steady) =>
+      steady.shown()[..rows].map(row => picture.line(row.first_items(columns), :basic))
+    :plain(sketch) =>
+      sketch.shown()[..rows].map(row => picture.plain_line(row.first_items(columns)))
+  }
 
   lines.push(margin.first_bytes(@window.columns))
   lines

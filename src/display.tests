@@ -66,6 +66,16 @@ test "with 256 colors, the dots of night 7's first sprite stay once they've appe
   expect stained.size > 50
 }
 
+test "without color, night 7 plays until dawn with no flicker, and no stain vanishes" {
+  set_time_limit(120s)
+  scene = Scene(7, Canvas { columns: 80, rows: 21 })
+  window = Window { columns: 80, rows: 24 }
+  var display = Display(scene.picture(0), :plain, window), watching = Viewer(21)
+  for tick in 0..=dawn {
+    watching.see(display.frame(scene.picture(tick), 20, "", window))
+  }
+}
+
 // The colors of one cell, and how many frames they're asked for.
 data Wish { front: Color, back: Color, frames: WishFrames }
 type WishFrames = Int where 1 <= it <= 50
@@ -86,4 +96,24 @@ test "with 256 colors nothing flickers and no stain vanishes, whatever pictures 
   for _ in 0..255.ceil_div(pace) + 5 * 20 { watching.see(display.frame(last, pace, "", roomy)) }
   expect display.has_reached(last)
   expect watching.lines == [picture.line(basic.round(last)[0], :basic)]
+}
+
+test "without color nothing flickers and no stain vanishes, whatever tones are asked for" (
+  first: Cell,
+  wishes: List<(u8, WishFrames)>,
+  last_tone: u8,
+  pace: Pace,
+) {
+  var display = Display([[first]], :plain, roomy), watching = Viewer(1)
+  for (tone, frames) in wishes {
+    for _ in 0..frames {
+      watching.see(display.frame([[Cell { ..first, tone }]], pace, "", roomy))
+    }
+  }
+
+  // A stain keeps its dots, so it can only arrive at a picture that has them all, as dawn's does.
+  last: Picture = [[Cell { ..first, tone: if first.shape is :dots(_) { 255 } else { last_tone } }]]
+  for _ in 0..255.ceil_div(pace) + 30 { watching.see(display.frame(last, pace, "", roomy)) }
+  expect display.has_reached(last)
+  expect watching.lines == [picture.line(last[0], :plain).pad_end(1)]
 }

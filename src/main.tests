@@ -199,7 +199,9 @@ fn watch_closely(arguments: Str, script: [(Int, Text)]) {
 
   for _ in 0..7 * 20 { look(process, edit watching, edit seen) }
   expect process.exit_code() == 0
-  expect watching.lines == piped[..rows]
+
+  // Without color, a pipe's lines have no trailing spaces.
+  expect watching.lines.map(line => Text(line.trim_end())) == piped[..rows]
 }
 
 fn look(process: HostProcess, edit watching: Viewer, edit seen: Int) {
@@ -209,10 +211,10 @@ fn look(process: HostProcess, edit watching: Viewer, edit seen: Int) {
   _ = tasks.sleep(50ms)
 }
 
-test "with 256 colors, a skip to dawn while the first sprite is open doesn't flicker"
-    with scenarios {
+test "in any colors, a skip to dawn while the first sprite is open doesn't flicker" with scenarios {
   frames = each(90, 130)
-  with_tool(() => watch_closely("--seed 7 --color basic", [(frames, "dawn")]))
+  color = each(Palette.all)
+  with_tool(() => watch_closely("--seed 7 --color {color.name}", [(frames, "dawn")]))
 }
 
 // A few lines to type, and the frames to wait before each. Small pictures keep the test quick.
@@ -227,16 +229,15 @@ test "in any colors, no seed, size or command makes the night flicker or a stain
   extra_rows: Extra,
   script: Script,
   last_wait: Wait,
-  has_full_color: Bool,
+  color: Palette,
 ) with scenarios {
   set_time_limit(240s)
   size = "--columns {40 + extra_columns} --rows {12 + extra_rows}"
-  color = if has_full_color { "full" } else { "basic" }
   var lines =
     script.map(((wait, typed)) => (Int(wait), Text(if typed is :next { "next" } else { "" })))
   lines.push((last_wait, "dawn"))
 
   // Nothing much happens in the first three seconds.
   lines[0].0 += 60
-  with_tool(() => watch_closely("--seed {seed} {size} --color {color}", lines))
+  with_tool(() => watch_closely("--seed {seed} {size} --color {color.name}", lines))
 }

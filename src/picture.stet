@@ -43,16 +43,38 @@ fn Cell.colored_char(self) -> Char {
   }
 }
 
-fn Cell.plain_char(self) -> Char {
+// How many of a cell's dots may show, or which of the shades it has.
+pub type Ink = Int where 0 <= it <= 8
+
+// A cell as it shows without color.
+pub data Glyph { shape: Shape, ink: Ink }
+
+pub fn Cell.glyph(self) -> Glyph {
+  ink = match @shape {
+    :dots(_) => (Int(@tone) + 1) / 32
+    :star => Int(@tone) / 128
+    :halves => Int(@tone) / 32
+  }
+
+  Glyph { shape: @shape, ink }
+}
+
+fn Glyph.char(self) -> Char {
   match @shape {
     :dots(bits) => {
       var shown: u8 = 0
-      for bit in dot_bits[..(Int(@tone) + 1) / 32] { shown |= bits & bit }
+      for bit in dot_bits[..@ink] { shown |= bits & bit }
       braille(shown)
     }
-    :star => if @tone >= 128 { '.' } else { ' ' }
-    :halves => Char(shades[@tone / 32])
+    :star | :halves => Char(shades[@ink])
   }
+}
+
+// Returns one row as text, with a character for every cell.
+pub fn plain_line(glyphs: [Glyph]) -> Text {
+  var text = ""
+  for glyph in glyphs { text.push_char(glyph.char()) }
+  text
 }
 
 const cube_levels = [0, 95, 135, 175, 215, 255]
@@ -94,13 +116,11 @@ fn Color.code(self, palette: Palette) -> Text {
 
 // Returns one row as text, with no line ending. It leaves the terminal's colors as they were.
 pub fn line(cells: [Cell], palette: Palette) -> Text {
-  var text = ""
   if palette is :plain {
-    for cell in cells { text.push_char(cell.plain_char()) }
-    return text.trim_end()
+    return plain_line(cells.map(cell => cell.glyph())).trim_end()
   }
 
-  var front: Color? = none, back: Color? = none
+  var text = "", front: Color? = none, back: Color? = none
   for cell in cells {
     char = cell.colored_char()
     if back != cell.back {

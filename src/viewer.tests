@@ -41,8 +41,23 @@ fn read_color(numbers: [Int]) -> Color {
   Color { red: u8(levels[0]), green: u8(levels[1]), blue: u8(levels[2]) }
 }
 
+const black = Color { red: 0, green: 0, blue: 0 }
+
+fn dots_of(char: Char) -> Int {
+  if char is '⠁'..='⣿' { Int(char) - 0x2800 } else { 0 }
+}
+
+// Without color, a character is as bright as it has ink, and any change of ink counts as a jump.
+fn read_plain(char: Char) -> Seen {
+  ink = " .:-=+*#".char_list().find(char) else Int(u8(dots_of(char)).count_ones())
+  level = u8(30 * ink)
+  Seen { char, front: Color { red: level, green: level, blue: level }, back: black }
+}
+
+fn is_plain(line: Str) -> Bool { not line.contains("\u{1b}") }
+
 pub fn read_line(line: Str) -> List<Seen> {
-  black = Color { red: 0, green: 0, blue: 0 }
+  if is_plain(line) { return line.char_list().map(read_plain) }
   var cells = List<Seen>(), front = black, back = black
   for piece in line.split_text("\u{1b}[") {
     (code, some(text)) = piece.cut('m') else continue
@@ -135,9 +150,12 @@ pub fn Viewer.see(edit self, sent: Str) {
 fn Viewer.see_line(edit self, row: Int, line: Str) {
   cells = read_line(line)
   for column, before in read_line(@lines[row]) {
-    if before.has_dots() {
-      expect cells[column].has_dots() and cells[column].char == before.char
-    }
+    if not before.has_dots() { continue }
+    expect cells[column].has_dots()
+
+    // Without color, a cell's dots come one by one.
+    (had, has) = (dots_of(before.char), dots_of(cells[column].char))
+    expect if is_plain(line) { (has & had) == had } else { has == had }
   }
 
   if @lines[row] == "" {
