@@ -51,6 +51,19 @@ pub proof fn clocks_run_forward(clocks: Clocks, night: Night, earlier: Tick, lat
   claim clocks.exact_red_ms(night, earlier) <= clocks.exact_red_ms(night, later)
 }
 
+// The red clock runs only while a sprite is open.
+pub proof fn red_clock_waits(clocks: Clocks, night: Night, tick: Tick, next: Tick) {
+  require next == tick + 1
+  require every sprite in night.sprites { not sprite.is_open(tick) }
+  claim clocks.exact_red_ms(night, next) == clocks.exact_red_ms(night, tick)
+}
+
+// Both clocks start from nothing, and the night lasts 7 to 10 hours.
+pub proof fn clocks_span_the_night(clocks: Clocks, night: Night) {
+  claim clocks.minutes_at(0) == 0 and clocks.exact_red_ms(night, 0) == 0
+  claim 7 * 60 <= clocks.minutes_at(dawn) <= 10 * 60
+}
+
 pub fn Clocks.night_text(self, tick: Tick) -> Text {
   minutes = @minutes_at(tick)
   "{minutes / 60}h {(minutes % 60).zero_pad(2)}m of night"

@@ -23,3 +23,22 @@ test "the red clock runs for every sprite, and stands still between them" {
 
   expect clocks.red_ms_at(plan, dawn) == counted
 }
+
+// All the digits in a clock's text, as one number.
+fn reading(text: Str) -> Int {
+  text.bytes.filter(byte => byte.is_digit()).to_int() else panic("a clock has digits")
+}
+
+test "the clocks' text never goes back, and the red's only moves while a sprite is open" (
+  seed: Int,
+) {
+  plan = Night(seed, canvas)
+  clocks = Clocks(seed)
+  for tick in 0..dawn {
+    expect reading(clocks.night_text(tick + 1)) >= reading(clocks.night_text(tick))
+    gain = reading(clocks.red_text(plan, tick + 1)) - reading(clocks.red_text(plan, tick))
+    expect if plan.sprites.any(sprite => sprite.is_open(tick)) { gain >= 0 } else { gain == 0 }
+  }
+
+  expect 960 <= reading(clocks.red_text(plan, dawn)) <= 1040
+}
