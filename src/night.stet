@@ -45,6 +45,8 @@ pub type Night {
   claim every each in @sprites {
     @strokes.has(each.stroke) and each.form.heart.x == each.stroke.x
   }
+  // Every stain is one of those sprites'.
+  claim @paper.has_only_sprites_below(@sprites.size)
   // No sprite is still open at dawn.
   claim every each in @sprites { each.stroke.tick + answer_ticks + breath_ticks <= storm.dawn }
 
@@ -71,9 +73,38 @@ fn Night.add_stroke(edit self, turn: Int, edit rng: Rng) {
   is_answered = turn == 0 or rng.chance(0.9)
   if not is_answered or site.tendril_dots() < fewest_tendril_dots { return }
 
+  lay_down(edit @paper, site.drops, proof_only(@sprites.size))
   @sprites.push(Sprite { stroke: site.stroke, form: site.form, dot_count: site.drops.size })
-  for drop in site.drops {
-    if not @paper.soak(drop.spot, drop.stain) { panic("a sprite grew where it had no room") }
+}
+
+// Soaks a new sprite into the paper.
+fn lay_down(edit paper: Paper, drops: [Drop], newest: ProofOnly<Int>) {
+  proved require newest >= 0 and paper.has_only_sprites_below(newest)
+  proved require sprite.have_room(drops, paper, newest)
+  claim paper.width == old paper.width and paper.height == old paper.height
+  claim paper.has_only_sprites_below(newest + 1)
+
+  // The paper takes every drop, and keeps every stain that it had.
+  claim every drop in drops { identical(paper.stain_at(drop.spot), some(drop.stain)) }
+  claim every y in 0..paper.height, x in 0..paper.width {
+    if (old paper).rows[y][x] is not none { identical(paper.rows[y][x], (old paper).rows[y][x]) }
+  }
+
+  for at, drop in drops {
+    invariant paper.width == old paper.width and paper.height == old paper.height
+    invariant every done in 0..at {
+      identical(paper.stain_at(drops[done].spot), some(drops[done].stain))
+    }
+
+    invariant every left in at..drops.size { paper.stain_at(drops[left].spot) is none }
+    invariant every y in 0..paper.height, x in 0..paper.width {
+      identical(paper.rows[y][x], (old paper).rows[y][x])
+        or ((old paper).rows[y][x] is none
+          and paper.rows[y][x] is some(stain)
+          and stain.sprite == newest)
+    }
+
+    _ = paper.soak(drop.spot, drop.stain)
   }
 }
 
@@ -81,6 +112,7 @@ fn Night.add_stroke(edit self, turn: Int, edit rng: Rng) {
 fn Night.best_site(self, turn: Int, tick: Tick, edit rng: Rng) -> Site {
   claim result.stroke.tick == tick
   claim @storm.holds(result.stroke) and result.form.heart.x == result.stroke.x
+  claim sprite.have_room(result.drops, @paper, @sprites.size)
 
   // Large sprites come early, and smaller ones fill in between them.
   lateness = F64(turn) / F64(stroke_count)
@@ -101,6 +133,7 @@ fn Night.best_site(self, turn: Int, tick: Tick, edit rng: Rng) -> Site {
 fn Night.try_site(self, tick: Tick, scale: F64, altitude: F64, edit rng: Rng) -> Site {
   claim result.stroke.tick == tick
   claim @storm.holds(result.stroke) and result.form.heart.x == result.stroke.x
+  claim sprite.have_room(result.drops, @paper, @sprites.size)
 
   stroke = @storm.strike(tick, edit rng)
   height = F64(@paper.height)

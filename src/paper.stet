@@ -35,6 +35,12 @@ spec fn are_compatible(first: Stain?, second: Stain?) -> Bool {
   if first is some(a) and second is some(b) { a.sprite == b.sprite } else { true }
 }
 
+pub spec fn Paper.has_only_sprites_below(self, count: Int) -> Bool {
+  every y in 0..@height, x in 0..@width {
+    if @rows[y][x] is some(stain) { 0 <= stain.sprite < count }
+  }
+}
+
 pub fn Paper.new(width: Extent, height: Extent) -> Paper {
   claim result.width == width and result.height == height
   claim every row in result.rows {

@@ -24,20 +24,33 @@ type Tip {
   end_y: Int,
 }
 
-type Growth { sprite: Int, form: Form, drops: Map<Spot, Stain> = Map() }
+type Growth { paper: read Paper, sprite: Int, form: Form, drops: Map<Spot, Stain> = Map() }
+  claim every spot, stain in @drops { stain.sprite == @sprite and @paper.is_open(spot, @sprite) }
+
+// The drops are all one sprite's, each has a dot to itself, and the paper has room for them all.
+pub spec fn have_room(drops: [Drop], paper: Paper, sprite: Int) -> Bool {
+  (every drop in drops {
+    drop.stain.sprite == sprite and paper.is_open(drop.spot, sprite)
+  })
+    and every later in 0..drops.size, earlier in 0..later {
+      drops[earlier].spot != drops[later].spot
+    }
+}
 
 // Returns the sprite's dots, beginning with its heart, or nothing if the heart's place is taken.
 pub fn grow(paper: Paper, sprite: Int, form: Form, edit rng: Rng) -> List<Drop> {
-  var growth = Growth { sprite, form }
-  growth.open_bell(paper)
-  growth.raise_wisps(paper, edit rng)
+  claim have_room(result, paper, sprite)
+
+  var growth = Growth { paper, sprite, form }
+  growth.open_bell()
+  growth.raise_wisps(edit rng)
   var tips = growth.first_tips(edit rng)
-  while tips.pop() is some(tip) { tips.append(growth.run_tendril(paper, tip, edit rng)) }
+  while tips.pop() is some(tip) { tips.append(growth.run_tendril(tip, edit rng)) }
   growth.drops.map((spot, stain) => Drop { spot, stain })
 }
 
-fn Growth.can_enter(self, paper: Paper, spot: Spot) -> Bool {
-  not @drops.has(spot) and paper.is_open(spot, @sprite)
+fn Growth.can_enter(self, spot: Spot) -> Bool {
+  not @drops.has(spot) and @paper.is_open(spot, @sprite)
 }
 
 // How far out in the bell a spot is: 0 at the heart, and 1 on the rim.
@@ -51,11 +64,11 @@ fn Form.bell_distance(self, spot: Spot) -> F64 {
 }
 
 // Floods outward from the heart, so the bell presses against an older stain and never jumps it.
-fn Growth.open_bell(edit self, paper: Paper) {
+fn Growth.open_bell(edit self) {
   var frontier: List<Spot> = [@form.heart]
   while frontier.pop() is some(spot) {
     distance = @form.bell_distance(spot)
-    if distance > 1.0 or not @can_enter(paper, spot) { continue }
+    if distance > 1.0 or not @can_enter(spot) { continue }
     delay = (distance * F64(opening_ticks)).to_int_clamped(0, opening_ticks)
     @drops[spot] = Stain { sprite: @sprite, delay, depth: 0.0 }
     for (dx, dy) in [(1, 0), (-1, 0), (0, 1), (0, -1)] {
@@ -65,14 +78,14 @@ fn Growth.open_bell(edit self, paper: Paper) {
 }
 
 // Frays the top of the bell into short streaks, as a real sprite's is.
-fn Growth.raise_wisps(edit self, paper: Paper, edit rng: Rng) {
+fn Growth.raise_wisps(edit self, edit rng: Rng) {
   reach = @form.radius.to_int_clamped()
   for offset in -reach..=reach by 2 {
     var spot = Spot { ..@form.heart, x: @form.heart.x + offset }
     if not @drops.has(spot) { continue }
     while @drops.has(spot) { spot.y -= 1 }
     for _ in 0..(0.7 * @form.rise * rng.float()).round().to_int_clamped() {
-      if not @can_enter(paper, spot) { break }
+      if not @can_enter(spot) { break }
       @drops[spot] = Stain { sprite: @sprite, delay: opening_ticks, depth: 0.0 }
       spot.y -= 1
     }
@@ -99,13 +112,13 @@ fn Growth.first_tips(self, edit rng: Rng) -> List<Tip> {
 }
 
 // Runs one tendril to its end, and returns the forks that branched from it.
-fn Growth.run_tendril(edit self, paper: Paper, start: Tip, edit rng: Rng) -> List<Tip> {
+fn Growth.run_tendril(edit self, start: Tip, edit rng: Rng) -> List<Tip> {
   var tip = start, forks = List<Tip>()
   while tip.spot.y < tip.end_y {
-    tip.lean = 0.85 * tip.lean + 0.3 * (rng.float() - 0.5) + @swerve(paper, tip.spot)
+    tip.lean = 0.85 * tip.lean + 0.3 * (rng.float() - 0.5) + @swerve(tip.spot)
     tip.carry += tip.lean
     wanted = tip.carry.round().to_int_clamped(-1, 1)
-    next = @step_down(paper, tip.spot, wanted) else break
+    next = @step_down(tip.spot, wanted) else break
     tip.carry = (tip.carry - F64(next.x - tip.spot.x)).clamp(-0.5, 0.5)
     tip.spot = next
 
@@ -122,9 +135,9 @@ fn Growth.run_tendril(edit self, paper: Paper, start: Tip, edit rng: Rng) -> Lis
 }
 
 // Feels a little way ahead, and returns a lean toward the nearer way around whatever is there.
-fn Growth.swerve(self, paper: Paper, spot: Spot) -> F64 {
+fn Growth.swerve(self, spot: Spot) -> F64 {
   for offset in [0, 1, -1, 2, -2, 3, -3, 4, -4, 5, -5] {
-    if paper.is_open(Spot { x: spot.x + offset, y: spot.y + 4 }, @sprite) {
+    if @paper.is_open(Spot { x: spot.x + offset, y: spot.y + 4 }, @sprite) {
       return 0.4 * F64(offset.sign())
     }
   }
@@ -134,11 +147,11 @@ fn Growth.swerve(self, paper: Paper, spot: Spot) -> F64 {
 
 // Picks the free dot below that's nearest to the wanted one. A tendril ends where it would merge
 // with another, which keeps them from clotting.
-fn Growth.step_down(self, paper: Paper, spot: Spot, wanted: Int) -> Spot? {
+fn Growth.step_down(self, spot: Spot, wanted: Int) -> Spot? {
   for offset in [wanted, 0, 1, -1] {
     below = Spot { x: spot.x + offset, y: spot.y + 1 }
     if @drops.has(below) { return none }
-    if paper.is_open(below, @sprite) { return below }
+    if @paper.is_open(below, @sprite) { return below }
   }
 
   none
