@@ -25,13 +25,16 @@ fn exposure(sprites: [Sprite], tick: Tick) -> Int {
 }
 
 fn Clocks.red_ms_at(self, night: Night, tick: Tick) -> Int {
+  proved require night.sprites.size >= 1
   claim result == @exact_red_ms(night, tick)
 
   // By dawn, the red has lasted about a second.
   claim if tick == dawn { 960 <= result <= 1040 }
 
   whole = exposure(night.sprites, dawn)
-  if whole <= 0 { panic("a night's first sprite always has room") }
+
+  // The first sprite has been red, so there's always something to divide by.
+  prove whole > 0
   @red_ms * exposure(night.sprites, tick) / whole
 }
 
@@ -70,6 +73,8 @@ pub fn Clocks.night_text(self, tick: Tick) -> Text {
 }
 
 pub fn Clocks.red_text(self, night: Night, tick: Tick) -> Text {
+  proved require night.sprites.size >= 1
+
   ms = @red_ms_at(night, tick)
   "{ms / 1000}.{(ms % 1000).zero_pad(3)}s of red"
 }

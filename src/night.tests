@@ -1,3 +1,5 @@
+import ./samples { SmallCanvas }
+
 const usual = Canvas { columns: 80, rows: 22 }
 const smallest = Canvas { columns: 40, rows: 12 }
 
@@ -43,4 +45,17 @@ test "a sky of any shape gets its sprites" (seed: Int, canvas: Canvas) {
   expect night.sprites.size >= 4
   expect night.sprites.sum(sprite => sprite.dot_count)
     == night.paper.rows.sum(row => row.count(dot => dot is not none))
+}
+
+test "the first sprite is never a blot, though it opens without being judged" (
+  seed: Int,
+  size: SmallCanvas,
+) {
+  night = Night(seed, Canvas { columns: size.columns, rows: size.rows })
+  expect night.sprites[0].stroke == night.strokes[0]
+  tendril_dots = night.paper.rows.sum(row => {
+    row.count(dot => dot is some(stain) and stain.sprite == 0 and stain.depth > 0.0)
+  })
+
+  expect tendril_dots >= fewest_tendril_dots
 }

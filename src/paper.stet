@@ -6,7 +6,9 @@
 const channel_width = 2
 const channel_height = 3
 
-pub type Extent = Int where 1 <= it <= 2000
+pub const max_extent = 2000
+
+pub type Extent = Int where 1 <= it <= max_extent
 
 // A dot's place. y grows downward.
 pub data Spot { x: Int, y: Int }

@@ -26,6 +26,7 @@ pub type Scene {
   pub readonly clocks: Clocks,
   patches: List<List<Patch>>,
 }
+  claim @night.sprites.size >= 1
 
 pub fn Scene.new(seed: Int, canvas: Canvas) -> Scene {
   night = Night(seed, canvas)

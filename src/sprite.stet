@@ -1,7 +1,7 @@
 // Grows the shape of one sprite: a bell, with tendrils that feel their way down between the stains
 // that are already on the paper. It only proposes dots, and the paper has the last word.
 import random { Rng }
-import ./paper { Paper, Spot, Stain }
+import ./paper { Extent, Paper, Spot, Stain, max_extent }
 
 pub const opening_ticks = 20  // how long pigment takes to reach the rim of the bell
 pub const running_ticks = 60  // and then the tip of the longest tendril
@@ -10,11 +10,13 @@ pub const running_ticks = 60  // and then the tip of the longest tendril
 pub data Form {
   heart: Spot,  // the middle of the bell's underside, where the sprite opens
   radius: F64,
-  rise: F64,    // the height of the bell
-  length: Int,  // of the longest tendril
-} where radius >= 1.0, rise >= 1.0, length >= 1
+  rise: F64,       // the height of the bell
+  length: Extent,  // of the longest tendril
+} where 1.0 <= radius <= F64(max_extent), rise >= 1.0
 
 pub data Drop { spot: Spot, stain: Stain }
+
+fn is_in_range(spot: Spot) -> Bool { 0 <= spot.x < max_extent and 0 <= spot.y < max_extent }
 
 // The running end of a tendril.
 type Tip {
@@ -23,8 +25,10 @@ type Tip {
   carry: F64 = 0.0,  // sideways movement that hasn't yet added up to a whole dot
   end_y: Int,
 }
+  claim is_in_range(@spot) and @end_y <= 2 * max_extent
 
-type Growth { paper: read Paper, sprite: Int, form: Form, drops: Map<Spot, Stain> = Map() }
+type Growth { paper: read Paper, sprite: Int, form: Form, drops: Map<Spot, Stain> }
+  claim @drops.has(@form.heart)
   claim every spot, stain in @drops { stain.sprite == @sprite and @paper.is_open(spot, @sprite) }
 
 // The drops are all one sprite's, each has a dot to itself, and the paper has room for them all.
@@ -37,11 +41,19 @@ pub spec fn have_room(drops: [Drop], paper: Paper, sprite: Int) -> Bool {
     }
 }
 
+pub spec fn reaches(drops: [Drop], spot: Spot) -> Bool {
+  any drop in drops { drop.spot == spot }
+}
+
 // Returns the sprite's dots, beginning with its heart, or nothing if the heart's place is taken.
 pub fn grow(paper: Paper, sprite: Int, form: Form, edit rng: Rng) -> List<Drop> {
+  claim never panics
   claim have_room(result, paper, sprite)
+  claim if result.size > 0 or paper.is_open(form.heart, sprite) { reaches(result, form.heart) }
 
-  var growth = Growth { paper, sprite, form }
+  if not paper.is_open(form.heart, sprite) { return [] }
+  heart = Stain { sprite, delay: 0, depth: 0.0 }
+  var growth = Growth { paper, sprite, form, drops: Map.of_pairs([(form.heart, heart)]) }
   growth.open_bell()
   growth.raise_wisps(edit rng)
   var tips = growth.first_tips(edit rng)
@@ -63,17 +75,25 @@ fn Form.bell_distance(self, spot: Spot) -> F64 {
   (across * across + height * height).sqrt()
 }
 
+fn neighbors(spot: Spot) -> [Spot; 4] {
+  [
+    Spot { ..spot, x: spot.x + 1 },
+    Spot { ..spot, x: spot.x - 1 },
+    Spot { ..spot, y: spot.y + 1 },
+    Spot { ..spot, y: spot.y - 1 },
+  ]
+}
+
 // Floods outward from the heart, so the bell presses against an older stain and never jumps it.
 fn Growth.open_bell(edit self) {
-  var frontier: List<Spot> = [@form.heart]
+  var frontier = copy neighbors(@form.heart)[..]
   while frontier.pop() is some(spot) {
+    if not @can_enter(spot) { continue }
     distance = @form.bell_distance(spot)
-    if distance > 1.0 or not @can_enter(spot) { continue }
+    if distance > 1.0 { continue }
     delay = (distance * F64(opening_ticks)).to_int_clamped(0, opening_ticks)
     @drops[spot] = Stain { sprite: @sprite, delay, depth: 0.0 }
-    for (dx, dy) in [(1, 0), (-1, 0), (0, 1), (0, -1)] {
-      frontier.push(Spot { x: spot.x + dx, y: spot.y + dy })
-    }
+    frontier.extend(neighbors(spot))
   }
 }
 
@@ -136,6 +156,8 @@ fn Growth.run_tendril(edit self, start: Tip, edit rng: Rng) -> List<Tip> {
 
 // Feels a little way ahead, and returns a lean toward the nearer way around whatever is there.
 fn Growth.swerve(self, spot: Spot) -> F64 {
+  require is_in_range(spot)
+
   for offset in [0, 1, -1, 2, -2, 3, -3, 4, -4, 5, -5] {
     if @paper.is_open(Spot { x: spot.x + offset, y: spot.y + 4 }, @sprite) {
       return 0.4 * F64(offset.sign())
@@ -148,6 +170,9 @@ fn Growth.swerve(self, spot: Spot) -> F64 {
 // Picks the free dot below that's nearest to the wanted one. A tendril ends where it would merge
 // with another, which keeps them from clotting.
 fn Growth.step_down(self, spot: Spot, wanted: Int) -> Spot? {
+  require is_in_range(spot), -1 <= wanted <= 1
+  claim if result is some(next) { next.y == spot.y + 1 and @can_enter(next) }
+
   for offset in [wanted, 0, 1, -1] {
     below = Spot { x: spot.x + offset, y: spot.y + 1 }
     if @drops.has(below) { return none }
