@@ -2,7 +2,7 @@
 import random
 import ./clocks { Clocks }
 import ./cloud { Cloud }
-import ./night { Canvas, Night, Sprite }
+import ./night { Canvas, Night, Sprite, breath_ticks }
 import ./paper { Spot }
 import ./picture { Cell, Picture }
 import ./pigment { Mark }
@@ -57,7 +57,25 @@ fn sky_tint(down: F64, light: F64) -> Tint {
   night_zenith.mix(night_horizon, down * down).mix(morning, light)
 }
 
+// The row that runs through the cloud's low bank.
+spec fn bank_row(canvas: Canvas) -> Int {
+  canvas.sky_rows() + (canvas.rows - canvas.sky_rows()) * 5 / 8
+}
+
+// There's enough cloud in this cell to show even without color.
+spec fn shows_cloud(cell: Cell) -> Bool { cell.shape is :halves and cell.glyph().ink >= 1 }
+
 pub fn Scene.picture(self, tick: Tick) -> Picture {
+  claim result.size == @night.canvas.rows
+  claim every row in result { row.size == @night.canvas.columns }
+
+  // From a sprite's stroke until it closes, there's cloud in the column directly below its heart.
+  claim every sprite in @night.sprites {
+    if sprite.stroke.tick <= tick <= sprite.opens() + breath_ticks {
+      shows_cloud(result[bank_row(@night.canvas)][sprite.form.heart.x / 2])
+    }
+  }
+
   canvas = @night.canvas
   cloud = Cloud(@night, tick)
   open = @night.sprites.filter(sprite => sprite.is_open(tick))
@@ -71,6 +89,9 @@ pub fn Scene.picture(self, tick: Tick) -> Picture {
 }
 
 fn Scene.storm_cell(self, cloud: Cloud, column: Int, row: Int, tick: Tick) -> Cell {
+  claim if row == bank_row(@night.canvas) and cloud.has_full_knot(column) { shows_cloud(result) }
+
+  proof if row == bank_row(@night.canvas) { bank_row_is_in_bank(@night.canvas, row) }
   (upper, upper_shown) = @storm_wash(cloud, column, F64(row) + 0.25, tick)
   (lower, lower_shown) = @storm_wash(cloud, column, F64(row) + 0.75, tick)
   grain = 0.97 + 0.06 * @patches[row][column].grain
@@ -82,13 +103,38 @@ fn Scene.storm_cell(self, cloud: Cloud, column: Int, row: Int, tick: Tick) -> Ce
   }
 }
 
+// 0 at the top of the cloud's band of the picture, and 1 at the bottom.
+fn depth_in_band(canvas: Canvas, row: F64) -> F64 {
+  (row - F64(canvas.sky_rows())) / F64(canvas.rows - canvas.sky_rows())
+}
+
+// Here a knot is at its thickest, and the hills hide next to none of it.
+spec fn is_in_bank(down: F64) -> Bool { 0.52 <= down <= 0.7501 }
+
+proof fn bank_row_is_in_bank(canvas: Canvas, row: Int) {
+  require row == bank_row(canvas)
+  claim is_in_bank(depth_in_band(canvas, F64(row) + 0.25))
+  claim is_in_bank(depth_in_band(canvas, F64(row) + 0.75))
+
+  band = canvas.rows - canvas.sky_rows()
+  above = row - canvas.sky_rows()
+  prove 4 <= band <= 46
+  prove 4 * above + 3 <= 3 * band by { cases band }
+  prove 100 * above + 25 >= 53 * band by { cases band }
+  prove F64(row) + 0.75 - F64(canvas.sky_rows()) <= 0.75001 * F64(band)
+}
+
 // Half a cell of sky, cloud and hills, and how much of the cloud shows there.
 fn Scene.storm_wash(self, cloud: Cloud, column: Int, row: F64, tick: Tick) -> (Tint, F64) {
+  claim if cloud.has_full_knot(column) and is_in_bank(depth_in_band(@night.canvas, row)) {
+    0.13 <= result.1 <= 2.001
+  }
+
   canvas = @night.canvas
   light = daylight(tick)
-  down = (row - F64(canvas.sky_rows())) / F64(canvas.rows - canvas.sky_rows())
+  down = depth_in_band(canvas, row)
   sky = sky_tint(row / F64(canvas.rows), light)
-  (wash, shown) = cloud.paint(sky, 2.0 * F64(column) + 0.5, down, light)
+  (wash, shown) = cloud.paint(sky, column, down, light)
   across = F64(column) / F64(canvas.columns)
   ridge = 0.8 + 0.12 * noise(across * 7.0, F64(@night.seed.floor_mod(241)))
   ground = ramp(ridge - 0.05, ridge + 0.05, down)
