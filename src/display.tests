@@ -1,5 +1,8 @@
+import random
+import ./live
 import ./night { Canvas }
 import ./picture { Cell, Color }
+import ./samples { SmallCanvas, scene_of }
 import ./scene { Scene }
 import ./storm { dawn }
 import ./viewer { Viewer }
@@ -66,14 +69,46 @@ test "with 256 colors, the dots of night 7's first sprite stay once they've appe
   expect stained.size > 50
 }
 
-test "without color, night 7 plays until dawn with no flicker, and no stain vanishes" {
-  set_time_limit(120s)
+test "night 7 plays until dawn with no flicker, and no stain vanishes" {
+  set_time_limit(240s)
   scene = Scene(7, Canvas { columns: 80, rows: 21 })
   window = Window { columns: 80, rows: 24 }
-  var display = Display(scene.picture(0), :plain, window), watching = Viewer(21)
+  var display = Display(scene.picture(0), each(:full, :plain), window), watching = Viewer(21)
   for tick in 0..=dawn {
     watching.see(display.frame(scene.picture(tick), 20, "", window))
   }
+}
+
+// Long enough for a sprite's whole life, and for the next one to open.
+type StretchFrames = Int where 130 <= it <= 260
+
+test "any stretch of any night plays and then skips to dawn, with no flicker or lost stain" (
+  seed: Int,
+  size: SmallCanvas,
+  palette: Palette,
+  frames: StretchFrames,
+) {
+  set_time_limit(240s)
+  scene = scene_of(seed, size)
+  window = Window { columns: size.columns, rows: size.rows + rows_below_picture }
+
+  // A drawn number would lean toward dusk, and this has to reach all of the night.
+  var rng = random.stream(seed, frames)
+  start = rng.below(dawn - frames)
+  var display = Display(scene.picture(start), palette, window), watching = Viewer(size.rows)
+  for tick in start..start + frames {
+    target = scene.picture(tick)
+    watching.see(display.frame(target, live.night_pace, "", window))
+    expect display.shown == target
+  }
+
+  painting = scene.picture(dawn)
+  for _ in 0..7 * 20 {
+    watching.see(display.frame(painting, live.dawn_pace, "", window))
+    if display.has_reached(painting) { break }
+  }
+
+  expect watching.lines.map(line => Text(line.trim_end())) == samples.printed(painting, palette)
 }
 
 // The colors of one cell, and how many frames they're asked for.

@@ -10,8 +10,8 @@ import ./scene { Scene }
 import ./storm { dawn, ticks_per_second }
 
 const frame_time = 1s / ticks_per_second
-const night_pace: Pace = 20  // enough to keep up with any sprite
-const dawn_pace: Pace = 4    // a skip to dawn changes the whole picture, so it's much slower
+pub const night_pace: Pace = 20  // enough to keep up with any sprite
+pub const dawn_pace: Pace = 4    // a skip to dawn changes the whole picture, so it's much slower
 
 type Input = line(List<u8>) | nothing_yet | ended
 

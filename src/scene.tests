@@ -33,31 +33,78 @@ fn Watcher.see(edit self, color: Color, tick: Int) {
   }
 }
 
-test "all night, colors change gently, nothing strobes, and no stain vanishes" {
-  set_time_limit(120s)
-  scene = Scene(each(1, 2), smallest)
-  var before = scene.picture(0).flat_map(row => row)
+// Follows the same cells through a whole night.
+fn watch_all_night(cells_at: fn(Tick) -> List<Cell>) {
+  var before = cells_at(0)
   var fronts = before.map(cell => Watcher { extreme: brightness(cell.front) })
   var backs = before.map(cell => Watcher { extreme: brightness(cell.back) })
   for tick in 1..=dawn {
-    after = scene.picture(tick).flat_map(row => row)
+    after = cells_at(tick)
     for index, cell in after {
       was = before[index]
       expect cell.shape == was.shape
       expect change(was.front, cell.front) <= 20 and change(was.back, cell.back) <= 20
       fronts[index].see(cell.front, tick)
       backs[index].see(cell.back, tick)
-      if cell.shape is :dots(_) and was.tone == 255 {
-        expect cell.tone == 255 and change(cell.front, cell.back) >= 25
-      }
+      if cell.shape is not :dots(_) { continue }
+      expect cell.tone >= was.tone
+      if change(was.front, was.back) > 2 { expect change(cell.front, cell.back) > 2 }
+      if was.tone == 255 { expect change(cell.front, cell.back) >= 25 }
     }
 
     before = after
   }
 }
 
+test "all night, colors change gently, nothing strobes, and no stain vanishes" {
+  set_time_limit(120s)
+  scene = Scene(each(1, 2), smallest)
+  watch_all_night(tick => scene.picture(tick).flat_map(row => row))
+}
+
+test "all night at any size, a column through a sprite is as gentle, and keeps its stains" (
+  seed: Int,
+  canvas: Canvas,
+  choice: u8,
+  offset: i8,
+) {
+  set_time_limit(240s)
+  scene = Scene(seed, canvas)
+  sprite = scene.night.sprites[choice % scene.night.sprites.size]
+  aside = offset % (sprite.form.radius.to_int_clamped() + 1)
+  column = ((sprite.form.heart.x + aside) / 2).clamp(0, canvas.columns - 1)
+  watch_all_night(tick => scene.column(column, tick))
+}
+
+// One column of `picture`, which is much quicker to paint than all of it.
+fn Scene.column(self, column: Int, tick: Tick) -> List<Cell> {
+  cloud = Cloud(@night, tick)
+  open = @night.sprites.filter(sprite => sprite.is_open(tick))
+  List.filled_by(@night.canvas.rows, row => {
+    if row < @night.canvas.sky_rows() {
+      @sky_cell(open, column, row, tick)
+    } else {
+      @storm_cell(cloud, column, row, tick)
+    }
+  })
+}
+
+test "a column is the same as in the whole picture" (seed: Int, tick: Tick, choice: u8) {
+  scene = Scene(seed, smallest)
+  column = choice % smallest.columns
+  expect scene.column(column, tick) == scene.picture(tick).map(row => row[column])
+}
+
 test "the sky is clean at dusk, and shows every stain at dawn" {
-  scene = Scene(each(0..5), usual)
+  expect_every_stain_at_dawn(Scene(each(0..5), usual))
+}
+
+test "any night of any size shows every stain at dawn" (seed: Int, canvas: Canvas) {
+  set_time_limit(120s)
+  expect_every_stain_at_dawn(Scene(seed, canvas))
+}
+
+fn expect_every_stain_at_dawn(scene: Scene) {
   dusk_picture = scene.picture(0)
   dawn_picture = scene.picture(dawn)
   expect dusk_picture.all(row => row.all(cell => cell.shape is not :dots(_) or cell.tone == 0))
