@@ -1,6 +1,6 @@
 // How a sprite's pigment looks in one cell, as it arrives, bleeds and dries.
 import ./night { Night, Sprite, breath_ticks }
-import ./paper { Spot }
+import ./paper { Paper, Spot }
 import ./picture { Cell, dot_bits }
 import ./tint { Tint, hex, ramp }
 
@@ -11,14 +11,37 @@ const dry_lilac = hex(0xac98f0)
 
 // All the stains in one cell, which are always a single sprite's.
 pub type Mark {
-  bits: u8,
+  pub readonly bits: u8,
   coverage: F64,  // the part of the cell that's stained
   depth: F64,
   arrives: F64,  // the tick when the pigment gets here
   pub readonly sprite: Int,
 }
 
+// The braille pattern of the dots that are stained in one cell, as Unicode numbers them.
+pub spec fn pattern(paper: Paper, column: Int, row: Int) -> Int {
+  (x, y) = (2 * column, 4 * row)
+  dot(paper, x, y, 0x01)
+    + dot(paper, x + 1, y, 0x08)
+    + dot(paper, x, y + 1, 0x02)
+    + dot(paper, x + 1, y + 1, 0x10)
+    + dot(paper, x, y + 2, 0x04)
+    + dot(paper, x + 1, y + 2, 0x20)
+    + dot(paper, x, y + 3, 0x40)
+    + dot(paper, x + 1, y + 3, 0x80)
+}
+
+spec fn dot(paper: Paper, x: Int, y: Int, bit: Int) -> Int {
+  if 0 <= x < paper.width and 0 <= y < paper.height and paper.rows[y][x] is not none {
+    bit
+  } else {
+    0
+  }
+}
+
 pub fn mark_at(night: Night, column: Int, row: Int) -> Mark? {
+  claim pattern(night.paper, column, row) == if result is some(mark) { Int(mark.bits) } else { 0 }
+
   var bits: u8 = 0, count = 0.0, depth = 0.0, delay = 0.0, owner: Int? = none
   for index, bit in dot_bits {
     spot = Spot { x: 2 * column + index % 2, y: 4 * row + index / 2 }
@@ -48,6 +71,8 @@ pub fn add_halo(sky: Tint, sprite: Sprite, spot: Spot, tick: Int) -> Tint {
 
 // Lays the pigment over the sky. `grain`, from 0 to 1, is how much of it the paper takes up here.
 pub fn Mark.paint(self, sky: Tint, grain: F64, tick: Int) -> Cell {
+  claim result.shape == :dots(@bits)
+
   age = F64(tick) - @arrives
   soaked = ramp(0.0, 20.0, age)
 

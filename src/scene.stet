@@ -1,5 +1,5 @@
 // Paints what a night looks like at any tick.
-import random
+import random { Rng }
 import ./clocks { Clocks }
 import ./cloud { Cloud }
 import ./night { Canvas, Night, Sprite, breath_ticks }
@@ -27,25 +27,50 @@ pub type Scene {
   patches: List<List<Patch>>,
 }
   claim @night.sprites.size >= 1
+  claim @patches.size == @night.canvas.rows
+  claim every row in @patches { row.size == @night.canvas.columns }
+  claim every row in 0..@night.canvas.rows, column in 0..@night.canvas.columns {
+    dots_in(@patches[row][column].content) == pigment.pattern(@night.paper, column, row)
+  }
+
+spec fn dots_in(content: Content) -> Int {
+  if content is :pigment(mark) { mark.bits } else { 0 }
+}
+
+spec fn dots_of(cell: Cell) -> Int {
+  if cell.shape is :dots(bits) { bits } else { 0 }
+}
 
 pub fn Scene.new(seed: Int, canvas: Canvas) -> Scene {
   night = Night(seed, canvas)
   var rng = random.stream(seed, 2)
-  patches = List.filled_by(canvas.rows, row => List.filled_by(canvas.columns, column => {
-    content: Content = if pigment.mark_at(night, column, row) is some(mark) {
-      :pigment(mark)
-    } else if row < canvas.sky_rows() - 1 and rng.chance(0.035) {
-      :star(0.2 + 0.6 * rng.float())
-    } else {
-      :air
-    }
-
-    // The paper's fibers run downward, so pigment dries in streaks.
-    grain = 0.7 * noise(F64(column) * 0.55, F64(row) * 0.3) + 0.3 * rng.float()
-    Patch { grain, content }
-  }))
-
+  patches = List.filled_by(canvas.rows, row => patch_row(night, row, edit rng))
   Scene { night, clocks: Clocks(seed), patches }
+}
+
+fn patch_row(night: Night, row: Int, edit rng: Rng) -> List<Patch> {
+  claim result.size == night.canvas.columns
+  claim every column, each in result {
+    dots_in(each.content) == pigment.pattern(night.paper, column, row)
+  }
+
+  List.filled_by(night.canvas.columns, column => patch_at(night, column, row, edit rng))
+}
+
+fn patch_at(night: Night, column: Int, row: Int, edit rng: Rng) -> Patch {
+  claim dots_in(result.content) == pigment.pattern(night.paper, column, row)
+
+  content: Content = if pigment.mark_at(night, column, row) is some(mark) {
+    :pigment(mark)
+  } else if row < night.canvas.sky_rows() - 1 and rng.chance(0.035) {
+    :star(0.2 + 0.6 * rng.float())
+  } else {
+    :air
+  }
+
+  // The paper's fibers run downward, so pigment dries in streaks.
+  grain = 0.7 * noise(F64(column) * 0.55, F64(row) * 0.3) + 0.3 * rng.float()
+  Patch { grain, content }
 }
 
 fn daylight(tick: Tick) -> F64 { ramp(F64(daybreak - 200), F64(dawn), F64(tick)) }
@@ -69,6 +94,12 @@ pub fn Scene.picture(self, tick: Tick) -> Picture {
   claim result.size == @night.canvas.rows
   claim every row in result { row.size == @night.canvas.columns }
 
+  // At every tick, each cell has just the dots that are stained on the paper. So no stain is left
+  // out, and nothing is drawn in a channel.
+  claim every row in 0..@night.canvas.rows, column in 0..@night.canvas.columns {
+    dots_of(result[row][column]) == pigment.pattern(@night.paper, column, row)
+  }
+
   // From a sprite's stroke until it closes, there's cloud in the column directly below its heart.
   claim every sprite in @night.sprites {
     if sprite.stroke.tick <= tick <= sprite.opens() + breath_ticks {
@@ -89,6 +120,7 @@ pub fn Scene.picture(self, tick: Tick) -> Picture {
 }
 
 fn Scene.storm_cell(self, cloud: Cloud, column: Int, row: Int, tick: Tick) -> Cell {
+  claim result.shape is :halves
   claim if row == bank_row(@night.canvas) and cloud.has_full_knot(column) { shows_cloud(result) }
 
   proof if row == bank_row(@night.canvas) { bank_row_is_in_bank(@night.canvas, row) }
@@ -142,6 +174,9 @@ fn Scene.storm_wash(self, cloud: Cloud, column: Int, row: F64, tick: Tick) -> (T
 }
 
 fn Scene.sky_cell(self, open: [Sprite], column: Int, row: Int, tick: Tick) -> Cell {
+  require 0 <= row < @night.canvas.rows, 0 <= column < @night.canvas.columns
+  claim dots_of(result) == pigment.pattern(@night.paper, column, row)
+
   patch = @patches[row][column]
   light = daylight(tick)
   down = (F64(row) + 0.5) / F64(@night.canvas.rows)
