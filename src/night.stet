@@ -56,7 +56,7 @@ pub type Night {
   // Every stain is one of those sprites'.
   claim @paper.has_only_sprites_below(@sprites.size)
   // No sprite is still open at dawn.
-  claim every each in @sprites { each.stroke.tick + answer_ticks + breath_ticks <= storm.dawn }
+  claim every each in @sprites { each.stroke.tick + answer_ticks + breath_ticks < storm.dawn }
 
 // A place where the next sprite might go, and what would grow there.
 type Site { stroke: Stroke, form: Form, drops: List<Drop> }

@@ -10,14 +10,17 @@ pub const max_extent = 2000
 
 pub type Extent = Int where 1 <= it <= max_extent
 
+// Pigment reaches every dot of a sprite within four seconds.
+pub type Delay = Int where 0 <= it <= 80
+
 // A dot's place. y grows downward.
 pub data Spot { x: Int, y: Int }
 
 // The pigment in one dot.
 pub data Stain {
-  sprite: Int,  // which sprite left it
-  delay: Int,   // how many ticks after that sprite opens the pigment gets here
-  depth: F64,   // from 0 in the sprite's bell to 1 at the tips of its tendrils
+  sprite: Int,   // which sprite left it
+  delay: Delay,  // how many ticks after that sprite opens the pigment gets here
+  depth: F64,    // from 0 in the sprite's bell to 1 at the tips of its tendrils
 }
 
 pub type Paper {

@@ -2,6 +2,7 @@
 import ./night { Night, Sprite, breath_ticks }
 import ./paper { Paper, Spot }
 import ./picture { Cell, dot_bits }
+import ./storm { dawn }
 import ./tint { Tint, hex, ramp }
 
 const crimson = hex(0xff2442)
@@ -17,6 +18,8 @@ pub type Mark {
   arrives: F64,  // the tick when the pigment gets here
   pub readonly sprite: Int,
 }
+  // It has time to soak in before dawn.
+  claim @arrives <= F64(dawn) - 20.25
 
 // The braille pattern of the dots that are stained in one cell, as Unicode numbers them.
 pub spec fn pattern(paper: Paper, column: Int, row: Int) -> Int {
@@ -42,20 +45,28 @@ spec fn dot(paper: Paper, x: Int, y: Int, bit: Int) -> Int {
 pub fn mark_at(night: Night, column: Int, row: Int) -> Mark? {
   claim pattern(night.paper, column, row) == if result is some(mark) { Int(mark.bits) } else { 0 }
 
-  var bits: u8 = 0, count = 0.0, depth = 0.0, delay = 0.0, owner: Int? = none
+  var bits: u8 = 0, count = 0, depth = 0.0, delay = 0, owner: Int? = none
   for index, bit in dot_bits {
     spot = Spot { x: 2 * column + index % 2, y: 4 * row + index / 2 }
     stain = night.paper.stain_at(spot) else continue
     bits |= bit
-    count += 1.0
+    count += 1
     depth += stain.depth
-    delay += F64(stain.delay)
+    delay += stain.delay
     owner = stain.sprite
   }
 
   sprite = try owner
-  arrives = F64(night.sprites[sprite].opens()) + delay / count
-  Mark { bits, coverage: count / 8.0, depth: depth / count, arrives, sprite }
+  arrives = mean_arrival(night.sprites[sprite].opens(), delay, count)
+  Mark { bits, coverage: F64(count) / 8.0, depth: depth / F64(count), arrives, sprite }
+}
+
+fn mean_arrival(opens: Int, total_delay: Int, count: Int) -> F64 {
+  proved require 0 <= opens < dawn - breath_ticks
+  proved require 1 <= count <= 8, 0 <= total_delay <= 80 * count
+  claim result <= F64(dawn) - 20.25
+
+  F64(opens) + F64(total_delay) / F64(count)
 }
 
 // Reddens the air around an open sprite. This is light and not pigment, so it leaves nothing.
@@ -72,6 +83,7 @@ pub fn add_halo(sky: Tint, sprite: Sprite, spot: Spot, tick: Int) -> Tint {
 // Lays the pigment over the sky. `grain`, from 0 to 1, is how much of it the paper takes up here.
 pub fn Mark.paint(self, sky: Tint, grain: F64, tick: Int) -> Cell {
   claim result.shape == :dots(@bits)
+  claim if tick == dawn { result.tone == 255 }
 
   age = F64(tick) - @arrives
   soaked = ramp(0.0, 20.0, age)

@@ -90,6 +90,11 @@ spec fn bank_row(canvas: Canvas) -> Int {
 // There's enough cloud in this cell to show even without color.
 spec fn shows_cloud(cell: Cell) -> Bool { cell.shape is :halves and cell.glyph().ink >= 1 }
 
+// Any dots that it has are at their full tone, so all of them show even without color.
+spec fn is_blank_or_soaked(cell: Cell) -> Bool {
+  dots_of(cell) == 0 or (cell.tone == 255 and cell.glyph().ink == 8)
+}
+
 pub fn Scene.picture(self, tick: Tick) -> Picture {
   claim result.size == @night.canvas.rows
   claim every row in result { row.size == @night.canvas.columns }
@@ -98,6 +103,13 @@ pub fn Scene.picture(self, tick: Tick) -> Picture {
   // out, and nothing is drawn in a channel.
   claim every row in 0..@night.canvas.rows, column in 0..@night.canvas.columns {
     dots_of(result[row][column]) == pigment.pattern(@night.paper, column, row)
+  }
+
+  // In the finished painting, every stain has soaked in.
+  claim if tick == dawn {
+    every row in result {
+      every cell in row { is_blank_or_soaked(cell) }
+    }
   }
 
   // From a sprite's stroke until it closes, there's cloud in the column directly below its heart.
@@ -176,6 +188,7 @@ fn Scene.storm_wash(self, cloud: Cloud, column: Int, row: F64, tick: Tick) -> (T
 fn Scene.sky_cell(self, open: [Sprite], column: Int, row: Int, tick: Tick) -> Cell {
   require 0 <= row < @night.canvas.rows, 0 <= column < @night.canvas.columns
   claim dots_of(result) == pigment.pattern(@night.paper, column, row)
+  claim if tick == dawn { is_blank_or_soaked(result) }
 
   patch = @patches[row][column]
   light = daylight(tick)
