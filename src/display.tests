@@ -27,6 +27,15 @@ test "a frame prints just the lines that changed, and puts the cursor back" {
     == "\u{1b}7\u{1b}[1H\n⠉  \n\n\u{1b}8"
 }
 
+test "once a second every line is printed again, in case something has written over a stain" {
+  still = picture_with_tone(255)
+  var display = Display(still, each(Palette.all), roomy)
+  whole = display.frame(still, 20, "abc", roomy)
+  for frame in 1..=40 {
+    expect display.frame(still, 20, "abc", roomy) == if frame % 20 == 0 { whole } else { "" }
+  }
+}
+
 test "a window that shrinks is cleared, and shows as much as fits" {
   var display = Display(picture_with_tone(0), :plain, roomy)
   text = display.frame(picture_with_tone(0), 20, "abc", Window { columns: 2, rows: 4 })

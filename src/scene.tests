@@ -76,6 +76,19 @@ test "all night at any size, a column through a sprite is as gentle, and keeps i
   watch_all_night(tick => scene.column(column, tick))
 }
 
+test "all night at any size, every sprite's heart is as gentle, and keeps its stain" (
+  seed: Int,
+  canvas: Canvas,
+) {
+  set_time_limit(240s)
+  scene = Scene(seed, canvas)
+  hearts = scene.night.sprites.map(sprite => sprite.form.heart)
+  watch_all_night(tick => {
+    open = scene.night.sprites.filter(sprite => sprite.is_open(tick))
+    hearts.map(heart => scene.sky_cell(open, heart.x / 2, heart.y / 4, tick))
+  })
+}
+
 // One column of `picture`, which is much quicker to paint than all of it.
 fn Scene.column(self, column: Int, tick: Tick) -> List<Cell> {
   cloud = Cloud(@night, tick)
