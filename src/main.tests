@@ -78,6 +78,13 @@ test "an unknown command gets a hint, and quit prints nothing" with scenarios {
   })
 }
 
+test "through a pipe, a line that isn't a command doesn't move the night" with scenarios {
+  with_tool(() => {
+    expect run_command("--seed 7", input: "n\nn\ndusk\nn\nquit\n").stdout
+      == run_command("--seed 7", input: "n\nn\nn\nquit\n").stdout
+  })
+}
+
 fn watch(settings: Str = "") -> HostProcess {
   start_command("{settings} --seed 7 --columns 40 --rows 12 --color plain", has_terminal: true)
 }
@@ -153,6 +160,23 @@ test "an unknown command gets a hint in the margin" with scenarios {
   })
 }
 
+test "an unknown command neither pauses the night nor ends a pause" with scenarios {
+  is_paused = each(false, true)
+  with_tool(() => {
+    (puzzled, left_alone) = (watch(), watch())
+    _ = tasks.sleep(5025ms)
+    if is_paused {
+      for process in [puzzled, left_alone] { process.type_text("\r") }
+    }
+
+    puzzled.type_text("dusk\r")
+    _ = tasks.sleep(3s)
+
+    // At this width the margin has no room for the hint.
+    expect screen(puzzled) == screen(left_alone)
+  })
+}
+
 test "a paused night goes on when its input ends" with scenarios {
   set_time_limit(120s)
   with_tool(() => {
@@ -184,8 +208,8 @@ test "both clocks stay in view when the window shrinks" with scenarios {
   })
 }
 
-// Types each line after waiting its number of frames, and fails if any frame flickers. The last
-// line has to bring the dawn, and leave the painting that a pipe prints.
+// Types each line after waiting its number of frames, and fails if any frame flickers or turns a
+// clock back. The last line has to bring the dawn, and leave the painting that a pipe prints.
 fn watch_closely(arguments: Str, script: [(Int, Text)]) {
   piped = run_command(arguments).stdout.lines().map(line => Text(line))
   rows = piped.size - 2
@@ -199,6 +223,7 @@ fn watch_closely(arguments: Str, script: [(Int, Text)]) {
 
   for _ in 0..7 * 20 { look(process, edit watching, edit seen) }
   expect process.exit_code() == 0
+  expect watching.clocks.0 >= 7_00 and 960 <= watching.clocks.1 <= 1040
 
   // Without color, a pipe's lines have no trailing spaces.
   expect watching.lines.map(line => Text(line.trim_end())) == piped[..rows]
@@ -218,12 +243,17 @@ test "in any colors, a skip to dawn while the first sprite is open doesn't flick
 }
 
 // A few lines to type, and the frames to wait before each. Small pictures keep the test quick.
-type Typed = enter | next
+table Typed | line: Str {
+  enter     | ""
+  next      | "next"
+  nonsense  | "dusk"
+}
+
 type Wait = Int where 0 <= it <= 120
 type Script = List<(Wait, Typed)> where it.size <= 4
 type Extra = Int where 0 <= it <= 8
 
-test "in any colors, no seed, size or command makes the night flicker or a stain vanish" (
+test "in any colors, no seed, size or command brings flicker, a lost stain or a clock set back" (
   seed: Int,
   extra_columns: Extra,
   extra_rows: Extra,
@@ -233,8 +263,7 @@ test "in any colors, no seed, size or command makes the night flicker or a stain
 ) with scenarios {
   set_time_limit(240s)
   size = "--columns {40 + extra_columns} --rows {12 + extra_rows}"
-  var lines =
-    script.map(((wait, typed)) => (Int(wait), Text(if typed is :next { "next" } else { "" })))
+  var lines = script.map(((wait, typed)) => (Int(wait), Text(typed.line)))
   lines.push((last_wait, "dawn"))
 
   // Nothing much happens in the first three seconds.

@@ -1,5 +1,5 @@
-// Watches the text that's sent to a terminal, and fails the test if it flickers or a stain
-// vanishes. It shares no code with the program, so it sees just what a person would.
+// Watches the text that's sent to a terminal, and fails the test if it flickers, a stain vanishes
+// or a clock goes back. It shares no code with the program, so it sees just what a person would.
 import ./picture { Color, Picture }
 
 const frames_per_second = 20
@@ -130,6 +130,7 @@ pub type Viewer {
   pub readonly lines: List<Text>,  // the picture's, as they were last sent
   eyes: List<List<(Eye, Eye)>>,
   frame: Int = 0,
+  pub readonly clocks: (Int, Int) = (0, 0),  // the digits of each, as one number
 }
 
 pub fn Viewer.new(rows: Size) -> Viewer {
@@ -139,12 +140,26 @@ pub fn Viewer.new(rows: Size) -> Viewer {
 // Takes all that was sent in one twentieth of a second.
 pub fn Viewer.see(edit self, sent: Str) {
   for overprint in sent.split_text("\u{1b}7\u{1b}[1H").list()[1..] {
-    for row, line in overprint.lines()[..@lines.size] {
+    lines = overprint.lines()
+    for row, line in lines[..@lines.size] {
       if line != "" and line != @lines[row] { @see_line(row, line) }
     }
+
+    if lines[@lines.size] != "" { @see_margin(lines[@lines.size]) }
   }
 
   @frame += 1
+}
+
+fn reading(text: Str) -> Int {
+  text.bytes.filter(byte => byte.is_digit()).to_int() else panic("a clock has digits")
+}
+
+fn Viewer.see_margin(edit self, margin: Str) {
+  (left, some(right)) = margin.cut_text("of night") else panic("the margin has both clocks")
+  clocks = (reading(left), reading(right))
+  expect clocks.0 >= @clocks.0 and clocks.1 >= @clocks.1
+  @clocks = clocks
 }
 
 fn Viewer.see_line(edit self, row: Int, line: Str) {
