@@ -40,7 +40,7 @@ fn play(scene: Scene, edit display: Display) -> List<Text> {
     frame_end = Clock.monotonic() + frame_time
     target = scene.picture(head.tick)
     pace = if head.tick == dawn { dawn_pace } else { night_pace }
-    clocks = margin.clocks(scene, head.tick, note(head, is_puzzled), margin_width(scene))
+    clocks = margin.clocks(scene, head.tick, notes(head, is_puzzled), margin_width(scene))
     io.write_stdout(display.frame(target, pace, clocks, window()))
     if head.tick == dawn and display.has_reached(target) { return margin.caption(scene) }
 
@@ -62,15 +62,16 @@ fn play(scene: Scene, edit display: Display) -> List<Text> {
     head.advance()
   }
 
-  [margin.clocks(scene, head.tick, "", margin_width(scene))]
+  [margin.clocks(scene, head.tick, [], margin_width(scene))]
 }
 
 fn margin_width(scene: Scene) -> Int { min(scene.night.canvas.columns, window().columns) }
 
-fn note(head: Playhead, is_puzzled: Bool) -> Str {
-  if is_puzzled { return playhead.commands_hint }
-  if head.is_paused() { return "paused: Enter, next, dawn or quit" }
-  if head.tick < 15 * ticks_per_second { "Enter pauses; or type next, dawn or quit" } else { "" }
+// What the margin might say, longest first. The short hint fits the narrowest picture.
+fn notes(head: Playhead, is_puzzled: Bool) -> List<Str> {
+  if is_puzzled { return [playhead.commands_hint, "n, d, q?"] }
+  if head.is_paused() { return ["paused: Enter, next, dawn or quit"] }
+  if head.tick < 15 * ticks_per_second { ["Enter pauses; or type next, dawn or quit"] } else { [] }
 }
 
 fn read_until(edit reader: io.Reader, deadline: MonotonicTime) -> Input {

@@ -172,8 +172,21 @@ test "an unknown command neither pauses the night nor ends a pause" with scenari
     puzzled.type_text("dusk\r")
     _ = tasks.sleep(3s)
 
-    // At this width the margin has no room for the hint.
-    expect screen(puzzled) == screen(left_alone)
+    (seen, expected) = (screen(puzzled), screen(left_alone))
+    expect seen[..12] == expected[..12] and seen[13..] == expected[13..]
+    expect seen[12].replace("n, d, q?", " ".repeat(8)) == expected[12]
+  })
+}
+
+test "an unknown command gets a hint at any width, between both clocks" with scenarios {
+  (columns, hint) = each((40, "n, d, q?"), (60, "n, d, q?"), (61, "try Enter, next, dawn or quit"))
+  with_tool(() => {
+    process = start_command("--columns {columns} --rows 12 --color plain", has_terminal: true)
+    process.type_text("dusk\r")
+    _ = tasks.sleep(200ms)
+    margin = screen(process)[12]
+    expect margin.starts_with(" 0h 00m of night ") and margin.ends_with(" 0.000s of red")
+    expect margin.contains(hint)
   })
 }
 

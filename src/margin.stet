@@ -2,12 +2,13 @@
 import ./scene { Scene }
 import ./storm { Tick, dawn }
 
-// The two clocks, one at each end of the line, with the note between them if there's room.
-pub fn clocks(scene: Scene, tick: Tick, note: Str, width: Int) -> Text {
+// The two clocks, one at each end of the line, with the first of the notes that fits between them.
+pub fn clocks(scene: Scene, tick: Tick, notes: [Str], width: Int) -> Text {
   left = " {scene.clocks.night_text(tick)}"
   right = "{scene.clocks.red_text(scene.night, tick)} "
   room = max(width - left.size - right.size, 0)
-  middle = if note.size + 2 <= room { centered(note, room) } else { "" }
+  middle =
+    notes.first_where(note => note.size + 2 <= room).map(note => centered(note, room)) else ""
   left + middle.pad_end(room) + right
 }
 

@@ -33,7 +33,7 @@ pub fn show(scene: Scene, palette: Palette) {
     words = if tick == dawn {
       margin.caption(scene)
     } else {
-      [margin.clocks(scene, tick, "", scene.night.canvas.columns), ""]
+      [margin.clocks(scene, tick, [], scene.night.canvas.columns), ""]
     }
 
     for each in words { Console.print(each) }
