@@ -35,6 +35,18 @@ test "a seed paints the night that it has always painted" with scenarios {
   })
 }
 
+test "without a seed each night is new, and its caption's number paints it again" with scenarios {
+  with_tool(() => {
+    paintings = List.filled_by(3, _ => run_command("--columns 40 --rows 12").stdout)
+    expect Set.of(paintings).size == 3
+    for each in paintings {
+      seed = each.lines()[12].trim().trim_prefix("One Second of Red, no. ")
+      expect seed.to_int() is some(number) and 0 <= number < 100_000
+      expect run_command("--seed {seed} --columns 40 --rows 12").stdout == each
+    }
+  })
+}
+
 test "the size and the colors can be chosen" with scenarios {
   with_tool(() => {
     lines = run_command("--seed -3 --columns 40 --rows 12 --color full").stdout.lines()
@@ -196,6 +208,33 @@ test "a paused night goes on when its input ends" with scenarios {
     process =
       start_command("--columns 40 --rows 12 --color plain", piped_input: "\n", has_terminal: true)
     expect process.wait_for_exit(3m) == 0
+  })
+}
+
+test "a terminal gets only the colors that it has" with scenarios {
+  (settings, has_full, has_basic) = each(
+    ("TERM=xterm-256color COLORTERM=truecolor", true, false),
+    ("TERM=xterm-256color", false, true),
+    ("TERM=xterm", false, false),
+    ("TERM=xterm-256color COLORTERM=truecolor NO_COLOR=1", false, false),
+  )
+
+  with_tool(() => {
+    process = start_command("{settings} --columns 40 --rows 12", has_terminal: true)
+    _ = tasks.sleep(100ms)
+    output = process.terminal_output()
+    expect output.contains("of night")
+    expect (output.contains("8;2;"), output.contains("8;5;")) == (has_full, has_basic)
+  })
+}
+
+test "a flood of typing doesn't hurry the night" with scenarios {
+  with_tool(() => {
+    (flooded, left_alone) = (watch(), watch())
+    flooded.type_text("dusk\r".repeat(200))
+    _ = tasks.sleep(5025ms)
+    expect screen(flooded)[..12] == screen(left_alone)[..12]
+    expect screen(flooded)[12].starts_with(" 0h 16m of night")
   })
 }
 
