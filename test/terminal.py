@@ -7,14 +7,18 @@ import re
 import struct
 import subprocess
 import termios
+import time
 
 PROGRAM = os.environ["PROGRAM"]
 TOKEN = re.compile(r"\x1b\[(38|48);2;(\d+);(\d+);(\d+)m|\x1b\[0m|(.)")
 FRAME = re.compile(r"\x1b7\x1b\[1H(.*?)\x1b8", re.S)
 
 
-def watch(columns, rows, frames_before_dawn, has_full_color=True):
-    """Types `dawn` after that many frames, and returns the exit code and all that was printed."""
+def watch(columns, rows, frames_before_dawn, has_full_color=True, on_frames=lambda count: None):
+    """Types `dawn` after that many frames, and returns the exit code and all that was printed.
+
+    Until then, `on_frames` is told after each read how many frames have come so far.
+    """
     ours, theirs = pty.openpty()
     fcntl.ioctl(theirs, termios.TIOCSWINSZ, struct.pack("HHHH", rows, columns, 0, 0))
     modes = termios.tcgetattr(theirs)
@@ -34,7 +38,11 @@ def watch(columns, rows, frames_before_dawn, has_full_color=True):
         if not chunk:
             break
         output += chunk
-        if not has_typed and output.count(b"\x1b8") >= frames_before_dawn:
+        if has_typed:
+            continue
+        count = output.count(b"\x1b8")
+        on_frames(count)
+        if count >= frames_before_dawn:
             os.write(ours, b"dawn\n")
             has_typed = True
     return process.wait(), output.decode().replace("\r\n", "\n")
@@ -69,6 +77,25 @@ piped = subprocess.run(
 painting = piped.stdout.decode().splitlines()
 assert shown == painting[:21]
 assert output.endswith("\n".join(painting[21:]) + "\n")
+
+# A terminal that stops reading for four seconds gets the very same frames, and none in a rush.
+times = {}
+
+
+def stall_once(count):
+    if count >= 60 and "woke" not in times:
+        time.sleep(4)
+        times["woke"] = time.monotonic()
+    if count >= 150:
+        times.setdefault("done", time.monotonic())
+
+
+code, stalled = watch(80, 24, 150, on_frames=stall_once)
+assert code == 0, code
+assert FRAME.findall(stalled)[:150] == FRAME.findall(output)[:150]
+
+# Ninety frames take 4.5 seconds, less the few that the terminal's buffer held.
+assert times["done"] - times["woke"] >= 3, times
 
 # A terminal that's larger than the largest picture, and one that's too small for any.
 code, output = watch(600, 200, 3)
