@@ -8,7 +8,7 @@ None.
 2. A stain never vanishes, even for one frame.
 3. No sprite crosses or touches another: a dark channel always lies between them.
 4. Brightness always changes gently, and nothing strobes or flickers, whatever colors the terminal has.
-   README.md gives the limits for 256 colors.
+   README.md gives the limits for 256 colors, and for none.
 5. The clocks never run backward, the red one runs only while a sprite is open, and by dawn it has
    counted about a second.
 6. A seed always paints the same night, and another seed paints a different one. It paints the
@@ -19,6 +19,8 @@ None.
   terminal each picture is printed over the last one. Anywhere else they follow one another.
 - A night has 25 strokes. One goes unanswered if there's no room above it, or one time in ten by
   chance. The first is always answered.
+- Where the cloud is thin, a knot of it gathers in the two seconds before a stroke, and stays until the
+  sprite has closed. None is left at dawn.
 - The night clock counts from dusk, and a night lasts 7 to 10 hours, by its seed.
 - The second of red is shared among the sprites by their sizes.
 - A seed is any 64-bit integer. Without one, it's chosen below 100,000, and shown in the caption.

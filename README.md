@@ -42,40 +42,70 @@ or its background. Brightness is 0.3 red + 0.59 green + 0.11 blue.
 A spot waits if a change would break a limit. So it can lag by about two seconds, and the night can end
 that much later. The painting that remains is the one that a pipe prints.
 
+## Without color
+
+A cell changes by one shade or one dot at a time, and waits a second before it turns around. So it can
+lag by about a second. The painting that remains is the one that a pipe prints.
+
 ## What's proved
 
+The plan:
+
+- Planning a night never panics, for any seed and size. A night has 25 strokes and at least one sprite,
+  and the paper has room for every dot that a sprite grows. That planning ends is only tested.
 - Adding pigment to the paper never erases or covers a stain, and two sprites are always parted by a
   channel of at least 2 dots sideways or 3 dots vertically.
-- In the night's plan, each sprite's heart is directly above one of the strokes, and each stroke is
-  within the cloud's reach at that moment.
+- Each sprite has a stain at its heart, which is directly above one of the strokes.
+
+The pictures, before they're rounded to 256 colors or turned into text:
+
+- At every moment, each cell has just the dots that are stained on the paper, so none is left out and
+  none lies in a channel. By dawn they've all soaked in. When they come into view, and that their
+  24-bit colors stand out, are only tested.
+- From a sprite's stroke until it closes, there's cloud directly below its heart, thick enough to show
+  without color. The cloud's colors and its glow are only tested.
 - From one frame to the next on a terminal, no cell changes its shape, and no level of its colors moves
-  by more than 20 in 255. This is about the cells, before they're rounded to 256 colors or turned into
-  text.
-- With 256 colors, whatever a spot is asked to show, its colors keep the three limits above, counting 20
-  frames to a second. Once a cell's dots differ from their background, they differ in every later frame.
-  That a spot ever reaches the color it's asked for is only tested.
+  by more than 20 in 255.
+
+One cell on a terminal, whatever it's asked to show, counting 20 frames to a second:
+
+- With 256 colors, its spots keep the three limits above. Once its dots differ from their background,
+  they differ in every later frame.
+- Without color, it changes by one shade or dot at a time, never turns around within a second of a
+  change, and never loses a dot.
+- In both, that it ever reaches what it's asked for is only tested.
+
+Rounding and the clocks:
+
 - Rounding a cell to 256 colors keeps its shape, and leaves dots that have soaked in brighter than their
-  background.
-- The counts behind both clocks never fall as the night goes on, and no command turns the night back.
-- At dawn the red clock has counted from 960 to 1,040 thousandths of a second. That there was a sprite
-  to count is checked at run time.
+  background. That there is such a background to choose is checked on every call.
+- The counts behind both clocks start from nothing and never fall as the night goes on, and the red one
+  stands still unless a sprite is open. No command turns a playing night back.
+- At dawn the clocks have counted 7 to 10 hours, and from 960 to 1,040 thousandths of a second.
+
+Only planning is proved not to panic. In painting and printing, whatever index or sum the compiler can't
+show to be safe is checked at run time.
 
 ## What's only tested
 
-- That the pictures are true to the plan: the cloud glows under each opening sprite, every stain is
-  drawn, and none fades from sight.
-- That nothing strobes in 24-bit color: no spot flashes twice within two seconds.
-- That the text sent to a terminal is true to the cells and spots, a frame at a time, and so keeps their
-  limits, and that it ends in the painting that a pipe prints.
-- That the red clock stands still between sprites, that a seed repeats its night, and that other seeds
-  differ.
-- That with 256 colors the cloud is mostly blue or violet and shows its glow, and that the sprites are
-  the same ones, and go from crimson to violet to pale rose or lilac.
-- The sprites' shapes, the commands, the margin and the caption.
+Most of these tests draw their seeds and sizes.
+
+- That the cloud glows under each opening sprite, in all three color settings.
+- That in 24-bit color nothing flashes twice within two seconds, and no stain fades from sight. Whole
+  pictures are watched all night for three seeds. For drawn seeds, one column and every sprite's heart
+  are watched all night, and whole pictures for a stretch of it.
+- That every cell of a sprite goes from crimson to violet to a pale stain in 24-bit color.
+- That with 256 colors the cloud is mostly blue or violet, and that the sprites are the same ones, and go
+  from crimson to violet to pale rose or lilac.
+- That the text sent to a terminal is true to the cells, a frame at a time, and so keeps their limits,
+  and that it ends in the painting that a pipe prints.
+- That neither typing nor a stalled terminal makes frames come too fast or go missing.
+- That the margin shows the clocks' counts, that a seed repeats its night, and that other seeds differ.
+- The sprites' shapes, the commands, the choice of colors and the caption.
 
 ## The code
 
 `night` plans everything from the seed, with `storm`, `sprite` and `paper`. `scene` paints any moment of
 that plan, with `cloud` and `pigment`. `live` plays it through `fade` and `display`, and `stills` prints
 it to a pipe. For 256 colors, `basic` rounds each picture, and `steady` shows it through a `spot` for
-each color, which keeps the limits.
+each color, which keeps the limits. Without color, `plain` does the same for each cell.
