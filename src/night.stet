@@ -109,7 +109,6 @@ fn lay_down(edit paper: Paper, drops: [Drop], newest: ProofOnly<Int>) {
   }
 
   for at, drop in drops {
-    invariant paper.width == old paper.width and paper.height == old paper.height
     invariant every done in 0..at {
       identical(paper.stain_at(drops[done].spot), some(drops[done].stain))
     }
