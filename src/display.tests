@@ -1,4 +1,5 @@
 import random
+import ./emulator { Emulator }
 import ./live
 import ./night { Canvas }
 import ./picture { Cell, Color }
@@ -40,6 +41,18 @@ test "a window that shrinks is cleared, and shows as much as fits" {
   var display = Display(picture_with_tone(0), :plain, roomy)
   text = display.frame(picture_with_tone(0), 20, "abc", Window { columns: 2, rows: 4 })
   expect text.starts_with("\u{1b}[1H\u{1b}[0m\u{1b}[J\u{1b}7\u{1b}[1H  \nab\n\u{1b}8")
+}
+
+test "a key that's echoed in the middle of a frame doesn't push the rows below it down" {
+  window = Window { columns: 40, rows: 15 }
+  painting = Scene(7, Canvas { columns: 40, rows: 12 }).picture(dawn)
+  var display = Display(painting, :full, window)
+  var calm = Emulator(40, 15), typed_on = Emulator(40, 15)
+  text = display.frame(painting, 20, "abc", window)
+  calm.show(text)
+  first_dots = text.find_bytes("⡄") else panic("the top row has a sprite")
+  typed_on.show(text[..first_dots] + "q" + text[first_dots..])
+  expect typed_on.lines()[2..] == calm.lines()[2..]
 }
 
 test "no window is too small" (window: Window) {

@@ -2,6 +2,7 @@
 import tasks
 import extra/tui
 import server/scenarios { CommandResult, HostProcess, run_command, start_command }
+import ./emulator { Emulator }
 import ./viewer { Viewer }
 
 fn with_tool(scene: fn()) { scenarios.run(main, autostart: false, scene) }
@@ -108,9 +109,11 @@ fn screen(process: HostProcess) -> List<Text> {
   pane.frame(0).text().lines().map(line => Text(line.trim_end()))
 }
 
-fn painting() -> List<Text> {
-  run_command("--seed 7 --columns 40 --rows 12").stdout.lines().map(line => Text(line))
+fn piped_lines(arguments: Str, input: Str = "") -> List<Text> {
+  run_command(arguments, input: input).stdout.lines().map(line => Text(line))
 }
+
+fn painting() -> List<Text> { piped_lines("--seed 7 --columns 40 --rows 12") }
 
 test "on a terminal the night plays by itself, and the painting remains" with scenarios {
   set_time_limit(120s)
@@ -257,6 +260,35 @@ test "both clocks stay in view when the window shrinks" with scenarios {
     expect clocks.size == 49 and clocks.starts_with(" 0h") and clocks.ends_with("0.000s of red")
     process.type_text("quit\r")
     expect process.wait_for_exit(1s) == 0
+  })
+}
+
+test "holding Enter down doesn't move the picture" with scenarios {
+  with_tool(() => {
+    process = start_command("--seed 7 --color plain", has_terminal: true)
+    var terminal = Emulator(80, 24)
+    _ = tasks.sleep(8025ms)
+    terminal.follow(process)
+    scrolled = terminal.lines_scrolled()
+    for _ in 0..60 {
+      terminal.type_text(process, "\n")
+      _ = tasks.sleep(33ms)
+    }
+
+    expect terminal.lines_scrolled() == scrolled
+  })
+}
+
+test "quit leaves the picture whole, even after lines that scrolled the terminal" with scenarios {
+  with_tool(() => {
+    process = start_command("--seed 7 --color plain", has_terminal: true)
+    var terminal = Emulator(80, 24)
+    terminal.type_text(process, "next\n")
+    _ = tasks.sleep(10225ms)
+    terminal.type_text(process, "dusk\ndusk\ndusk\nquit\n")
+    expect process.wait_for_exit(1s) == 0
+    terminal.follow(process)
+    expect terminal.lines()[..21] == piped_lines("--seed 7", "n\nq\n")[..21]
   })
 }
 
