@@ -55,6 +55,27 @@ test "a key that's echoed in the middle of a frame doesn't push the rows below i
   expect typed_on.lines()[2..] == calm.lines()[2..]
 }
 
+test "an echo before any cell of a frame disturbs at most that row and the next" (
+  seed: Int,
+  choice: u16,
+  is_enter: Bool,
+) {
+  window = Window { columns: each(40, 50), rows: 15 }
+  painting = Scene(seed, Canvas { columns: 40, rows: 12 }).picture(dawn)
+  var display = Display(painting, :full, window)
+  var calm = Emulator(window.columns, 15), typed_on = Emulator(window.columns, 15)
+  text = display.frame(painting, 20, "abc", window)
+
+  // Braille and half blocks both begin with this byte.
+  cells = List.filled_by(text.size, at => at).filter(at => text[at] == 0xe2)
+  at = cells[choice % cells.size]
+  calm.show(text)
+  typed_on.show(text[..at] + (if is_enter { "\n" } else { "q" }) + text[at..])
+  (expected, seen) = (calm.lines(), typed_on.lines())
+  disturbed = List.filled_by(15, row => row).filter(row => seen[row] != expected[row])
+  expect disturbed.all(row => row <= disturbed[0] + 1)
+}
+
 test "no window is too small" (window: Window) {
   var display = Display(picture_with_tone(0), :full, roomy)
   expect display.frame(picture_with_tone(0), 20, "abc", window).count("\n") <= window.rows

@@ -292,6 +292,55 @@ test "quit leaves the picture whole, even after lines that scrolled the terminal
   })
 }
 
+// Whole lines that arrive together, as in a paste. None of them ends the night.
+data Paste { wait_ms: PasteWait, lines: Pasted }
+type PasteWait = Int where 0 <= it <= 2000
+type Pasted = List<LineLength> where 1 <= it.size <= 5
+type LineLength = Int where 0 <= it <= 200
+type Pastes = List<Paste> where it.size <= 4
+type FittingColumns = Int where 40 <= it <= 80
+type FittingRows = Int where 12 <= it <= 21
+
+table Ending | typed: Str | exit_code: Int {
+  quit       | "quit\n"   | 0
+  dawn       | "dawn\n"   | 0
+  interrupt  | "^C"       | 130
+}
+
+fn Paste.text(self) -> Text { @lines.map(length => "x".repeat(length) + "\n").join("") }
+
+test "whatever lines are typed, the next frame and the last leave no trace of their echo" (
+  columns: FittingColumns,
+  rows: FittingRows,
+  pastes: Pastes,
+  last: Paste,
+  ending: Ending,
+) with scenarios {
+  set_time_limit(120s)
+  with_tool(() => {
+    size = "--columns {columns} --rows {rows}"
+    process = start_command("--seed 7 {size} --color plain", has_terminal: true)
+    var echoing = Emulator(80, 24), silent = Emulator(80, 24)
+    _ = tasks.sleep(4s)
+    for paste in pastes {
+      _ = tasks.sleep(Duration.from_ms(paste.wait_ms))
+      echoing.type_text(process, paste.text())
+      _ = tasks.sleep(60ms)
+      echoing.follow(process)
+      silent.follow(process)
+      expect echoing.lines() == silent.lines()
+    }
+
+    _ = tasks.sleep(Duration.from_ms(last.wait_ms))
+    echoing.type_text(process, last.text() + ending.typed)
+    if ending is :interrupt { process.signal(:int) }
+    expect process.wait_for_exit(7s) == ending.exit_code
+    echoing.follow(process)
+    silent.follow(process)
+    expect echoing.lines() == silent.lines()
+  })
+}
+
 // Types each line after waiting its number of frames, and fails if any frame flickers or turns a
 // clock back. The last line has to bring the dawn, and leave the painting that a pipe prints.
 fn watch_closely(arguments: Str, script: [(Int, Text)]) {
