@@ -11,6 +11,7 @@ pub const rows_below_picture = 3  // the margin, the line being typed, and room 
 const save_cursor = "\u{1b}7"
 const restore_cursor = "\u{1b}8"
 const erase_below = "\u{1b}[0m\u{1b}[J"
+const erase_right = "\u{1b}[K"
 const repaint_every = 20  // frames, to mend whatever else has written on the terminal
 
 // A terminal's size.
@@ -55,11 +56,22 @@ fn Display.visible_rows(self) -> Int { (@window.rows - rows_below_picture).clamp
 // Scrolls what the terminal held out of the way, so that it isn't lost.
 pub fn Display.make_room(self) -> Text { "\n".repeat(@window.rows) + @clear_typing() }
 
-pub fn Display.clear_typing(self) -> Text { go_to_row(@visible_rows() + 1) + erase_below }
+fn Display.clear_typing(self) -> Text { go_to_row(@visible_rows() + 1) + erase_below }
 
-// Puts these lines in the margin's place, and leaves the cursor after them.
+// Erases a line that was typed. Its echo may have scrolled the picture or landed in it, so the next
+// frame prints every line again.
+pub fn Display.mend_echo(edit self) -> Text {
+  @lines.clear()
+  @clear_typing()
+}
+
+// Prints the whole picture a last time, since nothing will mend it later. Then it puts these lines
+// in the margin's place, and leaves the cursor after them.
 pub fn Display.sign_off(self, words: [Text]) -> Text {
-  go_to_row(@visible_rows()) + erase_below + words.map(line => "{line}\n").join("")
+  @overprint([], @picture_lines())
+    + go_to_row(@visible_rows())
+    + erase_below
+    + words.map(line => "{line}\n").join("")
 }
 
 // Fades one step toward the target, and returns the text that prints the lines that changed.
@@ -81,32 +93,34 @@ pub fn Display.frame(edit self, target: Picture, pace: Pace, margin: Str, window
   if is_resized or @frames % repaint_every == 0 { @lines.clear() }
   @frames += 1
 
-  lines = @visible_lines(margin)
-  text = overprint(@lines, lines)
+  var lines = @picture_lines()
+  lines.push(margin.first_bytes(@window.columns))
+  text = @overprint(@lines, lines)
   @lines = lines
   if is_resized { go_to_row(0) + erase_below + text + @clear_typing() } else { text }
 }
 
-fn Display.visible_lines(self, margin: Str) -> List<Text> {
+fn Display.picture_lines(self) -> List<Text> {
   (rows, columns) = (@visible_rows(), @window.columns)
-  var lines = match @medium {
+  match @medium {
     :full => @shown[..rows].map(row => picture.line(row.first_items(columns), :full))
     :basic(steady) =>
       steady.shown()[..rows].map(row => picture.line(row.first_items(columns), :basic))
     :plain(sketch) =>
       sketch.shown()[..rows].map(row => picture.plain_line(row.first_items(columns)))
   }
-
-  lines.push(margin.first_bytes(@window.columns))
-  lines
 }
 
-fn overprint(before: [Text], after: [Text]) -> Text {
+// Each line is sent to its own row, so an echo in the middle of one can't push the others down.
+fn Display.overprint(self, before: [Text], after: [Text]) -> Text {
   if before == after { return "" }
-  var text = save_cursor + go_to_row(0)
+
+  // After a line that fills the window, erasing would take its last cell.
+  is_filled = @shown.any(row => row.size >= @window.columns)
+  ending = if is_filled { "\n" } else { "{erase_right}\n" }
+  var text = Text(save_cursor)
   for row, line in after {
-    if row >= before.size or before[row] != line { text.add(line) }
-    text.add("\n")
+    if row >= before.size or before[row] != line { text.add(go_to_row(row) + line + ending) }
   }
 
   text + restore_cursor

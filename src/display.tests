@@ -20,12 +20,12 @@ fn picture_with_tone(tone: u8) -> Picture {
 test "a frame prints just the lines that changed, and puts the cursor back" {
   var display = Display(picture_with_tone(60), :plain, roomy)
   expect display.frame(picture_with_tone(60), 20, "abc", roomy)
-    == "\u{1b}7\u{1b}[1H   \n⠁  \nabc\n\u{1b}8"
+    == "\u{1b}7\u{1b}[1H   \u{1b}[K\n\u{1b}[2H⠁  \u{1b}[K\n\u{1b}[3Habc\u{1b}[K\n\u{1b}8"
   expect display.frame(picture_with_tone(60), 20, "abc", roomy) == ""
 
   // It only gets part of the way to a much brighter picture.
   expect display.frame(picture_with_tone(255), 20, "abc", roomy)
-    == "\u{1b}7\u{1b}[1H\n⠉  \n\n\u{1b}8"
+    == "\u{1b}7\u{1b}[2H⠉  \u{1b}[K\n\u{1b}8"
 }
 
 test "once a second every line is printed again, in case something has written over a stain" {
@@ -40,7 +40,7 @@ test "once a second every line is printed again, in case something has written o
 test "a window that shrinks is cleared, and shows as much as fits" {
   var display = Display(picture_with_tone(0), :plain, roomy)
   text = display.frame(picture_with_tone(0), 20, "abc", Window { columns: 2, rows: 4 })
-  expect text.starts_with("\u{1b}[1H\u{1b}[0m\u{1b}[J\u{1b}7\u{1b}[1H  \nab\n\u{1b}8")
+  expect text.starts_with("\u{1b}[1H\u{1b}[0m\u{1b}[J\u{1b}7\u{1b}[1H  \n\u{1b}[2Hab\n\u{1b}8")
 }
 
 test "a key that's echoed in the middle of a frame doesn't push the rows below it down" {

@@ -13,6 +13,9 @@ const frame_time = 1s / ticks_per_second
 pub const night_pace: Pace = 20  // enough to keep up with any sprite
 pub const dawn_pace: Pace = 4    // a skip to dawn changes the whole picture, so it's much slower
 
+// More than a key that's held down can type, and yet endless input can't hold up the night.
+const lines_per_frame = 10
+
 type Input = line(List<u8>) | nothing_yet | ended
 
 // The terminal's size, or the usual one if it has none.
@@ -25,16 +28,24 @@ pub fn window() -> Window {
 }
 
 pub fn show(scene: Scene, palette: Palette) {
-  var display = Display(scene.picture(0), palette, window())
+  var display = Display(scene.picture(0), palette, window()), head = Playhead()
   io.write_stdout(display.make_room())
-  words = play(scene, edit display) catch io.Error { reason: :canceled, .. } { [] }
+  is_finished = play(scene, edit head, edit display) catch io.Error { reason: :canceled, .. } {
+    false
+  }
+
+  words = if is_finished {
+    margin.caption(scene)
+  } else {
+    [margin.clocks(scene, head.tick, [], margin_width(scene))]
+  }
+
   as_cleanup(() => io.write_stdout(display.sign_off(words)))
 }
 
-// Plays until dawn or until it's told to stop, and returns the words to leave under the picture.
-fn play(scene: Scene, edit display: Display) -> List<Text> {
-  var reader = io.stdin(), has_input = true
-  var head = Playhead(), is_puzzled = false
+// Plays until the painting is finished, or returns false if it's told to stop first.
+fn play(scene: Scene, edit head: Playhead, edit display: Display) -> Bool {
+  var reader = io.stdin(), has_input = true, is_puzzled = false
   loop {
     // This counts from now, so a slow terminal slows the night, which never rushes to catch up.
     frame_end = Clock.monotonic() + frame_time
@@ -42,27 +53,28 @@ fn play(scene: Scene, edit display: Display) -> List<Text> {
     pace = if head.tick == dawn { dawn_pace } else { night_pace }
     clocks = margin.clocks(scene, head.tick, notes(head, is_puzzled), margin_width(scene))
     io.write_stdout(display.frame(target, pace, clocks, window()))
-    if head.tick == dawn and display.has_reached(target) { return margin.caption(scene) }
+    if head.tick == dawn and display.has_reached(target) { return true }
 
-    match if has_input { read_until(edit reader, frame_end) } else { :nothing_yet } {
-      :line(typed) => {
-        io.write_stdout(display.clear_typing())
-        command = playhead.parse_command(typed)
-        is_puzzled = command is none
-        if command is some(known) and not head.obey(known, scene.night) { break }
+    // Each line is cleared as soon as it comes, or the next one's echo would scroll the picture.
+    for _ in 0..lines_per_frame {
+      match if has_input { read_until(edit reader, frame_end) } else { :nothing_yet } {
+        :line(typed) => {
+          io.write_stdout(display.mend_echo())
+          command = playhead.parse_command(typed)
+          is_puzzled = command is none
+          if command is some(known) and not head.obey(known, scene.night) { return false }
+        }
+        :ended => {
+          has_input = false
+          head.play_on()  // Nobody is left to end a pause.
+        }
+        :nothing_yet => break
       }
-      :ended => {
-        has_input = false
-        head.play_on()  // Nobody is left to end a pause.
-      }
-      :nothing_yet => {}
     }
 
-    if tasks.sleep(max(frame_end - Clock.monotonic(), 0s)) is not :woke { break }
+    if tasks.sleep(max(frame_end - Clock.monotonic(), 0s)) is not :woke { return false }
     head.advance()
   }
-
-  [margin.clocks(scene, head.tick, [], margin_width(scene))]
 }
 
 fn margin_width(scene: Scene) -> Int { min(scene.night.canvas.columns, window().columns) }

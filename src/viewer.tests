@@ -139,13 +139,17 @@ pub fn Viewer.new(rows: Size) -> Viewer {
 
 // Takes all that was sent in one twentieth of a second.
 pub fn Viewer.see(edit self, sent: Str) {
-  for overprint in sent.split_text("\u{1b}7\u{1b}[1H").list()[1..] {
-    lines = overprint.lines()
-    for row, line in lines[..@lines.size] {
-      if line != "" and line != @lines[row] { @see_line(row, line) }
+  for overprint in sent.split_text("\u{1b}7").list()[1..] {
+    for printed in overprint.cut_text("\u{1b}8").0.lines() {
+      (number, some(rest)) = printed.trim_prefix("\u{1b}[").cut('H') else panic("a line has a row")
+      row = (number.to_int() else panic("a row is a number")) - 1
+      line = rest.trim_suffix("\u{1b}[K")
+      if row < @lines.size {
+        if line != @lines[row] { @see_line(row, line) }
+      } else if line != "" {
+        @see_margin(line)
+      }
     }
-
-    if lines[@lines.size] != "" { @see_margin(lines[@lines.size]) }
   }
 
   @frame += 1

@@ -11,7 +11,8 @@ import time
 
 PROGRAM = os.environ["PROGRAM"]
 TOKEN = re.compile(r"\x1b\[(38|48);2;(\d+);(\d+);(\d+)m|\x1b\[0m|(.)")
-FRAME = re.compile(r"\x1b7\x1b\[1H(.*?)\x1b8", re.S)
+FRAME = re.compile(r"\x1b7(.*?)\x1b8", re.S)
+LINE = re.compile(r"\x1b\[(\d+)H(.*?)(?:\x1b\[K)?\n")
 
 
 def watch(columns, rows, frames_before_dawn, has_full_color=True, on_frames=lambda count: None):
@@ -48,6 +49,12 @@ def watch(columns, rows, frames_before_dawn, has_full_color=True, on_frames=lamb
     return process.wait(), output.decode().replace("\r\n", "\n")
 
 
+def printed(output, rows):
+    """Each line of the picture that was sent, with its row."""
+    lines = [found for frame in FRAME.findall(output) for found in LINE.findall(frame)]
+    return [(int(number) - 1, line) for number, line in lines if int(number) <= rows]
+
+
 def levels(line):
     """The red, green and blue of each cell's text and background, as they appear."""
     colors, found = {}, []
@@ -63,13 +70,11 @@ def levels(line):
 code, output = watch(80, 24, 150)
 assert code == 0, code
 shown = [None] * 21
-for frame in FRAME.findall(output):
-    for row, line in enumerate(frame.split("\n")[:21]):
-        if line:
-            if shown[row]:
-                pairs = zip(levels(shown[row]), levels(line), strict=True)
-                assert max(abs(before - after) for before, after in pairs) <= 20, row
-            shown[row] = line
+for row, line in printed(output, 21):
+    if shown[row]:
+        pairs = zip(levels(shown[row]), levels(line), strict=True)
+        assert max(abs(before - after) for before, after in pairs) <= 20, row
+    shown[row] = line
 
 piped = subprocess.run(
     [PROGRAM, "--seed", "7", "--color", "full"], input=b"", capture_output=True, check=True
@@ -107,8 +112,8 @@ assert code == 2 and "at least 40 columns" in output, output
 code, output = watch(600, 200, 3, has_full_color=False)
 assert code == 0, code
 shown = [None] * 150
-for frame in FRAME.findall(output):
-    shown = [line or before for line, before in zip(frame.split("\n"), shown)]
+for row, line in printed(output, 150):
+    shown[row] = line
 
 options = ["--seed", "7", "--columns", "500", "--rows", "150", "--color", "basic"]
 piped = subprocess.run([PROGRAM, *options], input=b"", capture_output=True, check=True)
