@@ -341,6 +341,34 @@ test "whatever lines are typed, the next frame and the last leave no trace of th
   })
 }
 
+// Skips to dawn in a window of this size, and returns the lines that are left in it.
+fn left_at_dawn(arguments: Str, columns: Int, rows: Int) -> List<Text> {
+  process = start_command("{arguments} --color plain", has_terminal: true)
+  var terminal = Emulator(columns, rows)
+  process.resize(columns, rows)
+  terminal.type_text(process, "dawn\n")
+  expect process.wait_for_exit(7s) == 0
+  terminal.follow(process)
+  terminal.lines()
+}
+
+test "the caption doesn't scroll the painting out of a window that's narrower" with scenarios {
+  with_tool(() => {
+    lines = left_at_dawn("--seed 7 --columns 100 --rows 21", 50, 24)
+    expect lines[21] == " ".repeat(13) + "One Second of Red, no. 7"
+    expect lines[22] == " ".repeat(10) + "9h 11m of night, 1.006s of red"
+  })
+}
+
+test "a long seed doesn't scroll the painting either, and is shown whole" with scenarios {
+  with_tool(() => {
+    arguments = "--seed -9223372036854775808 --columns 40 --rows 12"
+    lines = left_at_dawn(arguments, 40, 15)
+    expect lines[..12] == piped_lines(arguments)[..12]
+    expect lines[12].ends_with("no. -9223372036854775808")
+  })
+}
+
 // Types each line after waiting its number of frames, and fails if any frame flickers or turns a
 // clock back. The last line has to bring the dawn, and leave the painting that a pipe prints.
 fn watch_closely(arguments: Str, script: [(Int, Text)]) {
