@@ -3,6 +3,7 @@ import tasks
 import extra/tui
 import server/scenarios { CommandResult, HostProcess, run_command, start_command }
 import ./emulator { Emulator }
+import ./samples { SmallCanvas }
 import ./viewer { Viewer }
 
 fn with_tool(scene: fn()) { scenarios.run(main, autostart: false, scene) }
@@ -366,6 +367,33 @@ test "a long seed doesn't scroll the painting either, and is shown whole" with s
     lines = left_at_dawn(arguments, 40, 15)
     expect lines[..12] == piped_lines(arguments)[..12]
     expect lines[12].ends_with("no. -9223372036854775808")
+  })
+}
+
+type WindowColumns = Int where 1 <= it <= 100
+type WindowRows = Int where 3 <= it <= 33
+
+test "any window is left with all of the painting that fits, and a caption that's true" (
+  seed: Int,
+  size: SmallCanvas,
+  columns: WindowColumns,
+  rows: WindowRows,
+) with scenarios {
+  set_time_limit(120s)
+  with_tool(() => {
+    arguments = "--seed {seed} --columns {size.columns} --rows {size.rows}"
+    (lines, piped) = (left_at_dawn(arguments, columns, rows), piped_lines(arguments))
+    visible = min(size.rows, rows - 3)
+    for row in 0..visible {
+      expect lines[row].pad_end(columns).char_list()
+        == piped[row].pad_end(columns).char_list()[..columns]
+    }
+
+    // A number that was cut short would be another night's.
+    (title, times) = (lines[visible], lines[visible + 1])
+    expect title.ends_with("no. {seed}") or (title == "" and columns < 24)
+    expect times.trim() == piped[size.rows + 1].trim().first_bytes(columns).trim()
+    expect lines[visible + 2..].all(line => line == "")
   })
 }
 
