@@ -27,6 +27,7 @@ None.
 - The picture is 40 to 500 columns by 12 to 150 rows. It fits the terminal, less three rows, or is 80 by
   21 if there's no terminal. A terminal that's too small, or a bad option, exits with 2.
 - The size is fixed at the start. If the window is or becomes smaller, the picture is cut off.
+  The caption is centered in what's left. If its title doesn't fit, it gives just the seed's number.
 - A slow terminal slows the night. Frames are never skipped or hurried.
 - A line that isn't a command gets a hint, and changes nothing. Case and outer spaces are ignored.
   On a terminal the hint is in the margin, and under 61 columns it's shortened to `n, d, q?`.

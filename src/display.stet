@@ -66,12 +66,13 @@ pub fn Display.mend_echo(edit self) -> Text {
 }
 
 // Prints the whole picture a last time, since nothing will mend it later. Then it puts these lines
-// in the margin's place, and leaves the cursor after them.
+// in the margin's place, cut off so that they can't wrap and scroll it, and leaves the cursor after
+// them.
 pub fn Display.sign_off(self, words: [Text]) -> Text {
   @overprint([], @picture_lines())
     + go_to_row(@visible_rows())
     + erase_below
-    + words.map(line => "{line}\n").join("")
+    + words.map(line => "{line.first_bytes(@window.columns)}\n").join("")
 }
 
 // Fades one step toward the target, and returns the text that prints the lines that changed.

@@ -35,7 +35,7 @@ pub fn show(scene: Scene, palette: Palette) {
   }
 
   words = if is_finished {
-    margin.caption(scene)
+    margin.caption(scene, window().columns)
   } else {
     [margin.clocks(scene, head.tick, [], margin_width(scene))]
   }

@@ -12,11 +12,15 @@ pub fn clocks(scene: Scene, tick: Tick, notes: [Str], width: Int) -> Text {
   left + middle.pad_end(room) + right
 }
 
-// The two lines under the finished painting.
-pub fn caption(scene: Scene) -> List<Text> {
-  width = scene.night.canvas.columns
+// The two lines under the finished painting. Only a window limits their `room`.
+pub fn caption(scene: Scene, room: Int = Int.max_value()) -> List<Text> {
+  width = min(scene.night.canvas.columns, room)
+
+  // A number that was cut short would be another night's, so the title gives way to it.
+  number = "no. {scene.night.seed}"
+  title = ["One Second of Red, {number}", number].first_where(each => each.size <= room) else ""
   times = "{scene.clocks.night_text(dawn)}, {scene.clocks.red_text(scene.night, dawn)}"
-  [centered("One Second of Red, no. {scene.night.seed}", width), centered(times, width)]
+  [centered(title, width), centered(times, width)]
 }
 
 fn centered(text: Str, width: Int) -> Text { " ".repeat(max((width - text.size) / 2, 0)) + text }
