@@ -76,6 +76,15 @@ test "an echo before any cell of a frame disturbs at most that row and the next"
   expect disturbed.all(row => row <= disturbed[0] + 1)
 }
 
+test "the stains stay in view while a resized window's frame is on its way" {
+  still = picture_with_tone(255)
+  var display = Display(still, :plain, roomy), terminal = Emulator(10, 10)
+  terminal.show(display.frame(still, 20, "abc", roomy))
+  text = display.frame(still, 20, "abc", Window { ..roomy, rows: 9 })
+  terminal.show(text.cut('\n').0)
+  expect terminal.lines()[1] == "⣿"
+}
+
 test "no window is too small" (window: Window) {
   var display = Display(picture_with_tone(0), :full, roomy)
   expect display.frame(picture_with_tone(0), 20, "abc", window).count("\n") <= window.rows
