@@ -85,6 +85,48 @@ test "the stains stay in view while a resized window's frame is on its way" {
   expect terminal.lines()[1] == "⣿"
 }
 
+data SmallWindow { columns: Int, rows: Int } where 1 <= columns <= 10, 3 <= rows <= 10
+
+fn SmallWindow.window(self) -> Window { Window { columns: @columns, rows: @rows } }
+
+test "whatever is printed, a picture that stands still is whole after every byte of it" (
+  sizes: List<SmallWindow>,
+  palette: Palette,
+) {
+  stain = Cell {
+    shape: :dots(0xff),
+    front: Color { red: 240, green: 160, blue: 180 },
+    back: Color { red: 0, green: 0, blue: 0 },
+    tone: 255,
+  }
+
+  still: Picture = List.filled(4, List.filled(6, stain))
+  var display = Display(still, palette, roomy)
+  for size in sizes {
+    stains = List.filled(min(4, size.rows - 3), "⣿".repeat(min(6, size.columns)))
+    var terminal = Emulator(size.columns, size.rows)
+    terminal.show(stains.join("\n"))
+    text = display.frame(still, 20, "abc", size.window())
+      + display.mend_echo()
+      + display.sign_off(["abc"])
+    for byte in text.bytes {
+      terminal.show([byte])
+      expect terminal.lines()[..stains.size] == stains
+    }
+  }
+}
+
+test "a resized window's frame leaves nothing of what was there" (size: SmallWindow) {
+  still = picture_with_tone(255)
+  var display = Display(still, :plain, Window { columns: 11, rows: 11 })
+  var clean = Emulator(size.columns, size.rows), littered = Emulator(size.columns, size.rows)
+  littered.show("x".repeat(size.columns * size.rows))
+  text = display.frame(still, 20, "abc", size.window())
+  clean.show(text)
+  littered.show(text)
+  expect littered.lines() == clean.lines()
+}
+
 test "no window is too small" (window: Window) {
   var display = Display(picture_with_tone(0), :full, roomy)
   expect display.frame(picture_with_tone(0), 20, "abc", window).count("\n") <= window.rows
