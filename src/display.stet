@@ -98,7 +98,9 @@ pub fn Display.frame(edit self, target: Picture, pace: Pace, margin: Str, window
   lines.push(margin.first_bytes(@window.columns))
   text = @overprint(@lines, lines)
   @lines = lines
-  if is_resized { go_to_row(0) + erase_below + text + @clear_typing() } else { text }
+
+  // Erasing first would blank the stains until their lines had arrived.
+  if is_resized { text + @clear_typing() } else { text }
 }
 
 fn Display.picture_lines(self) -> List<Text> {

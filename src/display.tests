@@ -37,10 +37,10 @@ test "once a second every line is printed again, in case something has written o
   }
 }
 
-test "a window that shrinks is cleared, and shows as much as fits" {
+test "a window that shrinks is painted over, and shows as much as fits" {
   var display = Display(picture_with_tone(0), :plain, roomy)
   text = display.frame(picture_with_tone(0), 20, "abc", Window { columns: 2, rows: 4 })
-  expect text.starts_with("\u{1b}[1H\u{1b}[0m\u{1b}[J\u{1b}7\u{1b}[1H  \n\u{1b}[2Hab\n\u{1b}8")
+  expect text == "\u{1b}7\u{1b}[1H  \n\u{1b}[2Hab\n\u{1b}8\u{1b}[3H\u{1b}[0m\u{1b}[J"
 }
 
 test "a key that's echoed in the middle of a frame doesn't push the rows below it down" {
