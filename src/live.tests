@@ -1,6 +1,7 @@
-import ./night { Canvas }
+import ./night { Canvas, Columns }
+import ./storm { Tick }
 
-fn puzzled_margin(scene: Scene, tick: Int, width: Int) -> Text {
+fn puzzled_margin(scene: Scene, tick: Tick, width: Int) -> Text {
   margin.clocks(scene, tick, notes(Playhead(), is_puzzled: true), width)
 }
 
@@ -9,4 +10,18 @@ const smallest = Canvas { columns: 40, rows: 12 }
 test "a night of ten hours still has room for a hint in the narrowest picture" {
   line = puzzled_margin(Scene(243, smallest), dawn, 40)
   expect line.starts_with(" 10h 00m of night ") and line.contains("q?")
+}
+
+test "at every width and time, the margin is one full line with a hint between its clocks" (
+  tick: Tick,
+  width: Columns,
+) {
+  scene = Scene(each(7, 243), smallest)  // Their clocks differ in length at dawn.
+  for now in [tick, dawn] {
+    for columns in [width, 40, 41, 60, 61, 62] {
+      line = puzzled_margin(scene, now, columns)
+      expect line.size == columns and line.ends_with("s of red ")
+      expect line.contains(" of night ") and (line.contains("q? ") or line.contains("or quit "))
+    }
+  }
 }
