@@ -30,7 +30,8 @@ None.
   The caption is centered in what's left. If its title doesn't fit, it gives just the seed's number.
 - A slow terminal slows the night. Frames are never skipped or hurried.
 - A line that isn't a command gets a hint, and changes nothing. Case and outer spaces are ignored.
-  On a terminal the hint is in the margin, and under 61 columns it's shortened to `n, d, q?`.
+  On a terminal the hint is in the margin, and where it doesn't fit, as under 61 columns, it's shortened
+  to `n, d, q?` or `n,d,q?`.
 - With 256 colors, a sprite's dots appear once about a third of their pigment has soaked in. None of the
   first 16 colors is used, since terminals differ in those.
 - `NO_COLOR`, or a terminal with only 16 colors, gets no color. A dumb terminal is treated as a pipe.

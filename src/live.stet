@@ -79,9 +79,9 @@ fn play(scene: Scene, edit head: Playhead, edit display: Display) -> Bool {
 
 fn margin_width(scene: Scene) -> Int { min(scene.night.canvas.columns, window().columns) }
 
-// What the margin might say, longest first. The short hint fits the narrowest picture.
+// What the margin might say, longest first. The shortest hint fits the narrowest picture.
 fn notes(head: Playhead, is_puzzled: Bool) -> List<Str> {
-  if is_puzzled { return [playhead.commands_hint, "n, d, q?"] }
+  if is_puzzled { return [playhead.commands_hint, "n, d, q?", "n,d,q?"] }
   if head.is_paused() { return ["paused: Enter, next, dawn or quit"] }
   if head.tick < 15 * ticks_per_second { ["Enter pauses; or type next, dawn or quit"] } else { [] }
 }
