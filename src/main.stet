@@ -2,6 +2,7 @@
 import cli
 import io
 import sockets
+import system
 import terminal
 import ./display { rows_below_picture }
 import ./live
@@ -54,6 +55,6 @@ fn main() -> u8 {
     else return cli.report(cli.invalid(name, "the terminal needs at least 40 columns and 15 rows"))
   scene = Scene(options.seed else Random.below(100_000), canvas)
   palette = options.color else detect_palette()
-  show(scene, palette) catch e { return io.report(1, "{name}: {e}") }
+  show(scene, palette) catch e { return io.report(1, "{system.unquoted_line(name)}: {e}") }
   0
 }
