@@ -4,6 +4,8 @@ import fcntl
 import os
 import pty
 import re
+import select
+import signal
 import struct
 import subprocess
 import termios
@@ -15,11 +17,8 @@ FRAME = re.compile(r"\x1b7(.*?)\x1b8", re.S)
 LINE = re.compile(r"\x1b\[(\d+)H(.*?)(?:\x1b\[K)?\n")
 
 
-def watch(columns, rows, frames_before_dawn, has_full_color=True, on_frames=lambda count: None):
-    """Types `dawn` after that many frames, and returns the exit code and all that was printed.
-
-    Until then, `on_frames` is told after each read how many frames have come so far.
-    """
+def start(columns, rows, has_full_color=True):
+    """Returns the running program, and our end of its terminal."""
     ours, theirs = pty.openpty()
     fcntl.ioctl(theirs, termios.TIOCSWINSZ, struct.pack("HHHH", rows, columns, 0, 0))
     modes = termios.tcgetattr(theirs)
@@ -30,14 +29,24 @@ def watch(columns, rows, frames_before_dawn, has_full_color=True, on_frames=lamb
         [PROGRAM, "--seed", "7"], stdin=theirs, stdout=theirs, stderr=theirs, env=settings
     )
     os.close(theirs)
+    return process, ours
+
+
+def read(terminal):
+    try:
+        return os.read(terminal, 1 << 16)
+    except OSError:  # This is how Linux says that the program has closed its terminal.
+        return b""
+
+
+def watch(columns, rows, frames_before_dawn, has_full_color=True, on_frames=lambda count: None):
+    """Types `dawn` after that many frames, and returns the exit code and all that was printed.
+
+    Until then, `on_frames` is told after each read how many frames have come so far.
+    """
+    process, ours = start(columns, rows, has_full_color)
     output, has_typed = bytearray(), False
-    while True:
-        try:
-            chunk = os.read(ours, 1 << 16)
-        except OSError:  # This is how Linux says that the program has closed its terminal.
-            break
-        if not chunk:
-            break
+    while chunk := read(ours):
         output += chunk
         if has_typed:
             continue
@@ -101,6 +110,19 @@ assert FRAME.findall(stalled)[:150] == FRAME.findall(output)[:150]
 
 # Ninety frames take 4.5 seconds, less the few that the terminal's buffer held.
 assert times["done"] - times["woke"] >= 3, times
+
+# After Ctrl-C, a slow terminal has time to take the last picture. A pause leaves a gap between
+# frames, so that it's this picture that is held up.
+process, ours = start(200, 55)
+os.write(ours, b"\n")
+output = b""
+while not output.endswith(b"\x1b8") or select.select([ours], [], [], 0.2)[0]:
+    output += read(ours)
+process.send_signal(signal.SIGINT)
+time.sleep(2.5)
+while chunk := read(ours):
+    output += chunk
+assert process.wait() == -signal.SIGINT and output.endswith(b"s of red \r\n"), output[-200:]
 
 # A terminal that's larger than the largest picture, and one that's too small for any.
 code, output = watch(600, 200, 3)
