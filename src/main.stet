@@ -45,7 +45,8 @@ fn show(scene: Scene, palette: Palette) {
   // A pipe, a file or a dumb terminal can't print one picture over another.
   if terminal.palette(:output) is :plain { return stills.show(scene, palette) }
 
-  (_, received) = sockets.until_signal([:int, :term], 2s, () => live.show(scene, palette))
+  // A slow terminal needs a while to take the last picture.
+  (_, received) = sockets.until_signal([:int, :term], 5s, () => live.show(scene, palette))
   if received is some(signal) { Signals.exit_with_signal(signal) }
 }
 

@@ -117,6 +117,7 @@ process, ours = start(200, 55)
 os.write(ours, b"\n")
 output = b""
 while not output.endswith(b"\x1b8") or select.select([ours], [], [], 0.2)[0]:
+    assert process.poll() is None
     output += read(ours)
 process.send_signal(signal.SIGINT)
 time.sleep(2.5)
