@@ -1,12 +1,24 @@
 # Notes
 
 ## Open questions
-None.
+1. May the program take over the terminal's echo? It leaves the terminal's modes alone, so a paste or a
+   very long line can still scroll the picture, and a key can land inside a frame. That's mended in
+   the frame after the line is read. Until Enter is pressed, after Ctrl-D or Ctrl-Z, or when the input
+   comes from elsewhere, it's mended within 20 frames. Turning the echo off would rule it out, but the
+   program would then have to read raw keys.
+2. Is a dark channel between two sprites' dots enough? In color, the faint wash behind the dots fills
+   whole cells, so two sprites' washes meet in about 30 places in a night at 80 by 21. Parting them
+   by a whole cell would change every seed's painting.
+3. Should a narrow margin say that the night is paused? Under 65 columns it doesn't, so the picture just
+   stands still, and under 72 the opening note on the commands is left out too. Both could be
+   shortened, as the hint is.
+4. Should a window that becomes shorter keep the cloud? The picture is cut off at the bottom, so the
+   sprites then open with no cloud in view. Cutting off the top would hide stains instead.
 
 ## Rules that must always hold
 1. Every sprite answers a stroke in the cloud directly below it.
 2. A stain never vanishes, even for one frame.
-3. No sprite crosses or touches another: a dark channel always lies between them.
+3. No sprite crosses or touches another: a dark channel always lies between their dots.
 4. Brightness always changes gently, and nothing strobes or flickers, whatever colors the terminal has.
    README.md gives the limits for 256 colors, and for none.
 5. The clocks never run backward, the red one runs only while a sprite is open, and by dawn it has
@@ -29,6 +41,7 @@ None.
 - The size is fixed at the start. If the window is or becomes smaller, the picture is cut off.
   The caption is centered in what's left. If its title doesn't fit, it gives just the seed's number.
 - A slow terminal slows the night. Frames are never skipped or hurried.
+- Ctrl-C leaves the picture and the clocks, as `quit` does, if the terminal takes them in five seconds.
 - A line that isn't a command gets a hint, and changes nothing. Case and outer spaces are ignored.
   On a terminal the hint is in the margin, and where it doesn't fit, as under 61 columns, it's shortened
   to `n, d, q?` or `n,d,q?`.

@@ -53,8 +53,9 @@ The plan:
 
 - Planning a night never panics, for any seed and size. A night has 25 strokes and at least one sprite,
   and the paper has room for every dot that a sprite grows. That planning ends is only tested.
-- Adding pigment to the paper never erases or covers a stain, and two sprites are always parted by a
-  channel of at least 2 dots sideways or 3 dots vertically.
+- Adding pigment to the paper never erases or covers a stain, and two sprites' dots are always parted
+  by a channel of at least 2 dots sideways or 3 dots vertically. The faint wash behind the dots fills
+  whole cells, so it can reach across a channel.
 - Each sprite has a stain at its heart, which is directly above one of the strokes.
 
 The pictures, before they're rounded to 256 colors or turned into text:
@@ -100,6 +101,9 @@ Most of these tests draw their seeds and sizes.
 - That the text sent to a terminal is true to the cells, a frame at a time, and so keeps their limits,
   and that it ends in the painting that a pipe prints.
 - That neither typing nor a stalled terminal makes frames come too fast or go missing.
+- That the echo of typed lines is gone from the picture by the next frame, that resizing never blanks
+  it, and that a window of any width is left with all of the painting that fits. An echo can disturb
+  the picture until it's mended, as NOTES.md describes, and the limits above don't cover that.
 - That the margin shows the clocks' counts, that a seed repeats its night, and that other seeds differ.
 - The sprites' shapes, the commands, the choice of colors and the caption.
 
