@@ -1,19 +1,7 @@
 # Notes
 
 ## Open questions
-1. May the program take over the terminal's echo? It leaves the terminal's modes alone, so a paste or a
-   very long line can still scroll the picture, and a key can land inside a frame. That's mended in
-   the frame after the line is read. Until Enter is pressed, after Ctrl-D or Ctrl-Z, or when the input
-   comes from elsewhere, it's mended within 20 frames. Turning the echo off would rule it out, but the
-   program would then have to read raw keys.
-2. Is a dark channel between two sprites' dots enough? In color, the faint wash behind the dots fills
-   whole cells, so two sprites' washes meet in about 30 places in a night at 80 by 21. Parting them
-   by a whole cell would change every seed's painting.
-3. Should a narrow margin say that the night is paused? Under 65 columns it doesn't, so the picture just
-   stands still, and under 72 the opening note on the commands is left out too. Both could be
-   shortened, as the hint is.
-4. Should a window that becomes shorter keep the cloud? The picture is cut off at the bottom, so the
-   sprites then open with no cloud in view. Cutting off the top would hide stains instead.
+None.
 
 ## Rules that must always hold
 1. Every sprite answers a stroke in the cloud directly below it.
@@ -29,17 +17,23 @@
 ## Other rules
 - Commands are whole lines, and so are pictures: there are no raw keys and no alternate screen. On a
   terminal each picture is printed over the last one. Anywhere else they follow one another.
+- The terminal's echo and modes are left alone, so a paste or a very long line can scroll the picture,
+  and a key can land inside a frame. That's mended in the frame after the line is read. Until Enter is
+  pressed, after Ctrl-D or Ctrl-Z, or when the input comes from elsewhere, it's mended within 20 frames.
 - A night has 25 strokes. One goes unanswered if there's no room above it, or one time in ten by
   chance. The first is always answered.
 - Where the cloud is thin, a knot of it gathers in the two seconds before a stroke, and stays until the
   sprite has closed. None is left at dawn.
 - The night clock counts from dusk, and a night lasts 7 to 10 hours, by its seed.
-- The second of red is shared among the sprites by their sizes.
+- The second of red is shared among the sprites by their sizes. A tiny one may add less than a
+  thousandth of a second to the red clock.
+- In color, the faint wash behind the dots fills whole cells, so two sprites' washes may meet.
 - A seed is any 64-bit integer. Without one, it's chosen below 100,000, and shown in the caption.
 - The picture is 40 to 500 columns by 12 to 150 rows. It fits the terminal, less three rows, or is 80 by
   21 if there's no terminal. A terminal that's too small, or a bad option, exits with 2.
-- The size is fixed at the start. If the window is or becomes smaller, the picture is cut off.
-  The caption is centered in what's left. If its title doesn't fit, it gives just the seed's number.
+- The size is fixed at the start. If the window is or becomes smaller, the picture is cut off at the
+  right and the bottom, so a shorter window loses the cloud first. The caption is centered in what's
+  left. If its title doesn't fit, it gives just the seed's number.
 - A slow terminal slows the night. Frames are never skipped or hurried.
 - Ctrl-C leaves the picture and the clocks, as `quit` does, if the terminal takes them in five seconds.
 - A line that isn't a command gets a hint, and changes nothing. Case and outer spaces are ignored.
