@@ -206,6 +206,93 @@ test "an unknown command gets a hint at any width, between both clocks" with sce
   })
 }
 
+// A night on a terminal, for tests that read its margin. They act halfway between two frames.
+type Session { process: HostProcess, columns: Int }
+
+fn Session.new(columns: Int, arguments: Str = "--seed 7") -> Session {
+  process = start_command("{arguments} --rows 12 --color plain", has_terminal: true)
+  process.resize(columns, 24)
+  _ = tasks.sleep(25ms)
+  Session { process, columns }
+}
+
+fn wait_frames(frames: Int) { _ = tasks.sleep(50ms * frames) }
+
+// Typing and resizing both wait for the frame that answers them.
+fn Session.type_line(self, line: Str) {
+  @process.type_text("{line}\r")
+  wait_frames(1)
+}
+
+fn Session.resize(edit self, columns: Int) {
+  @columns = columns
+  @process.resize(columns, 24)
+  wait_frames(1)
+}
+
+// The margin as it was last printed. It has to fit the window, with both clocks whole.
+fn Session.margin(self) -> Text {
+  output = @process.terminal_output()
+  printed = output.split_text("\u{1b}[13H").last() else panic("a split has a part")
+  line = printed.lines()[0].trim_suffix("\u{1b}[K")
+  expect line.size <= @columns and line[6..].starts_with("m of night")
+  expect line[line.size - 13] == '.' and line.ends_with("s of red ")
+  line
+}
+
+// Until its tenth hour, the night's clock takes 16 columns. The red one takes 14.
+fn Session.clocks(self) -> Text {
+  line = @margin()
+  line.first_bytes(16) + line.last_bytes(14)
+}
+
+fn Session.note(self) -> Text {
+  line = @margin()
+  line[16..line.size - 14].trim()
+}
+
+test "the margin says how to pause, and that it's paused, in the longest words that fit"
+    with scenarios {
+  (columns, opening, paused) = each(
+    (40, "q quits", "paused"),
+    (52, "q quits", "paused"),
+    (53, "Enter pauses; q quits", "paused: Enter goes on"),
+    (64, "Enter pauses; q quits", "paused: Enter goes on"),
+    (65, "Enter pauses; q quits", "paused: Enter, next, dawn or quit"),
+    (71, "Enter pauses; q quits", "paused: Enter, next, dawn or quit"),
+    (72, "Enter pauses; or type next, dawn or quit", "paused: Enter, next, dawn or quit"),
+  )
+
+  with_tool(() => {
+    session = Session(columns)
+    expect session.note() == opening
+    session.type_line("")
+    expect session.note() == paused
+    session.type_line("next")
+    expect session.note() == opening
+    _ = tasks.sleep(10s)
+    expect session.note() == paused
+  })
+}
+
+test "a paused night says so again after a hint, and in a window that has shrunk" with scenarios {
+  with_tool(() => {
+    var session = Session(80)
+    _ = tasks.sleep(6s)
+    session.type_line("")
+    stopped = session.clocks()
+    session.type_line("what")
+    _ = tasks.sleep(4s)
+    expect session.note() == "try Enter, next, dawn or quit"
+    _ = tasks.sleep(2s)
+    expect session.note() == "paused: Enter, next, dawn or quit" and session.clocks() == stopped
+    for (columns, note) in [(50, "paused"), (38, "paused"), (37, ""), (30, "")] {
+      session.resize(columns)
+      expect session.note() == note and session.clocks() == stopped
+    }
+  })
+}
+
 test "a paused night goes on when its input ends" with scenarios {
   set_time_limit(120s)
   with_tool(() => {
