@@ -293,6 +293,47 @@ test "a paused night says so again after a hint, and in a window that has shrunk
   })
 }
 
+type Action = typing(Typed) | resizing(FittingColumns)
+type Actions = List<(Action, Wait)> where it.size <= 5
+
+test "at any width, a night that stands still says why, except for a hint's 100 frames" (
+  columns: FittingColumns,
+  actions: Actions,
+) with scenarios {
+  set_time_limit(120s)
+  with_tool(() => {
+    var session = Session(80, "--seed 7 --columns {columns}")
+    var frame = 0, hint_until = 0, still_since = 0
+    for (action, frames) in actions {
+      match action {
+        :typing(typed) => {
+          session.type_line(typed.line)
+          hint_until = if typed is :nonsense { frame + 100 } else { frame }
+          still_since = frame
+        }
+        :resizing(width) => session.resize(width)
+      }
+
+      for _ in 0..frames {
+        (note, clocks) = (session.note(), session.clocks())
+        is_hint = note == "try Enter, next, dawn or quit" or note == "n, d, q?"
+        expect is_hint == (frame < hint_until)
+
+        // While it plays, the night's clock moves at least once in nine frames.
+        if frame - still_since >= 9 { expect is_hint or note.starts_with("paused") }
+        wait_frames(1)
+        frame += 1
+        if session.clocks() != clocks {
+          expect not note.starts_with("paused")
+          still_since = frame
+        }
+      }
+
+      frame += 1  // The next action takes one.
+    }
+  })
+}
+
 test "a paused night goes on when its input ends" with scenarios {
   set_time_limit(120s)
   with_tool(() => {
