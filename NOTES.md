@@ -13,6 +13,8 @@ None.
    counted about a second.
 6. A seed always paints the same night, and another seed paints a different one. It paints the
    same sprites in every color setting.
+7. From 40 columns up, a paused night says so whenever no hint is showing. A note never covers a clock
+   or wraps.
 
 ## Other rules
 - Commands are whole lines, and so are pictures: there are no raw keys and no alternate screen. On a
@@ -37,8 +39,14 @@ None.
 - A slow terminal slows the night. Frames are never skipped or hurried.
 - Ctrl-C leaves the picture and the clocks, as `quit` does, if the terminal takes them in five seconds.
 - A line that isn't a command gets a hint, and changes nothing. Case and outer spaces are ignored.
-  On a terminal the hint is in the margin, and where it doesn't fit, as under 61 columns, it's shortened
-  to `n, d, q?` or `n,d,q?`.
+- On a terminal the margin has the first of these notes that applies, centered between the clocks, in
+  the longest form that leaves a space on each side. If no form fits, or in a pipe, it has none.
+  - The hint: `try Enter, next, dawn or quit`, `n, d, q?` or `n,d,q?`. It goes five seconds (100 frames)
+    after the last mistyped line, paused or not, or sooner at a command.
+  - While paused, by Enter or by `next`: `paused: Enter, next, dawn or quit`, `paused: Enter goes on` or
+    `paused`.
+  - For the first 15 seconds that the night plays: `Enter pauses; or type next, dawn or quit`,
+    `Enter pauses; q quits` or `q quits`.
 - With 256 colors, a sprite's dots appear once about a third of their pigment has soaked in. None of the
   first 16 colors is used, since terminals differ in those.
 - `NO_COLOR`, or a terminal with only 16 colors, gets no color. A dumb terminal is treated as a pipe.

@@ -25,6 +25,9 @@ It reads commands as whole lines:
 | `quit` or `q` | leaves the picture as it is | stops |
 | the end of the input | plays on until dawn | prints the finished painting |
 
+Any other line gets a hint. On a terminal that stays in the margin for five seconds, or until a command.
+The rest of the time, the margin says if the night is paused.
+
 ## With 256 colors
 
 `--color basic` uses 256 colors, which is what the program often chooses inside tmux. The cloud is then
@@ -105,6 +108,8 @@ Most of these tests draw their seeds and sizes.
   it, and that a window of any width is left with all of the painting that fits. An echo can disturb
   the picture until it's mended, as NOTES.md describes, and the limits above don't cover that.
 - That the margin shows the clocks' counts, that a seed repeats its night, and that other seeds differ.
+- That from 40 columns up a paused night says so unless a hint is showing, that a hint lasts 100 frames,
+  and that no note covers a clock or wraps.
 - The sprites' shapes, the commands, the choice of colors and the caption.
 
 ## The code

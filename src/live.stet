@@ -16,6 +16,8 @@ pub const dawn_pace: Pace = 4    // a skip to dawn changes the whole picture, so
 // More than a key that's held down can type, and yet endless input can't hold up the night.
 const lines_per_frame = 10
 
+const hint_frames = 5 * ticks_per_second  // Frames go on during a pause, and ticks don't.
+
 type Input = line(List<u8>) | nothing_yet | ended
 
 // The terminal's size, or the usual one if it has none.
@@ -45,12 +47,14 @@ pub fn show(scene: Scene, palette: Palette) {
 
 // Plays until the painting is finished, or returns false if it's told to stop first.
 fn play(scene: Scene, edit head: Playhead, edit display: Display) -> Bool {
-  var reader = io.stdin(), has_input = true, is_puzzled = false
+  var reader = io.stdin(), has_input = true, hint_frames_left = 0
   loop {
     // This counts from now, so a slow terminal slows the night, which never rushes to catch up.
     frame_end = Clock.monotonic() + frame_time
     target = scene.picture(head.tick)
     pace = if head.tick == dawn { dawn_pace } else { night_pace }
+    is_puzzled = hint_frames_left > 0
+    if is_puzzled { hint_frames_left -= 1 }
     clocks = margin.clocks(scene, head.tick, notes(head, is_puzzled), margin_width(scene))
     io.write_stdout(display.frame(target, pace, clocks, window()))
     if head.tick == dawn and display.has_reached(target) { return true }
@@ -61,7 +65,7 @@ fn play(scene: Scene, edit head: Playhead, edit display: Display) -> Bool {
         :line(typed) => {
           io.write_stdout(display.mend_echo())
           command = playhead.parse_command(typed)
-          is_puzzled = command is none
+          hint_frames_left = if command is none { hint_frames } else { 0 }
           if command is some(known) and not head.obey(known, scene.night) { return false }
         }
         :ended => {
@@ -79,11 +83,15 @@ fn play(scene: Scene, edit head: Playhead, edit display: Display) -> Bool {
 
 fn margin_width(scene: Scene) -> Int { min(scene.night.canvas.columns, window().columns) }
 
-// What the margin might say, longest first. The shortest hint fits the narrowest picture.
+// What the margin might say, longest first. The shortest of each fits the narrowest picture.
 fn notes(head: Playhead, is_puzzled: Bool) -> List<Str> {
   if is_puzzled { return [playhead.commands_hint, "n, d, q?", "n,d,q?"] }
-  if head.is_paused() { return ["paused: Enter, next, dawn or quit"] }
-  if head.tick < 15 * ticks_per_second { ["Enter pauses; or type next, dawn or quit"] } else { [] }
+  if head.is_paused() {
+    return ["paused: Enter, next, dawn or quit", "paused: Enter goes on", "paused"]
+  }
+
+  if head.tick >= 15 * ticks_per_second { return [] }
+  ["Enter pauses; or type next, dawn or quit", "Enter pauses; q quits", "q quits"]
 }
 
 fn read_until(edit reader: io.Reader, deadline: MonotonicTime) -> Input {

@@ -25,3 +25,32 @@ test "at every width and time, the margin is one full line with a hint between i
     }
   }
 }
+
+test "at every width and time, a paused margin is one full line that says so between its clocks" (
+  tick: Tick,
+) {
+  scene = Scene(each(7, 243), smallest)
+  var head = Playhead()
+  _ = head.obey(:enter, scene.night)
+  for now in [tick, dawn] {
+    (night_clock, red_clock) =
+      (scene.clocks.night_text(now), scene.clocks.red_text(scene.night, now))
+    for columns in 40..=500 {
+      line = margin.clocks(scene, now, notes(head, is_puzzled: false), columns)
+      expect line.size == columns and line.contains(" paused")
+      expect line.starts_with(" {night_clock} ") and line.ends_with(" {red_clock} ")
+    }
+  }
+}
+
+test "the opening note lasts for 15 seconds of the night, and a later pause still says so" {
+  var head = Playhead()
+  for _ in 0..15 * 20 {
+    expect notes(head, is_puzzled: false).last() == "q quits"
+    head.advance()
+  }
+
+  expect notes(head, is_puzzled: false).is_empty()
+  _ = head.obey(:enter, Scene(7, smallest).night)
+  expect notes(head, is_puzzled: false).last() == "paused"
+}

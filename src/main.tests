@@ -132,10 +132,10 @@ test "Enter pauses and goes on, and next waits at a sprite" with scenarios {
     process.type_text("next\r")
     _ = tasks.sleep(10s)
     at_bloom = screen(process)
-    expect at_bloom[..13]
-      == run_command("--seed 7 --columns 40 --rows 12", input: "\nq\n").stdout
-        .lines()[..13]
-        .map(line => Text(line.trim_end()))
+    piped = piped_lines("--seed 7 --columns 40 --rows 12", "\nq\n")
+    expect at_bloom[..12] == piped[..12]
+    expect at_bloom[12] == " 0h 24m of night  paused  0.167s of red"
+    expect piped[12] == " 0h 24m of night          0.167s of red "
 
     process.type_text("\r")
     _ = tasks.sleep(2s)
@@ -148,7 +148,8 @@ test "Enter pauses and goes on, and next waits at a sprite" with scenarios {
 
     process.type_text("quit\r")
     expect process.wait_for_exit(1s) == 0
-    expect screen(process)[..13] == paused[..13]
+    expect screen(process)[..12] == paused[..12]
+    expect screen(process)[12] == paused[12].replace("paused", " ".repeat(6))
   })
 }
 
@@ -190,7 +191,8 @@ test "an unknown command neither pauses the night nor ends a pause" with scenari
 
     (seen, expected) = (screen(puzzled), screen(left_alone))
     expect seen[..12] == expected[..12] and seen[13..] == expected[13..]
-    expect seen[12].replace("n, d, q?", " ".repeat(8)) == expected[12]
+    covered_note = if is_paused { " paused " } else { "q quits " }
+    expect seen[12].replace("n, d, q?", covered_note) == expected[12]
   })
 }
 
@@ -293,6 +295,23 @@ test "a paused night says so again after a hint, and in a window that has shrunk
   })
 }
 
+test "another mistyped line starts the hint's five seconds again, and a command ends them"
+    with scenarios {
+  with_tool(() => {
+    session = Session(40)
+    session.type_line("what")
+    _ = tasks.sleep(3s)
+    session.type_line("what")
+    wait_frames(99)
+    expect session.note() == "n, d, q?"
+    wait_frames(1)
+    expect session.note() == "q quits"
+    session.type_line("what")
+    session.type_line("")
+    expect session.note() == "paused"
+  })
+}
+
 type Action = typing(Typed) | resizing(FittingColumns)
 type Actions = List<(Action, Wait)> where it.size <= 5
 
@@ -303,7 +322,7 @@ test "at any width, a night that stands still says why, except for a hint's 100 
   set_time_limit(120s)
   with_tool(() => {
     var session = Session(80, "--seed 7 --columns {columns}")
-    var frame = 0, hint_until = 0, still_since = 0
+    var frame = 0, hint_until = 0, still_since = 0, clocks = session.clocks()
     for (action, frames) in actions {
       match action {
         :typing(typed) => {
@@ -314,22 +333,24 @@ test "at any width, a night that stands still says why, except for a hint's 100 
         :resizing(width) => session.resize(width)
       }
 
-      for _ in 0..frames {
-        (note, clocks) = (session.note(), session.clocks())
+      var said_paused = false
+      for waited in 0..=frames {
+        if waited > 0 { wait_frames(1) }
+        if session.clocks() != clocks {
+          expect not said_paused
+          clocks = session.clocks()
+          still_since = frame
+        }
+
+        note = session.note()
+        said_paused = note.starts_with("paused")
         is_hint = note == "try Enter, next, dawn or quit" or note == "n, d, q?"
         expect is_hint == (frame < hint_until)
 
         // While it plays, the night's clock moves at least once in nine frames.
-        if frame - still_since >= 9 { expect is_hint or note.starts_with("paused") }
-        wait_frames(1)
+        if frame - still_since >= 9 { expect is_hint or said_paused }
         frame += 1
-        if session.clocks() != clocks {
-          expect not note.starts_with("paused")
-          still_since = frame
-        }
       }
-
-      frame += 1  // The next action takes one.
     }
   })
 }
