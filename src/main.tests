@@ -99,6 +99,25 @@ test "through a pipe, a line that isn't a command doesn't move the night" with s
   })
 }
 
+test "through a pipe, a line of more than 1,000 bytes gets one hint, and isn't obeyed"
+    with scenarios {
+  (input, obeyed, hints) = each(
+    (" ".repeat(999) + "q\n", "q\n", 0),
+    (" ".repeat(1000) + "d\nq\n", "q\n", 1),
+    ("q" + " ".repeat(999), "q\n", 0),
+    ("q" + " ".repeat(1000), "", 1),
+    ("x".repeat(1001) + "dawn\nq\n", "q\n", 1),
+    (" ".repeat(9000) + "\nn\nq\n", "n\nq\n", 1),
+  )
+
+  with_tool(() => {
+    arguments = "--seed 7 --columns 40 --rows 12"
+    stdout = run_command(arguments, input: obeyed).stdout
+    stderr = "That isn't a command: try Enter, next, dawn or quit.\n".repeat(hints)
+    expect run_command(arguments, input: input) == CommandResult { stdout, stderr }
+  })
+}
+
 fn watch(settings: Str = "") -> HostProcess {
   start_command("{settings} --seed 7 --columns 40 --rows 12 --color plain", has_terminal: true)
 }
@@ -308,6 +327,19 @@ test "another mistyped line starts the hint's five seconds again, and a command 
     expect session.note() == "q quits"
     session.type_line("what")
     session.type_line("")
+    expect session.note() == "paused"
+  })
+}
+
+test "on a terminal, no part of a long line is obeyed, even one that comes much later"
+    with scenarios {
+  with_tool(() => {
+    session = Session(40)
+    session.process.type_text(" ".repeat(1001))
+    _ = tasks.sleep(1s)
+    session.type_line("q")
+    expect session.process.exit_code() is none and session.note() == "n, d, q?"
+    session.type_line(" ".repeat(1000))
     expect session.note() == "paused"
   })
 }
