@@ -15,6 +15,8 @@ None.
    same sprites in every color setting.
 7. From 40 columns up, a paused night says so whenever no hint is showing. A note never covers a clock
    or wraps.
+8. Memory doesn't grow with the length of a line, and on a terminal a line that never ends doesn't
+   hold up the night.
 
 ## Other rules
 - Commands are whole lines, and so are pictures: there are no raw keys and no alternate screen. On a
@@ -39,6 +41,8 @@ None.
 - A slow terminal slows the night. Frames are never skipped or hurried.
 - Ctrl-C leaves the picture and the clocks, as `quit` does, if the terminal takes them in five seconds.
 - A line that isn't a command gets a hint, and changes nothing. Case and outer spaces are ignored.
+- A carriage return, or a byte-order mark at the start of the input, is ignored too, but counts toward a
+  line's 1,000 bytes. A longer line gets its one hint when it ends, so one that never ends gets none.
 - On a terminal the margin has the first of these notes that applies, centered between the clocks, in
   the longest form that leaves a space on each side. If no form fits, or in a pipe, it has none.
   - The hint: `try Enter, next, dawn or quit`, `n, d, q?` or `n,d,q?`. It goes five seconds (100 frames)

@@ -28,6 +28,9 @@ It reads commands as whole lines:
 Any other line gets a hint. On a terminal that stays in the margin for five seconds, or until a command.
 The rest of the time, the margin says if the night is paused.
 
+A line with more than 1,000 bytes before its newline, or before the end of the input, isn't a command,
+whatever it holds. It gets one hint, and the next line is read as usual.
+
 ## With 256 colors
 
 `--color basic` uses 256 colors, which is what the program often chooses inside tmux. The cloud is then
@@ -87,6 +90,11 @@ Rounding and the clocks:
   stands still unless a sprite is open. No command turns a playing night back.
 - At dawn the clocks have counted 7 to 10 hours, and from 960 to 1,040 thousandths of a second.
 
+The input:
+
+- No read asks to have more than 1,001 bytes of it on hand, though it arrives in chunks of up to 64 KB.
+  That nothing else keeps a long line is only tested.
+
 Only planning is proved not to panic. In painting and printing, whatever index or sum the compiler can't
 show to be safe is checked at run time.
 
@@ -110,6 +118,9 @@ Most of these tests draw their seeds and sizes.
 - That the margin shows the clocks' counts, that a seed repeats its night, and that other seeds differ.
 - That from 40 columns up a paused night says so unless a hint is showing, that a hint lasts 100 frames,
   and that no note covers a clock or wraps.
+- That a line of more than 1,000 bytes gets one hint and isn't obeyed, however the input is split. That a
+  line of 300 MB takes no more memory than a short one, and one that never ends doesn't hold up the night.
+  `slow/endless_line.sh` watches that until dawn, and is run by hand.
 - The sprites' shapes, the commands, the choice of colors and the caption.
 
 ## The code
@@ -117,4 +128,5 @@ Most of these tests draw their seeds and sizes.
 `night` plans everything from the seed, with `storm`, `sprite` and `paper`. `scene` paints any moment of
 that plan, with `cloud` and `pigment`. `live` plays it through `fade` and `display`, and `stills` prints
 it to a pipe. For 256 colors, `basic` rounds each picture, and `steady` shows it through a `spot` for
-each color, which keeps the limits. Without color, `plain` does the same for each cell.
+each color, which keeps the limits. Without color, `plain` does the same for each cell. `live` and
+`stills` both read their commands through `input`.

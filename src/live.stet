@@ -3,6 +3,7 @@ import io
 import tasks
 import ./display { Display, Window }
 import ./fade { Pace }
+import ./input { Input, Line }
 import ./margin
 import ./picture { Palette }
 import ./playhead { Playhead }
@@ -17,8 +18,6 @@ pub const dawn_pace: Pace = 4    // a skip to dawn changes the whole picture, so
 const lines_per_frame = 10
 
 const hint_frames = 5 * ticks_per_second  // Frames go on during a pause, and ticks don't.
-
-type Input = line(List<u8>) | nothing_yet | ended
 
 // The terminal's size, or the usual one if it has none.
 pub fn window() -> Window {
@@ -47,7 +46,7 @@ pub fn show(scene: Scene, palette: Palette) {
 
 // Plays until the painting is finished, or returns false if it's told to stop first.
 fn play(scene: Scene, edit head: Playhead, edit display: Display) -> Bool {
-  var reader = io.stdin(), has_input = true, hint_frames_left = 0
+  var typing = Input(), has_input = true, hint_frames_left = 0
   loop {
     // This counts from now, so a slow terminal slows the night, which never rushes to catch up.
     frame_end = Clock.monotonic() + frame_time
@@ -61,18 +60,21 @@ fn play(scene: Scene, edit head: Playhead, edit display: Display) -> Bool {
 
     // Each line is cleared as soon as it comes, or the next one's echo would scroll the picture.
     for _ in 0..lines_per_frame {
-      match if has_input { read_until(edit reader, frame_end) } else { :nothing_yet } {
-        :line(typed) => {
+      match if has_input { read_until(edit typing, frame_end) } else { none } {
+        some(:command(command)) => {
           io.write_stdout(display.mend_echo())
-          command = playhead.parse_command(typed)
-          hint_frames_left = if command is none { hint_frames } else { 0 }
-          if command is some(known) and not head.obey(known, scene.night) { return false }
+          hint_frames_left = 0
+          if not head.obey(command, scene.night) { return false }
         }
-        :ended => {
+        some(:not_a_command) => {
+          io.write_stdout(display.mend_echo())
+          hint_frames_left = hint_frames
+        }
+        some(:end_of_input) => {
           has_input = false
           head.play_on()  // Nobody is left to end a pause.
         }
-        :nothing_yet => break
+        none => break
       }
     }
 
@@ -94,15 +96,14 @@ fn notes(head: Playhead, is_puzzled: Bool) -> List<Str> {
   ["Enter pauses; or type next, dawn or quit", "Enter pauses; q quits", "q quits"]
 }
 
-fn read_until(edit reader: io.Reader, deadline: MonotonicTime) -> Input {
+// Returns none if no line has ended by the deadline, however much of one has come.
+fn read_until(edit typing: Input, deadline: MonotonicTime) -> Line? {
   // Even after a slow frame there's a moment to look, or typing would never be noticed.
   patience = max(deadline - Clock.monotonic(), 1ms)
-  line = tasks.limit_waits(patience, () => reader.read_line()) catch io.Error {
+  tasks.limit_waits(patience, () => typing.read_line()) catch io.Error {
     reason: :busy | :canceled,
     ..,
   } {
-    return :nothing_yet
+    return none
   }
-
-  if line is some(typed) { :line(typed) } else { :ended }
 }

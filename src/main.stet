@@ -14,9 +14,8 @@ import ./stills
 const name = "one-second-of-red"
 
 // Input can't fill memory: no read waits for more of it than 1,000 bytes and a newline.
-claim before io.Reader.read_line(_, max_bytes) { max_bytes <= 1001 }
 claim before io.Reader.fill(_, wanted) { wanted <= 1001 }
-claim never uses Stdin except [io.stdin, io.Reader.read_line, io.Reader.fill]
+claim never uses Stdin except [io.stdin, io.Reader.fill]
 
 // Paints a night of red sprites above a distant storm.
 data Options {

@@ -118,6 +118,69 @@ test "through a pipe, a line of more than 1,000 bytes gets one hint, and isn't o
   })
 }
 
+// A line's rough size, which may be near the limit, or near a buffer's size.
+table Rough | bytes: Int {
+  short     | 10
+  limit     | 1000
+  twice     | 2002
+  chunk     | 4096
+  chunks    | 70_000
+}
+
+type Nudge = Int where -3 <= it <= 3
+
+// A word with a run of spaces before or after it.
+data Padded { word: Typed, rough: Rough, nudge: Nudge, is_word_first: Bool, has_return: Bool }
+type PaddedLines = List<Padded> where it.size <= 5
+type PieceBytes = Int where 300 <= it <= 5000
+
+fn Padded.text(self) -> Text {
+  ending = if @has_return { "\r" } else { "" }
+  size = @rough.bytes + @nudge - ending.size
+  (if @is_word_first { @word.line.pad_end(size) } else { @word.line.pad_start(size) }) + ending
+}
+
+test "however the input is split, a long line acts as one mistyped word, and a short one as its word" (
+  lines: PaddedLines,
+  piece_bytes: PieceBytes,
+  has_last_newline: Bool,
+) with scenarios {
+  whole = lines.map(line => line.text() + "\n").join("")
+  sent = if has_last_newline { whole[..] } else { whole.trim_suffix("\n") }
+  meant = lines.map(line => (if line.text().size > 1000 { "dusk" } else { line.word.line }) + "\n")
+  with_tool(() => {
+    arguments = "--seed 7 --columns 40 --rows 12"
+    process = start_command(arguments)
+    for piece in sent.bytes.chunks(piece_bytes) {
+      process.type_bytes(piece)
+      _ = tasks.sleep(1ms)
+    }
+
+    process.close_input()
+    expect process.wait_for_exit(1s) == 0
+    expected = run_command(arguments, input: meant.join(""))
+    expect process.stdout() == expected.stdout and process.stderr() == expected.stderr
+  })
+}
+
+test "a byte-order mark and a carriage return are ignored, but count toward a line's limit"
+    with scenarios {
+  with_tool(() => {
+    expect run_command("", input: "\u{feff}" + " ".repeat(995) + "q\r\n") == CommandResult {}
+    expect run_command("", input: "\u{feff}" + " ".repeat(996) + "d\r\nq\n")
+      == CommandResult { stderr: "That isn't a command: try Enter, next, dawn or quit.\n" }
+  })
+}
+
+test "a byte-order mark alone is an empty line, and a later line can't begin with one"
+    with scenarios {
+  (input, meant) = each(("\u{feff}", "\n"), ("n\n\u{feff}q\n", "n\ndusk\n"))
+  with_tool(() => {
+    arguments = "--seed 7 --columns 40 --rows 12"
+    expect run_command(arguments, input: input) == run_command(arguments, input: meant)
+  })
+}
+
 fn watch(settings: Str = "") -> HostProcess {
   start_command("{settings} --seed 7 --columns 40 --rows 12 --color plain", has_terminal: true)
 }

@@ -2,6 +2,7 @@
 // stands still between lines of input, and the end of the input brings the dawn.
 import io
 import ./basic
+import ./input { Input }
 import ./margin
 import ./picture { Palette }
 import ./playhead
@@ -13,15 +14,14 @@ pub fn show(scene: Scene, palette: Palette) {
     io.print_error("Waiting for a command: {playhead.commands_hint}.")
   }
 
-  var input = io.stdin()
+  var typing = Input()
   var tick: Tick = 0
   while tick < dawn {
-    line = input.read_line()
-    match if line is some(typed) { playhead.parse_command(typed) } else { :dawn } {
-      some(:enter | :next) => tick = playhead.next_bloom(scene.night, tick)
-      some(:dawn) => tick = dawn
-      some(:quit) => return
-      none => {
+    match typing.read_line() {
+      :command(:enter | :next) => tick = playhead.next_bloom(scene.night, tick)
+      :command(:dawn) | :end_of_input => tick = dawn
+      :command(:quit) => return
+      :not_a_command => {
         io.print_error("That isn't a command: {playhead.commands_hint}.")
         continue
       }
