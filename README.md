@@ -119,8 +119,8 @@ Most of these tests draw their seeds and sizes.
 - That from 40 columns up a paused night says so unless a hint is showing, that a hint lasts 100 frames,
   and that no note covers a clock or wraps.
 - That a line of more than 1,000 bytes gets one hint and isn't obeyed, however the input is split. That a
-  line of 300 MB takes no more memory than a short one, and one that never ends doesn't hold up the night.
-  `slow/endless_line.sh` watches that until dawn, and is run by hand.
+  line of 300 MB takes about as much memory as one of 1 MB, and one that never ends doesn't hold up the
+  night. `slow/endless_line.sh` watches that until dawn, and is run by hand.
 - The sprites' shapes, the commands, the choice of colors and the caption.
 
 ## The code

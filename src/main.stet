@@ -13,7 +13,8 @@ import ./stills
 
 const name = "one-second-of-red"
 
-// Input can't fill memory: no read waits for more of it than 1,000 bytes and a newline.
+// A long line can't fill the reader's buffer: no read waits for more than 1,000 bytes and a
+// newline.
 claim before io.Reader.fill(_, wanted) { wanted <= 1001 }
 claim never uses Stdin except [io.stdin, io.Reader.fill]
 
