@@ -17,6 +17,11 @@ None.
    or wraps.
 8. Memory doesn't grow with the length of a line, and on a terminal a line that never ends doesn't
    hold up the night.
+9. An image has every stain of its moment, no trace of a sprite that has yet to open, and a channel
+   between any two sprites' dots. The same seed, size and moment always give the same bytes.
+10. Saving never replaces or changes an existing file, even one that appears during the night, and never
+    leaves a partial image under its name.
+11. Nothing is written without `keep` or `--save`.
 
 ## Other rules
 - Commands are whole lines, and so are pictures: there are no raw keys and no alternate screen. On a
@@ -37,7 +42,8 @@ None.
   21 if there's no terminal. A terminal that's too small, or a bad option, exits with 2.
 - The size is fixed at the start. If the window is or becomes smaller, the picture is cut off at the
   right and the bottom, so a shorter window loses the cloud first. The caption is centered in what's
-  left. If its title doesn't fit, it gives just the seed's number.
+  left. Its title is the longest that fits of `One Second of Red, no. 7, 80 by 21`, `no. 7, 80 by 21`,
+  `no. 7` and nothing. A pipe always gets it whole.
 - A slow terminal slows the night. Frames are never skipped or hurried.
 - Ctrl-C leaves the picture and the clocks, as `quit` does, if the terminal takes them in five seconds.
 - A line that isn't a command gets a hint, and changes nothing. Case and outer spaces are ignored.
@@ -45,12 +51,29 @@ None.
   line's 1,000 bytes. A longer line gets its one hint when it ends, so one that never ends gets none.
 - On a terminal the margin has the first of these notes that applies, centered between the clocks, in
   the longest form that leaves a space on each side. If no form fits, or in a pipe, it has none.
-  - The hint: `try Enter, next, dawn or quit`, `n, d, q?` or `n,d,q?`. It goes five seconds (100 frames)
-    after the last mistyped line, paused or not, or sooner at a command.
-  - While paused, by Enter or by `next`: `paused: Enter, next, dawn or quit`, `paused: Enter goes on` or
-    `paused`.
-  - For the first 15 seconds that the night plays: `Enter pauses; or type next, dawn or quit`,
+  - The latest hint. It goes after five seconds (100 frames), paused or not, or sooner at a command.
+    - After a mistyped line: `try Enter, next, keep, dawn or quit`, `n, d, q?` or `n,d,q?`.
+    - After `keep`: `kept NAME` or `kept`, or if the write failed, `not kept` or `failed`.
+  - While paused, by Enter or by `next`: `paused: Enter, next, keep, dawn or quit`,
+    `paused: Enter goes on` or `paused`.
+  - For the first 15 seconds that the night plays: `Enter pauses; or type next, keep, dawn or quit`,
     `Enter pauses; q quits` or `q quits`.
 - With 256 colors, a sprite's dots appear once about a third of their pigment has soaked in. None of the
   first 16 colors is used, since terminals differ in those.
 - `NO_COLOR`, or a terminal with only 16 colors, gets no color. A dumb terminal is treated as a pipe.
+- An image is of the moment on the clocks, even where the terminal's picture lags behind them. So once
+  `dawn` has been typed, it's the finished painting. In a pipe it's the last picture printed, or dusk.
+- `keep` doesn't end a pause, or a `next`. The night waits for the save, and skips no frame.
+- Anything that has an image's name takes it, even a folder or a broken link. `--save` doesn't reserve
+  its name, so it fails if `keep` has used that name first.
+- `--save` also exits with 2 at the start if it can't look FILE up, as when the name is too long. A folder
+  that can't be written to is only found out by the write.
+- `--save` writes after the last picture, and says nothing if that works. It writes nothing if the
+  program ends by a signal, or because its input or output fails.
+- If a write fails, the night goes on, and ends with 1 in place of 0. Standard error gives the name and
+  the reason: at once in a pipe, and after the last picture on a terminal, even after Ctrl-C.
+- In an image, a cell is 8 by 16 pixels and a dot has a square of 4 by 4. Each dot that `--color full`
+  would print has exactly its color in the four middle pixels, and its pigment stays in its square.
+  The rest has the terminal's colors, blended from cell to cell, and the stars.
+- Below that is a band 48 pixels high, with two centered lines: the title, as a window as wide as the
+  picture would give it, and that moment's clocks.
