@@ -8,14 +8,14 @@ import ./viewer { Viewer }
 
 fn with_tool(scene: fn()) { scenarios.run(main, autostart: false, scene) }
 
-test "the finished painting is captioned with its seed and both clocks" with scenarios {
+test "the finished painting is captioned with its seed, its size and both clocks" with scenarios {
   with_tool(() => {
     result = run_command("--seed 7")
     lines = result.stdout.lines()
     expect result.exit_code == 0 and result.stderr == ""
     expect lines.size == 23 and lines.all(line => line.char_count() <= 80)
     expect result.stdout.contains("⣿") and not result.stdout.contains("\u{1b}")
-    expect lines[21].trim() == "One Second of Red, no. 7"
+    expect lines[21].trim() == "One Second of Red, no. 7, 80 by 21"
     expect lines[22].trim() == "9h 11m of night, 1.006s of red"
   })
 }
@@ -42,7 +42,8 @@ test "without a seed each night is new, and its caption's number paints it again
     paintings = List.filled_by(3, _ => run_command("--columns 40 --rows 12").stdout)
     expect Set.of(paintings).size == 3
     for each in paintings {
-      seed = each.lines()[12].trim().trim_prefix("One Second of Red, no. ")
+      seed =
+        each.lines()[12].trim().trim_prefix("One Second of Red, no. ").trim_suffix(", 40 by 12")
       expect seed.to_int() is some(number) and 0 <= number < 100_000
       expect run_command("--seed {seed} --columns 40 --rows 12").stdout == each
     }
@@ -600,7 +601,7 @@ fn left_at_dawn(arguments: Str, columns: Int, rows: Int) -> List<Text> {
 test "the caption doesn't scroll the painting out of a window that's narrower" with scenarios {
   with_tool(() => {
     lines = left_at_dawn("--seed 7 --columns 100 --rows 21", 50, 24)
-    expect lines[21] == " ".repeat(13) + "One Second of Red, no. 7"
+    expect lines[21] == " ".repeat(7) + "One Second of Red, no. 7, 100 by 21"
     expect lines[22] == " ".repeat(10) + "9h 11m of night, 1.006s of red"
   })
 }
@@ -610,7 +611,23 @@ test "a long seed doesn't scroll the painting either, and is shown whole" with s
     arguments = "--seed -9223372036854775808 --columns 40 --rows 12"
     lines = left_at_dawn(arguments, 40, 15)
     expect lines[..12] == piped_lines(arguments)[..12]
-    expect lines[12].ends_with("no. -9223372036854775808")
+    expect lines[12] == "   no. -9223372036854775808, 40 by 12"
+    expect piped_lines(arguments)[12] == "One Second of Red, no. -9223372036854775808, 40 by 12"
+  })
+}
+
+test "the title is the longest that fits the window" with scenarios {
+  (columns, title) = each(
+    (34, "One Second of Red, no. 7, 80 by 21"),
+    (33, "         no. 7, 80 by 21"),
+    (15, "no. 7, 80 by 21"),
+    (14, "    no. 7"),
+    (5, "no. 7"),
+    (4, ""),
+  )
+
+  with_tool(() => {
+    expect left_at_dawn("--seed 7 --columns 80 --rows 21", columns, 24)[21] == title
   })
 }
 
@@ -635,7 +652,9 @@ test "any window is left with all of the painting that fits, and a caption that'
 
     // A number that was cut short would be another night's.
     (title, times) = (lines[visible], lines[visible + 1])
-    expect title.ends_with("no. {seed}") or (title == "" and columns < 24)
+    sized = "no. {seed}, {size.columns} by {size.rows}"
+    expect title.ends_with(if sized.size <= columns { sized } else { "no. {seed}" })
+      or (title == "" and columns < "no. {seed}".size)
     expect times.trim() == piped[size.rows + 1].trim().first_bytes(columns).trim()
     expect lines[visible + 2..].all(line => line == "")
   })

@@ -15,12 +15,18 @@ pub fn clocks(scene: Scene, tick: Tick, notes: [Str], width: Int) -> Text {
 // The two lines under the finished painting. Only a window limits their `room`.
 pub fn caption(scene: Scene, room: Int = Int.max_value()) -> List<Text> {
   width = min(scene.night.canvas.columns, room)
+  [centered(title(scene, room), width), centered(times(scene, dawn), width)]
+}
 
-  // A number that was cut short would be another night's, so the title gives way to it.
+// A number that was cut short would be another night's, so the title gives way a part at a time.
+pub fn title(scene: Scene, room: Int) -> Text {
   number = "no. {scene.night.seed}"
-  title = ["One Second of Red, {number}", number].first_where(each => each.size <= room) else ""
-  times = "{scene.clocks.night_text(dawn)}, {scene.clocks.red_text(scene.night, dawn)}"
-  [centered(title, width), centered(times, width)]
+  sized = "{number}, {scene.night.canvas.columns} by {scene.night.canvas.rows}"
+  ["One Second of Red, {sized}", sized, number].first_where(each => each.size <= room) else ""
+}
+
+pub fn times(scene: Scene, tick: Tick) -> Text {
+  "{scene.clocks.night_text(tick)}, {scene.clocks.red_text(scene.night, tick)}"
 }
 
 fn centered(text: Str, width: Int) -> Text { " ".repeat(max((width - text.size) / 2, 0)) + text }

@@ -5,7 +5,7 @@ set -eu
 "$PROGRAM" --seed 7 < /dev/null > first
 "$PROGRAM" --seed 7 < /dev/null > again
 cmp first again
-grep -q 'One Second of Red, no. 7' first
+grep -q 'One Second of Red, no. 7, 80 by 21' first
 
 # The largest picture.
 "$PROGRAM" --seed 7 --columns 500 --rows 150 --color full < /dev/null > largest

@@ -10,5 +10,5 @@
 [48;2;149;107;104m[38;2;116;87;123m▀[48;2;136;99;110m[38;2;116;88;138m▀[48;2;131;96;108m[38;2;107;81;123m▀[48;2;124;92;108m[38;2;102;78;124m▀[48;2;125;92;104m[38;2;97;73;108m▀[48;2;140;101;101m[38;2;106;79;96m▀[48;2;148;106;102m[38;2;108;80;95m▀[48;2;138;100;101m[38;2;85;66;115m▀[48;2;87;67;102m[38;2;85;66;118m▀[48;2;76;60;113m[38;2;72;57;106m▀[48;2;74;59;111m[38;2;58;47;97m▀[48;2;75;59;112m[38;2;62;50;102m▀[48;2;73;58;110m[38;2;86;67;123m▀[48;2;87;68;123m[38;2;88;69;125m▀[48;2;90;70;126m[38;2;102;78;137m▀[48;2;73;58;110m[38;2;84;66;122m▀[48;2;74;58;111m[38;2;116;89;151m▀[48;2;76;60;114m[38;2;107;82;143m▀[48;2;88;68;116m[38;2;98;76;131m▀[48;2;132;97;105m[38;2;110;82;103m▀[48;2;131;96;109m[38;2;116;86;109m▀[48;2;133;97;108m[38;2;116;86;94m▀[48;2;145;105;101m[38;2;115;85;94m▀[48;2;149;108;103m[38;2;118;87;95m▀[48;2;149;107;103m[38;2;117;86;95m▀[48;2;152;109;105m[38;2;120;88;97m▀[48;2;150;108;105m[38;2;119;87;96m▀[48;2;150;108;103m[38;2;118;87;96m▀[48;2;151;109;104m[38;2;119;88;97m▀[48;2;150;108;103m[38;2;118;87;96m▀[48;2;148;107;102m[38;2;117;86;95m▀▀[48;2;147;106;101m[38;2;116;85;94m▀[48;2;149;107;103m[38;2;118;86;95m▀[48;2;146;105;100m[38;2;115;85;93m▀[48;2;147;106;101m[38;2;116;85;94m▀[48;2;150;108;104m[38;2;119;87;96m▀[48;2;149;107;102m[38;2;117;86;95m▀▀[48;2;147;106;101m[38;2;116;85;94m▀[0m
 [48;2;105;78;95m[38;2;80;62;109m▀[48;2;59;48;96m[38;2;85;66;120m▀[48;2;83;65;118m[38;2;97;75;131m▀[48;2;90;70;123m[38;2;97;75;130m▀[48;2;84;65;118m[38;2;77;61;113m▀[48;2;64;51;99m[38;2;50;41;87m▀[48;2;64;52;99m[38;2;55;45;92m▀[48;2;59;48;96m[38;2;37;33;77m▀[48;2;58;47;94m[38;2;40;34;79m▀[48;2;64;51;100m[38;2;48;40;87m▀[48;2;68;55;104m[38;2;61;50;99m▀[48;2;61;50;98m[38;2;74;59;110m▀[48;2;48;40;85m[38;2;54;45;92m▀[48;2;53;44;90m[38;2;64;52;101m▀[48;2;42;36;79m[38;2;64;51;100m▀[48;2;49;41;86m[38;2;55;45;92m▀[48;2;64;52;100m[38;2;60;49;98m▀[48;2;68;55;104m[38;2;67;54;104m▀[48;2;54;44;90m[38;2;50;42;88m▀[48;2;71;56;106m[38;2;63;51;100m▀[48;2;52;43;86m[38;2;65;53;102m▀[48;2;62;50;92m[38;2;100;75;97m▀[48;2;70;55;96m[38;2;117;86;99m▀[48;2;77;61;112m[38;2;95;74;129m▀[48;2;113;84;105m[38;2;100;76;118m▀[48;2;182;130;112m[38;2;106;81;137m▀[48;2;199;141;114m[38;2;132;97;119m▀[48;2;203;143;114m[38;2;141;103;120m▀[48;2;185;132;115m[38;2;168;121;112m▀[48;2;209;148;116m[38;2;182;130;111m▀[48;2;205;145;113m[38;2;178;127;108m▀[48;2;206;146;114m[38;2;180;128;109m▀[48;2;204;144;113m[38;2;178;126;108m▀[48;2;201;142;111m[38;2;175;125;106m▀[48;2;204;144;112m[38;2;177;126;108m▀[48;2;203;143;112m[38;2;177;126;107m▀[48;2;208;147;115m[38;2;181;129;110m▀[48;2;206;146;114m[38;2;180;128;109m▀[48;2;204;144;113m[38;2;178;127;108m▀[38;2;178;126;108m▀[0m
 [48;2;7;6;14m[38;2;120;84;67m▀[38;2;139;98;76m▀[38;2;82;62;90m▀[38;2;85;66;117m▀[38;2;86;67;119m▀[38;2;87;68;120m▀[38;2;75;59;109m▀▀[48;2;8;7;14m[38;2;86;67;119m▀[48;2;11;9;16m[38;2;82;64;115m▀[48;2;15;12;18m[38;2;57;47;92m▀[48;2;18;14;19m[38;2;71;55;88m▀[48;2;16;12;18m[38;2;120;88;94m▀[48;2;7;6;14m[38;2;109;80;91m▀[38;2;108;80;91m▀[38;2;62;50;96m▀[38;2;67;53;97m▀[38;2;59;47;87m▀[38;2;60;48;87m▀[38;2;95;71;95m▀[38;2;200;141;111m▀[38;2;201;142;114m▀[38;2;217;153;115m▀[38;2;199;140;114m▀[38;2;227;159;118m▀[38;2;231;162;120m▀[38;2;230;161;119m▀[38;2;227;159;118m▀[38;2;229;161;119m▀[38;2;227;160;118m▀[38;2;225;158;117m▀[38;2;218;153;114m▀[38;2;212;149;110m▀[38;2;206;145;108m▀[38;2;201;141;105m▀[38;2;206;144;107m▀[38;2;226;159;118m▀[38;2;226;159;117m▀[48;2;8;6;14m▀[48;2;24;18;22m[38;2;223;156;116m▀[0m
-        One Second of Red, no. 7
+   One Second of Red, no. 7, 40 by 12
      9h 11m of night, 1.006s of red
