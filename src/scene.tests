@@ -153,3 +153,17 @@ test "as each sprite opens, the cloud is glowing directly below it" {
     expect heart.red > 200 and heart.green < 80 and heart.blue < 110
   }
 }
+
+// The picture that there would be if no sprite were still to open.
+pub fn picture_without_later_sprites(scene: Scene, tick: Tick) -> Picture {
+  var patches = copy scene.patches
+  for edit row in patches {
+    for edit patch in row {
+      if patch.content is :pigment(mark) and scene.night.sprites[mark.sprite].opens() >= tick {
+        patch.content = :air
+      }
+    }
+  }
+
+  Scene { ..scene, patches }.picture(tick)
+}

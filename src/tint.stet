@@ -8,6 +8,8 @@ pub type Tint = Vec3<F64>
 
 pub fn hex(rgb: Int) -> Tint { vec3(F64(rgb >> 16), F64((rgb >> 8) & 255), F64(rgb & 255)) }
 
+pub fn of(color: Color) -> Tint { vec3(F64(color.red), F64(color.green), F64(color.blue)) }
+
 pub fn level(amount: F64) -> u8 { u8(amount.round().to_int_clamped(0, 255)) }
 
 pub fn color(tint: Tint) -> Color {
