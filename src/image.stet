@@ -14,7 +14,10 @@ const times_top = 28
 const band_color = Color { red: 0x07, green: 0x06, blue: 0x0e }  // as dark as the hills above it
 const ink = Color { red: 0xe8, green: 0xd8, blue: 0xdc }
 
-pub fn draw(scene: Scene, tick: Tick) -> Pixels {
+// The bytes of a PNG file.
+pub fn encode(scene: Scene, tick: Tick) -> List<u8> { png.encode(draw(scene, tick)) }
+
+fn draw(scene: Scene, tick: Tick) -> Pixels {
   watercolor.paint(scene.picture(tick)) + band(scene, tick)
 }
 

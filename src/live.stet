@@ -8,7 +8,7 @@ import ./margin
 import ./picture { Palette }
 import ./playhead { Playhead }
 import ./scene { Scene }
-import ./storm { dawn, ticks_per_second }
+import ./storm { Tick, dawn, ticks_per_second }
 
 const frame_time = 1s / ticks_per_second
 pub const night_pace: Pace = 20  // enough to keep up with any sprite
@@ -28,7 +28,8 @@ pub fn window() -> Window {
   }
 }
 
-pub fn show(scene: Scene, palette: Palette) {
+// Returns the moment that it ended on.
+pub fn show(scene: Scene, palette: Palette) -> Tick {
   var display = Display(scene.picture(0), palette, window()), head = Playhead()
   io.write_stdout(display.make_room())
   is_finished = play(scene, edit head, edit display) catch io.Error { reason: :canceled, .. } {
@@ -42,6 +43,7 @@ pub fn show(scene: Scene, palette: Palette) {
   }
 
   as_cleanup(() => io.write_stdout(display.sign_off(words)))
+  head.tick
 }
 
 // Plays until the painting is finished, or returns false if it's told to stop first.

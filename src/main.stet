@@ -1,15 +1,18 @@
-// Reads the command line, fits the picture to the terminal, and shows the night.
+// Reads the command line, fits the picture to the terminal, shows the night, and saves it.
 import cli
 import io
 import sockets
 import system
 import terminal
+import ./album
 import ./display { rows_below_picture }
+import ./image
 import ./live
 import ./night { Canvas, Columns, Rows, max_columns, max_rows }
 import ./picture { Palette }
 import ./scene { Scene }
 import ./stills
+import ./storm { Tick }
 
 const name = "one-second-of-red"
 
@@ -24,9 +27,10 @@ data Options {
   columns: Columns?,  // the picture's width (default: fit the terminal)
   rows: Rows?,        // the picture's height (default: fit the terminal)
   color: Palette?,    // 24-bit, 256 colors or none (default: what the terminal has)
+  save: cli.File?,    // write the last picture to this new file, as a PNG
 }
 
-Options is cli.Cli { color as "--color" }
+Options is cli.Cli { color as "--color", save as "--save FILE" }
 
 // Returns none if the terminal is too small for a picture.
 fn choose_canvas(options: Options) -> Canvas? {
@@ -46,21 +50,46 @@ fn detect_palette() -> Palette {
   }
 }
 
-fn show(scene: Scene, palette: Palette) {
+// Returns the moment that the night ended on, or none if it was interrupted.
+fn show(scene: Scene, palette: Palette) -> Tick? {
   // A pipe, a file or a dumb terminal can't print one picture over another.
   if terminal.palette(:output) is :plain { return stills.show(scene, palette) }
+  until_interrupted(() => live.show(scene, palette))
+}
 
+fn save(scene: Scene, tick: Tick, path: Path) {
+  _ = Stdout.flush()  // The last picture needn't wait for a large image.
+  bytes = image.encode(scene, tick)
+  _ = until_interrupted(() => io.save_new(path, bytes))
+}
+
+// At Ctrl-C this cancels the work and returns none, and main's return then ends in that signal.
+fn until_interrupted<R, E>(work: fn() -> R fails E) -> R? {
   // A slow terminal needs a while to take the last picture.
-  (_, received) = sockets.until_signal([:int, :term], 5s, () => live.show(scene, palette))
-  if received is some(signal) { Signals.exit_with_signal(signal) }
+  (outcome, received) = sockets.until_signal([:int, :term], 5s, work)
+  signal = received else return outcome
+  Signals.exit_with_signal(signal)
+  none
+}
+
+fn report(code: u8, failure: io.Error) -> u8 {
+  io.report(code, "{system.unquoted_line(name)}: {failure}")
 }
 
 fn main() -> u8 {
   options = cli.read<Options>(name) catch e { return cli.report(e) }
   canvas = choose_canvas(options)
     else return cli.report(cli.invalid(name, "the terminal needs at least 40 columns and 15 rows"))
+  if options.save is some(file) {
+    album.check_free(file) catch e { return report(2, e) }
+  }
+
   scene = Scene(options.seed else Random.below(100_000), canvas)
   palette = options.color else detect_palette()
-  show(scene, palette) catch e { return io.report(1, "{system.unquoted_line(name)}: {e}") }
+  last = show(scene, palette) catch e { return report(1, e) }
+  if options.save is some(file) and last is some(tick) {
+    save(scene, tick, file.path()) catch e { return report(1, e) }
+  }
+
   0
 }

@@ -9,7 +9,8 @@ import ./playhead
 import ./scene { Scene }
 import ./storm { Tick, dawn }
 
-pub fn show(scene: Scene, palette: Palette) {
+// Returns the moment that it ended on.
+pub fn show(scene: Scene, palette: Palette) -> Tick {
   if Terminal.is_terminal(:input) {
     io.print_error("Waiting for a command: {playhead.commands_hint}.")
   }
@@ -20,7 +21,7 @@ pub fn show(scene: Scene, palette: Palette) {
     match typing.read_line() {
       :command(:enter | :next) => tick = playhead.next_bloom(scene.night, tick)
       :command(:dawn) | :end_of_input => tick = dawn
-      :command(:quit) => return
+      :command(:quit) => break
       :not_a_command => {
         io.print_error("That isn't a command: {playhead.commands_hint}.")
         continue
@@ -38,4 +39,6 @@ pub fn show(scene: Scene, palette: Palette) {
 
     for each in words { Console.print(each) }
   }
+
+  tick
 }
