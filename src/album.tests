@@ -176,3 +176,181 @@ test "a kill, a power cut or a failing disk never leaves part of an image under 
   set_time_limit(240s)
   with_tool(() => scenarios.check_all_or_nothing("{small} --save night.png", input: "q\n"))
 }
+
+const first_bloom = "red-7-40x12-0h24m.png"
+
+test "keep prints only its file's name, and writes what --save does at that moment" with scenarios {
+  with_tool(() => {
+    stdout = run_command(small, input: "next\nquit\n").stdout
+    expect run_command("{small} --save first.png", input: "next\nkeep\nquit\n")
+      == CommandResult { stdout, stderr: "kept {first_bloom}\n" }
+    expect_picture(first_bloom, "next\nquit\n")
+    expect file_names() == ["first.png", first_bloom]
+    expect bytes_of("first.png") == bytes_of(first_bloom)
+  })
+}
+
+test "keep takes the first free name, and doesn't move the night" with scenarios {
+  with_tool(() => {
+    write_file(first_bloom, "mine\n")
+    write_file("red-7-40x12-0h24m-2.png", "")
+    write_file("red-7-40x12-0h24m-4.png", "")
+    _ = run_command("{small} --save first.png", input: "n\nq\n")
+    result = run_command("{small} --color basic", input: "n\n K \nn\nq\n")
+    expect result.exit_code == 0 and result.stderr == "kept red-7-40x12-0h24m-3.png\n"
+    expect result.stdout == run_command("{small} --color basic", input: "n\nn\nq\n").stdout
+    expect read_file(first_bloom) == "mine\n" and read_file("red-7-40x12-0h24m-2.png") == ""
+    expect bytes_of("red-7-40x12-0h24m-3.png") == bytes_of("first.png")
+  })
+}
+
+test "before any picture is printed, keep writes the dusk" with scenarios {
+  with_tool(() => {
+    (first, second) = ("red-7-40x12-0h00m.png", "red-7-40x12-0h00m-2.png")
+    expect run_command(small, input: "k\nk\nq\n")
+      == CommandResult { stderr: "kept {first}\nkept {second}\n" }
+    expect bytes_of(first) == bytes_of(second)
+    expect read_caption(pixels_of(first)).1 == "0h 00m of night, 0.000s of red"
+  })
+}
+
+test "nothing is written without keep or --save" with scenarios {
+  input = each("keep it\nq\n", "n\ndawn\nkeep\n", "k" + " ".repeat(1000))
+  with_tool(() => {
+    expect run_command(small, input: input).exit_code == 0 and file_names().is_empty()
+  })
+}
+
+test "two runs that keep the same moment at once each get a file" with scenarios {
+  set_time_limit(240s)
+  with_tool(() => {
+    scenarios.check_concurrent(small, small, first_input: "k\nq\n", second_input: "k\nq\n")
+  })
+}
+
+test "in a pipe, a failed keep is reported at once, and the night goes on to end with 1"
+    with scenarios {
+  with_tool(() => {
+    process = start_command(small)
+    main_host().edit_disk(disk => { disk.free_bytes = 1000 })
+    process.type_text("n\nk\n")
+    _ = tasks.sleep(1s)
+    failure = "one-second-of-red: \"./{first_bloom}\": the disk is full\n"
+    expect process.stderr() == failure and file_names().is_empty()
+
+    main_host().edit_disk(disk => { disk.free_bytes = 1_000_000 })
+    process.type_text("k\nd\n")
+    expect process.wait_for_exit(1s) == 1 and process.stderr() == "{failure}kept {first_bloom}\n"
+    expect process.stdout() == run_command(small, input: "n\nd\n").stdout
+  })
+}
+
+fn type_line(process: HostProcess, line: Str) {
+  process.type_text("{line}\r")
+  _ = tasks.sleep(50ms)
+}
+
+// What's between the clocks, under a picture of 80 by 21.
+fn note(process: HostProcess) -> Text { screen(process)[21][16..66].trim() }
+
+test "on a terminal, keep names its file for 100 frames, and a pause stays a pause" with scenarios {
+  with_tool(() => {
+    process = watch("--seed 7")
+    type_line(process, "next")
+    _ = tasks.sleep(10s)
+    paused = screen(process)
+    type_line(process, "k")
+    _ = tasks.sleep(50ms * 99)
+    expect note(process) == "kept red-7-80x21-0h24m.png"
+    _ = tasks.sleep(50ms)
+    expect note(process).starts_with("paused") and screen(process) == paused
+  })
+}
+
+test "in any colors, a terminal keeps the same bytes as a pipe" with scenarios {
+  color = each(Palette.all)
+  with_tool(() => {
+    process = start_command("--seed 7 --color {color.name}", has_terminal: true)
+    type_line(process, "next")
+    _ = tasks.sleep(10s)
+    type_line(process, "k")
+    _ = run_command("--seed 7", input: "next\nkeep\nquit\n")
+    expect bytes_of("red-7-80x21-0h24m.png") == bytes_of("red-7-80x21-0h24m-2.png")
+  })
+}
+
+test "the latest hint replaces any other, and a command ends it" with scenarios {
+  with_tool(() => {
+    process = watch("--seed 7")
+    for (line, start) in [
+      ("what", "try"),
+      ("k", "kept"),
+      ("what", "try"),
+      ("k", "kept"),
+      ("", "paused"),
+    ] {
+      type_line(process, line)
+      expect note(process).starts_with(start)
+    }
+  })
+}
+
+// The picture's lines that have been sent so far, without those that only print a row again.
+fn changes(process: HostProcess) -> List<(Text, Text)> {
+  var shown = Map<Text, Text>(), changed = List<(Text, Text)>()
+  for frame in process.terminal_output().split_text("\u{1b}7").list()[1..] {
+    for printed in frame.cut_text("\u{1b}8").0.lines() {
+      (row, some(line)) = printed.cut('H') else panic("a line has a row")
+      if line.contains("of night") or shown.get(row) == line { continue }
+      shown[row] = line
+      changed.push((row, line))
+    }
+  }
+
+  changed
+}
+
+test "a slow keep skips no frame, has the moment on the clocks, and lets next stop at its sprite"
+    with scenarios {
+  with_tool(() => {
+    (keeping, left_alone) = (watch(small), watch(small))
+    for process in [keeping, left_alone] { type_line(process, "next") }
+    _ = tasks.sleep(5s)
+    expect screen(keeping)[12] == " 0h 16m of night q quits  0.066s of red"
+    scenarios.set_disk_fault(:slow(1s))
+    type_line(keeping, "k")
+    _ = tasks.sleep(20s)
+    expect changes(keeping) == changes(left_alone) and screen(keeping) == screen(left_alone)
+    expect read_caption(pixels_of("red-7-40x12-0h16m.png")).1 == "0h 16m of night, 0.066s of red"
+  })
+}
+
+test "while the terminal is still fading to dawn, keep writes the finished painting"
+    with scenarios {
+  with_tool(() => {
+    process = watch("{small} --save night.png")
+    type_line(process, "dawn")
+    type_line(process, "k")
+    expect process.wait_for_exit(7s) == 0
+    expect bytes_of("red-7-40x12-9h11m.png") == bytes_of("night.png")
+  })
+}
+
+test "on a terminal, a failed keep is noted in the margin, and explained after the last picture"
+    with scenarios {
+  (ending, exit_code) = each(("dawn", 1), ("quit", 1), ("^C", 130))
+  with_tool(() => {
+    process = watch("--seed 7")
+    main_host().edit_disk(disk => { disk.free_bytes = 1000 })
+    type_line(process, "k")
+    expect note(process) == "not kept"
+    _ = tasks.sleep(6s)
+    expect screen(process)[21].starts_with(" 0h 19m")
+      and not process.terminal_output().contains("png")
+    if ending == "^C" { process.signal(:int) } else { type_line(process, ending) }
+    expect process.wait_for_exit(7s) == exit_code and file_names().is_empty()
+    (before, last) = process.terminal_output().trim_end().cut_last('\n')
+    expect before.trim_end().ends_with("s of red")
+    expect last == "one-second-of-red: \"./red-7-80x21-0h00m.png\": the disk is full"
+  })
+}

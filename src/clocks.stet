@@ -72,6 +72,12 @@ pub fn Clocks.night_text(self, tick: Tick) -> Text {
   "{minutes / 60}h {(minutes % 60).zero_pad(2)}m of night"
 }
 
+// The night clock as it's written in a file's name.
+pub fn Clocks.night_label(self, tick: Tick) -> Text {
+  minutes = @minutes_at(tick)
+  "{minutes / 60}h{(minutes % 60).zero_pad(2)}m"
+}
+
 pub fn Clocks.red_text(self, night: Night, tick: Tick) -> Text {
   proved require night.sprites.size >= 1
 

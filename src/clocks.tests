@@ -5,7 +5,7 @@ test "the clocks start from nothing, and end on the night's totals" {
   clocks = Clocks { night_minutes: 485, red_ms: 1007 }
   expect clocks.night_text(0) == "0h 00m of night"
   expect clocks.red_text(plan, 0) == "0.000s of red"
-  expect clocks.night_text(dawn) == "8h 05m of night"
+  expect clocks.night_text(dawn) == "8h 05m of night" and clocks.night_label(dawn) == "8h05m"
   expect clocks.red_text(plan, dawn) == "1.007s of red"
 }
 

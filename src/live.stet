@@ -1,6 +1,7 @@
 // Plays the night on a terminal, and reads typed lines between its frames.
 import io
 import tasks
+import ./album { Album }
 import ./display { Display, Window }
 import ./fade { Pace }
 import ./input { Input, Line }
@@ -19,6 +20,9 @@ const lines_per_frame = 10
 
 const hint_frames = 5 * ticks_per_second  // Frames go on during a pause, and ticks don't.
 
+// What the margin says for a while, in answer to the last line.
+type Hint = puzzled | kept(Text) | not_kept
+
 // The terminal's size, or the usual one if it has none.
 pub fn window() -> Window {
   if Terminal.size(:output) is :ok(columns, rows) and columns > 0 and rows > 0 {
@@ -29,10 +33,11 @@ pub fn window() -> Window {
 }
 
 // Returns the moment that it ended on.
-pub fn show(scene: Scene, palette: Palette) -> Tick {
+pub fn show(scene: Scene, palette: Palette, edit album: Album) -> Tick {
   var display = Display(scene.picture(0), palette, window()), head = Playhead()
   io.write_stdout(display.make_room())
-  is_finished = play(scene, edit head, edit display) catch io.Error { reason: :canceled, .. } {
+  is_finished = play(scene, edit head, edit display, edit album) catch e {
+    if e.reason is not :canceled { fail e }
     false
   }
 
@@ -47,22 +52,26 @@ pub fn show(scene: Scene, palette: Palette) -> Tick {
 }
 
 // Plays until the painting is finished, or returns false if it's told to stop first.
-fn play(scene: Scene, edit head: Playhead, edit display: Display) -> Bool {
-  var typing = Input(), has_input = true, hint_frames_left = 0
+fn play(scene: Scene, edit head: Playhead, edit display: Display, edit album: Album) -> Bool {
+  var typing = Input(), has_input = true, hint: Hint? = none, hint_frames_left = 0
   loop {
     // This counts from now, so a slow terminal slows the night, which never rushes to catch up.
     frame_end = Clock.monotonic() + frame_time
     target = scene.picture(head.tick)
     pace = if head.tick == dawn { dawn_pace } else { night_pace }
-    is_puzzled = hint_frames_left > 0
-    if is_puzzled { hint_frames_left -= 1 }
-    clocks = margin.clocks(scene, head.tick, notes(head, is_puzzled), margin_width(scene))
+    if hint_frames_left > 0 { hint_frames_left -= 1 } else { hint = none }
+    clocks = margin.clocks(scene, head.tick, notes(head, hint), margin_width(scene))
     io.write_stdout(display.frame(target, pace, clocks, window()))
     if head.tick == dawn and display.has_reached(target) { return true }
 
     // Each line is cleared as soon as it comes, or the next one's echo would scroll the picture.
     for _ in 0..lines_per_frame {
       match if has_input { read_until(edit typing, frame_end) } else { none } {
+        some(:command(:keep)) => {
+          io.write_stdout(display.mend_echo())
+          hint = if album.keep(scene, head.tick) is some(name) { :kept(name) } else { :not_kept }
+          hint_frames_left = hint_frames
+        }
         some(:command(command)) => {
           io.write_stdout(display.mend_echo())
           hint_frames_left = 0
@@ -70,6 +79,7 @@ fn play(scene: Scene, edit head: Playhead, edit display: Display) -> Bool {
         }
         some(:not_a_command) => {
           io.write_stdout(display.mend_echo())
+          hint = :puzzled
           hint_frames_left = hint_frames
         }
         some(:end_of_input) => {
@@ -88,8 +98,14 @@ fn play(scene: Scene, edit head: Playhead, edit display: Display) -> Bool {
 fn margin_width(scene: Scene) -> Int { min(scene.night.canvas.columns, window().columns) }
 
 // What the margin might say, longest first. The shortest of each fits the narrowest picture.
-fn notes(head: Playhead, is_puzzled: Bool) -> List<Str> {
-  if is_puzzled { return [playhead.commands_hint, "n, d, q?", "n,d,q?"] }
+fn notes(head: Playhead, hint: Hint?) -> List<Text> {
+  match hint {
+    some(:puzzled) => return [playhead.commands_hint, "n, d, q?", "n,d,q?"]
+    some(:kept(name)) => return ["kept {name}", "kept"]
+    some(:not_kept) => return ["not kept", "failed"]
+    none => {}
+  }
+
   if head.is_paused() {
     return ["paused: Enter, next, dawn or quit", "paused: Enter goes on", "paused"]
   }

@@ -2,10 +2,10 @@
 import cli
 import io
 import sockets
-import system
 import terminal
-import ./album
+import ./album { Album, check_free }
 import ./display { rows_below_picture }
+import ./errors { program_name, report }
 import ./image
 import ./live
 import ./night { Canvas, Columns, Rows, max_columns, max_rows }
@@ -13,8 +13,6 @@ import ./picture { Palette }
 import ./scene { Scene }
 import ./stills
 import ./storm { Tick }
-
-const name = "one-second-of-red"
 
 // A long line can't fill the reader's buffer: no read waits for more than 1,000 bytes and a
 // newline.
@@ -51,10 +49,10 @@ fn detect_palette() -> Palette {
 }
 
 // Returns the moment that the night ended on, or none if it was interrupted.
-fn show(scene: Scene, palette: Palette) -> Tick? {
+fn show(scene: Scene, palette: Palette, edit album: Album) -> Tick? {
   // A pipe, a file or a dumb terminal can't print one picture over another.
-  if terminal.palette(:output) is :plain { return stills.show(scene, palette) }
-  until_interrupted(() => live.show(scene, palette))
+  if terminal.palette(:output) is :plain { return stills.show(scene, palette, edit album) }
+  until_interrupted(() => live.show(scene, palette, edit album))
 }
 
 fn save(scene: Scene, tick: Tick, path: Path) {
@@ -72,24 +70,27 @@ fn until_interrupted<R, E>(work: fn() -> R fails E) -> R? {
   none
 }
 
-fn report(code: u8, failure: io.Error) -> u8 {
-  io.report(code, "{system.unquoted_line(name)}: {failure}")
-}
-
 fn main() -> u8 {
-  options = cli.read<Options>(name) catch e { return cli.report(e) }
-  canvas = choose_canvas(options)
-    else return cli.report(cli.invalid(name, "the terminal needs at least 40 columns and 15 rows"))
+  options = cli.read<Options>(program_name) catch e { return cli.report(e) }
+  canvas = choose_canvas(options) else return cli.report(
+    cli.invalid(program_name, "the terminal needs at least 40 columns and 15 rows")
+  )
   if options.save is some(file) {
-    album.check_free(file) catch e { return report(2, e) }
+    check_free(file) catch e { return report(2, e) }
   }
 
   scene = Scene(options.seed else Random.below(100_000), canvas)
   palette = options.color else detect_palette()
-  last = show(scene, palette) catch e { return report(1, e) }
+  var album = Album()
+  last = show(scene, palette, edit album) catch e {
+    album.report_failures()
+    return report(1, e)
+  }
+
+  album.report_failures()  // On a terminal, they would have landed in the picture.
   if options.save is some(file) and last is some(tick) {
     save(scene, tick, file.path()) catch e { return report(1, e) }
   }
 
-  0
+  album.exit_code
 }

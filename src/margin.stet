@@ -3,7 +3,7 @@ import ./scene { Scene }
 import ./storm { Tick, dawn }
 
 // The two clocks, one at each end of the line, with the first of the notes that fits between them.
-pub fn clocks(scene: Scene, tick: Tick, notes: [Str], width: Int) -> Text {
+pub fn clocks(scene: Scene, tick: Tick, notes: [Text], width: Int) -> Text {
   left = " {scene.clocks.night_text(tick)}"
   right = "{scene.clocks.red_text(scene.night, tick)} "
   room = max(width - left.size - right.size, 0)

@@ -4,7 +4,7 @@ import ./storm { Tick, dawn }
 
 const bloom_ticks = 80  // after it opens, when a sprite is at its fullest
 
-pub type Command = enter | next | dawn | quit
+pub type Command = enter | next | keep | dawn | quit
 
 pub const commands_hint = "try Enter, next, dawn or quit"
 
@@ -12,6 +12,7 @@ pub fn parse_command(line: [u8]) -> Command? {
   match try line.trim().lower_ascii().utf8() {
     "" => :enter
     "next" | "n" => :next
+    "keep" | "k" => :keep
     "dawn" | "d" => :dawn
     "quit" | "q" => :quit
     else => none
@@ -53,6 +54,7 @@ pub fn Playhead.obey(edit self, command: Command, night: Night) -> Bool {
   match command {
     :enter => @pause_at = if @is_paused() { dawn } else { @tick }
     :next => @pause_at = next_bloom(night, @tick)
+    :keep => {}
     :dawn => @tick = dawn
     :quit => return false
   }
@@ -62,6 +64,8 @@ pub fn Playhead.obey(edit self, command: Command, night: Night) -> Bool {
 
 expect parse_command(" Next\t") == :next
 expect parse_command("") == :enter
+expect parse_command(" K ") == :keep
+expect parse_command("keep it") is none
 expect parse_command("q") == :quit
 expect parse_command("dusk") is none
 expect parse_command([0xff]) is none

@@ -1,6 +1,7 @@
 // Shows the night where a picture can't be printed over the last one, as in a pipe or a file. Time
 // stands still between lines of input, and the end of the input brings the dawn.
 import io
+import ./album { Album }
 import ./basic
 import ./input { Input }
 import ./margin
@@ -10,7 +11,7 @@ import ./scene { Scene }
 import ./storm { Tick, dawn }
 
 // Returns the moment that it ended on.
-pub fn show(scene: Scene, palette: Palette) -> Tick {
+pub fn show(scene: Scene, palette: Palette, edit album: Album) -> Tick {
   if Terminal.is_terminal(:input) {
     io.print_error("Waiting for a command: {playhead.commands_hint}.")
   }
@@ -21,6 +22,12 @@ pub fn show(scene: Scene, palette: Palette) -> Tick {
     match typing.read_line() {
       :command(:enter | :next) => tick = playhead.next_bloom(scene.night, tick)
       :command(:dawn) | :end_of_input => tick = dawn
+      :command(:keep) => {
+        _ = Stdout.flush()  // The last picture needn't wait for a large image.
+        if album.keep(scene, tick) is some(name) { io.print_error("kept {name}") }
+        album.report_failures()
+        continue
+      }
       :command(:quit) => break
       :not_a_command => {
         io.print_error("That isn't a command: {playhead.commands_hint}.")
