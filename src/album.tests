@@ -256,6 +256,7 @@ fn note(process: HostProcess) -> Text { screen(process)[21][16..66].trim() }
 test "on a terminal, keep names its file for 100 frames, and a pause stays a pause" with scenarios {
   with_tool(() => {
     process = watch("--seed 7")
+    expect note(process) == "Enter pauses; or type next, keep, dawn or quit"
     type_line(process, "next")
     _ = tasks.sleep(10s)
     paused = screen(process)
@@ -263,7 +264,8 @@ test "on a terminal, keep names its file for 100 frames, and a pause stays a pau
     _ = tasks.sleep(50ms * 99)
     expect note(process) == "kept red-7-80x21-0h24m.png"
     _ = tasks.sleep(50ms)
-    expect note(process).starts_with("paused") and screen(process) == paused
+    expect note(process) == "paused: Enter, next, keep, dawn or quit"
+    expect screen(process) == paused
   })
 }
 

@@ -107,11 +107,11 @@ fn notes(head: Playhead, hint: Hint?) -> List<Text> {
   }
 
   if head.is_paused() {
-    return ["paused: Enter, next, dawn or quit", "paused: Enter goes on", "paused"]
+    return ["paused: Enter, next, keep, dawn or quit", "paused: Enter goes on", "paused"]
   }
 
   if head.tick >= 15 * ticks_per_second { return [] }
-  ["Enter pauses; or type next, dawn or quit", "Enter pauses; q quits", "q quits"]
+  ["Enter pauses; or type next, keep, dawn or quit", "Enter pauses; q quits", "q quits"]
 }
 
 // Returns none if no line has ended by the deadline, however much of one has come.

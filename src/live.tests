@@ -18,7 +18,7 @@ test "at every width and time, the margin is one full line with a hint between i
 ) {
   scene = Scene(each(7, 243), smallest)  // Their clocks differ in length at dawn.
   for now in [tick, dawn] {
-    for columns in [width, 40, 41, 60, 61, 62] {
+    for columns in [width, 40, 41, 60, 61, 62, 66, 67, 68] {
       line = puzzled_margin(scene, now, columns)
       expect line.size == columns and line.ends_with("s of red ")
       expect line.contains(" of night ") and (line.contains("q? ") or line.contains("or quit "))

@@ -89,7 +89,7 @@ test "dawn comes after the last sprite, and the rest of the input is left alone"
 test "an unknown command gets a hint, and quit prints nothing" with scenarios {
   with_tool(() => {
     expect run_command("", input: "dusk\nquit\n")
-      == CommandResult { stderr: "That isn't a command: try Enter, next, dawn or quit.\n" }
+      == CommandResult { stderr: "That isn't a command: try Enter, next, keep, dawn or quit.\n" }
   })
 }
 
@@ -114,7 +114,7 @@ test "through a pipe, a line of more than 1,000 bytes gets one hint, and isn't o
   with_tool(() => {
     arguments = "--seed 7 --columns 40 --rows 12"
     stdout = run_command(arguments, input: obeyed).stdout
-    stderr = "That isn't a command: try Enter, next, dawn or quit.\n".repeat(hints)
+    stderr = "That isn't a command: try Enter, next, keep, dawn or quit.\n".repeat(hints)
     expect run_command(arguments, input: input) == CommandResult { stdout, stderr }
   })
 }
@@ -169,7 +169,7 @@ test "a byte-order mark and a carriage return are ignored, but count toward a li
   with_tool(() => {
     expect run_command("", input: "\u{feff}" + " ".repeat(995) + "q\r\n") == CommandResult {}
     expect run_command("", input: "\u{feff}" + " ".repeat(996) + "d\r\nq\n")
-      == CommandResult { stderr: "That isn't a command: try Enter, next, dawn or quit.\n" }
+      == CommandResult { stderr: "That isn't a command: try Enter, next, keep, dawn or quit.\n" }
   })
 }
 
@@ -253,7 +253,7 @@ test "an unknown command gets a hint in the margin" with scenarios {
     process = start_command("--color plain", has_terminal: true)
     process.type_text("dusk\r")
     _ = tasks.sleep(1s)
-    expect screen(process)[21].contains("try Enter, next, dawn or quit")
+    expect screen(process)[21].contains("try Enter, next, keep, dawn or quit")
     process.signal(:int)
     expect process.wait_for_exit(1s) == 130
     expect screen(process)[21].ends_with("0.000s of red")
@@ -280,7 +280,8 @@ test "an unknown command neither pauses the night nor ends a pause" with scenari
 }
 
 test "an unknown command gets a hint at any width, between both clocks" with scenarios {
-  (columns, hint) = each((40, "n, d, q?"), (60, "n, d, q?"), (61, "try Enter, next, dawn or quit"))
+  (columns, hint) =
+    each((40, "n, d, q?"), (66, "n, d, q?"), (67, "try Enter, next, keep, dawn or quit"))
   with_tool(() => {
     process = start_command("--columns {columns} --rows 12 --color plain", has_terminal: true)
     process.type_text("dusk\r")
@@ -342,10 +343,14 @@ test "the margin says how to pause, and that it's paused, in the longest words t
     (40, "q quits", "paused"),
     (52, "q quits", "paused"),
     (53, "Enter pauses; q quits", "paused: Enter goes on"),
-    (64, "Enter pauses; q quits", "paused: Enter goes on"),
-    (65, "Enter pauses; q quits", "paused: Enter, next, dawn or quit"),
-    (71, "Enter pauses; q quits", "paused: Enter, next, dawn or quit"),
-    (72, "Enter pauses; or type next, dawn or quit", "paused: Enter, next, dawn or quit"),
+    (70, "Enter pauses; q quits", "paused: Enter goes on"),
+    (71, "Enter pauses; q quits", "paused: Enter, next, keep, dawn or quit"),
+    (77, "Enter pauses; q quits", "paused: Enter, next, keep, dawn or quit"),
+    (
+      78,
+      "Enter pauses; or type next, keep, dawn or quit",
+      "paused: Enter, next, keep, dawn or quit",
+    ),
   )
 
   with_tool(() => {
@@ -368,9 +373,10 @@ test "a paused night says so again after a hint, and in a window that has shrunk
     stopped = session.clocks()
     session.type_line("what")
     _ = tasks.sleep(4s)
-    expect session.note() == "try Enter, next, dawn or quit"
+    expect session.note() == "try Enter, next, keep, dawn or quit"
     _ = tasks.sleep(2s)
-    expect session.note() == "paused: Enter, next, dawn or quit" and session.clocks() == stopped
+    expect session.note() == "paused: Enter, next, keep, dawn or quit"
+      and session.clocks() == stopped
     for (columns, note) in [(50, "paused"), (38, "paused"), (37, ""), (30, "")] {
       session.resize(columns)
       expect session.note() == note and session.clocks() == stopped
@@ -440,7 +446,7 @@ test "at any width, a night that stands still says why, except for a hint's 100 
 
         note = session.note()
         said_paused = note.starts_with("paused")
-        is_hint = note == "try Enter, next, dawn or quit" or note == "n, d, q?"
+        is_hint = note == "try Enter, next, keep, dawn or quit" or note == "n, d, q?"
         expect is_hint == (frame < hint_until)
 
         // While it plays, the night's clock moves at least once in nine frames.

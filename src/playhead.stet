@@ -6,7 +6,7 @@ const bloom_ticks = 80  // after it opens, when a sprite is at its fullest
 
 pub type Command = enter | next | keep | dawn | quit
 
-pub const commands_hint = "try Enter, next, dawn or quit"
+pub const commands_hint = "try Enter, next, keep, dawn or quit"
 
 pub fn parse_command(line: [u8]) -> Command? {
   match try line.trim().lower_ascii().utf8() {
