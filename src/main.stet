@@ -7,6 +7,7 @@ import ./album { Album, check_free }
 import ./display { rows_below_picture }
 import ./errors { program_name, report }
 import ./image
+import ./input
 import ./live
 import ./night { Canvas, Columns, Rows, max_columns, max_rows }
 import ./picture { Palette }
@@ -18,6 +19,18 @@ import ./storm { Tick }
 // newline.
 claim before io.Reader.fill(_, wanted) { wanted <= 1001 }
 claim never uses Stdin except [io.stdin, io.Reader.fill]
+
+// No file is replaced, changed or left half written. The only write is one that adds a whole file
+// under a free name, and no file's contents are read.
+claim never uses files except [io.save_new, io.exists, io.stat, io.stdin, io.Reader.fill]
+
+// Nothing is written without `keep` or `--save`.
+claim never uses io.save_new except [Album.keep, save]
+claim before Album.keep(_, _, _) { last input.Input.read_line returned :command(:keep) }
+
+claim before save(_, _, _) {
+  any cli.read<Options>(_, _, _, _, _) returned options { options.save is not none }
+}
 
 // Paints a night of red sprites above a distant storm.
 data Options {

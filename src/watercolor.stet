@@ -29,7 +29,31 @@ fn washes_of(picture: Picture) -> List<Wash> {
   washes
 }
 
+// Says whether this pixel is in the square of a dot that a terminal would print.
+pub spec fn is_in_dot(picture: Picture, x: Int, y: Int) -> Bool {
+  cell = picture[y / 16][x / 8]
+  bit = [[0x01, 0x08], [0x02, 0x10], [0x04, 0x20], [0x40, 0x80]][y % 16 / 4][x % 8 / 4]
+  cell.shape is :dots(bits) and (Int(bits) & bit) != 0 and cell.front != cell.back
+}
+
 pub fn paint(picture: Picture) -> Pixels {
+  require picture.size >= 1 and every row in picture { row.size == picture[0].size }
+  claim result.size == 16 * picture.size and every row in result { row.size == 8 * picture[0].size }
+
+  // A dot has exactly its color in the four middle pixels of its square.
+  claim every y in 0..result.size, x in 0..result[y].size {
+    if is_in_dot(picture, x, y) and 1 <= x % 4 <= 2 and 1 <= y % 4 <= 2 {
+      result[y][x] == picture[y / 16][x / 8].front
+    }
+  }
+
+  // Its pigment stays in that square, so a channel has only the washes and the stars.
+  claim every y in 0..result.size, x in 0..result[y].size {
+    if not is_in_dot(picture, x, y) {
+      result[y][x] == background(washes_of(picture), picture[y / 16][x / 8], x, y)
+    }
+  }
+
   washes = washes_of(picture)
   width = picture[0].size * cell_width
   var pixels: Pixels = List.filled(picture.size * cell_height, [])
