@@ -356,3 +356,15 @@ test "on a terminal, a failed keep is noted in the margin, and explained after t
     expect last == "one-second-of-red: \"./red-7-80x21-0h00m.png\": the disk is full"
   })
 }
+
+test "Ctrl-C in the middle of a write leaves no file, not even a hidden one" with scenarios {
+  (has_terminal, typed) = each((false, "k\n"), (false, "q\n"), (true, "k\r"), (true, "q\r"))
+  with_tool(() => {
+    scenarios.set_disk_fault(:slow(1s))
+    process = start_command("{small} --save night.png", has_terminal: has_terminal)
+    process.type_text(typed)
+    expect scenarios.becomes_true(1s, () => not file_names().is_empty())
+    process.signal(:int)
+    expect process.wait_for_exit(5s) == 130 and file_names().is_empty()
+  })
+}

@@ -1,13 +1,13 @@
 // Reads the command line, fits the picture to the terminal, shows the night, and saves it.
 import cli
 import io
-import sockets
 import terminal
 import ./album { Album, check_free }
 import ./display { rows_below_picture }
 import ./errors { program_name, report }
 import ./image
 import ./input
+import ./interrupt { until_interrupted }
 import ./live
 import ./night { Canvas, Columns, Rows, max_columns, max_rows }
 import ./picture { Palette }
@@ -72,15 +72,6 @@ fn save(scene: Scene, tick: Tick, path: Path) {
   _ = Stdout.flush()  // The last picture needn't wait for a large image.
   bytes = image.encode(scene, tick)
   _ = until_interrupted(() => io.save_new(path, bytes))
-}
-
-// At Ctrl-C this cancels the work and returns none, and main's return then ends in that signal.
-fn until_interrupted<R, E>(work: fn() -> R fails E) -> R? {
-  // A slow terminal needs a while to take the last picture.
-  (outcome, received) = sockets.until_signal([:int, :term], 5s, work)
-  signal = received else return outcome
-  Signals.exit_with_signal(signal)
-  none
 }
 
 fn main() -> u8 {

@@ -4,14 +4,15 @@ import io
 import ./album { Album }
 import ./basic
 import ./input { Input }
+import ./interrupt { until_interrupted }
 import ./margin
 import ./picture { Palette }
 import ./playhead
 import ./scene { Scene }
 import ./storm { Tick, dawn }
 
-// Returns the moment that it ended on.
-pub fn show(scene: Scene, palette: Palette, edit album: Album) -> Tick {
+// Returns the moment that it ended on, or none if it was interrupted.
+pub fn show(scene: Scene, palette: Palette, edit album: Album) -> Tick? {
   if Terminal.is_terminal(:input) {
     io.print_error("Waiting for a command: {playhead.commands_hint}.")
   }
@@ -24,7 +25,10 @@ pub fn show(scene: Scene, palette: Palette, edit album: Album) -> Tick {
       :command(:dawn) | :end_of_input => tick = dawn
       :command(:keep) => {
         _ = Stdout.flush()  // The last picture needn't wait for a large image.
-        if album.keep(scene, tick) is some(name) { io.print_error("kept {name}") }
+        try until_interrupted(() => {
+          if album.keep(scene, tick) is some(name) { io.print_error("kept {name}") }
+        })
+
         album.report_failures()
         continue
       }
