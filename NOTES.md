@@ -69,7 +69,7 @@ None.
 - `--save` also exits with 2 at the start if it can't look FILE up, as when the name is too long. A folder
   that can't be written to is only found out by the write.
 - `--save` writes after the last picture, and says nothing if that works. It writes nothing if the
-  program ends by a signal, or because its input or output fails.
+  program ends early: by a signal, by input that can't be read, or because its pipe was closed.
 - If a write fails, the night goes on, and ends with 1 in place of 0. Standard error gives the name and
   the reason: at once in a pipe, and after the last picture on a terminal, even after Ctrl-C.
 - In an image, a cell is 8 by 16 pixels and a dot has a square of 4 by 4. Each dot that `--color full`

@@ -11,6 +11,7 @@ Build it with `stet release`, and then:
     out/main                                  # a new night
     out/main --seed 7                         # the same night each time, at the same size
     out/main --seed 7 < /dev/null > night.txt # just the finished painting, without color
+    out/main --save night.png                 # play the night, and keep the painting
 
 It looks best in a large terminal with 24-bit color, and needs a font with braille. If your terminal
 has 24-bit color but doesn't say so, add `--color full`. `--columns` and `--rows` set the size.
@@ -21,6 +22,7 @@ It reads commands as whole lines:
 |-|-|-|
 | Enter | pauses, or goes on | prints the next sprite |
 | `next` or `n` | plays until a sprite is at its fullest, and pauses | prints the next sprite |
+| `keep` or `k` | writes this moment as an image | writes the last picture, or dusk, as an image |
 | `dawn` or `d` | fades to the finished painting | prints the finished painting |
 | `quit` or `q` | leaves the picture as it is | stops |
 | the end of the input | plays on until dawn | prints the finished painting |
@@ -30,6 +32,27 @@ The rest of the time, the margin says if the night is paused.
 
 A line with more than 1,000 bytes before its newline, or before the end of the input, isn't a command,
 whatever it holds. It gets one hint, and the next line is read as usual.
+
+## Keeping a painting
+
+`--save FILE` writes a PNG as the program ends: the finished painting, or after `quit` that moment.
+Ctrl-C saves nothing. If FILE exists, or its folder doesn't, the program exits with 2 before painting.
+
+`keep` writes the moment on the clocks to the working folder, named by the seed, the size and the night
+clock, as in `red-7-40x12-0h24m.png`. If that's taken it adds `-2`, `-3` and so on. To keep a sprite
+while it's still crimson, type `next`, and `keep` once the night has paused.
+
+The image is the whole picture in 24-bit color, whatever the terminal shows, with 8 by 16 pixels for each
+cell and a caption below. If a write fails, the night goes on, standard error says why, and the exit code
+is 1. A program that's killed outright during a write can leave a hidden file that ends in `.saving~`.
+
+### Painting it again
+
+The title has all that's needed: the seed, and then the columns and the rows. So this paints
+`One Second of Red, no. 7, 80 by 21` again, and the second line goes straight to its image:
+
+    out/main --seed 7 --columns 80 --rows 21
+    out/main --seed 7 --columns 80 --rows 21 --save again.png < /dev/null > /dev/null
 
 ## With 256 colors
 
@@ -95,6 +118,17 @@ The input:
 - No read asks to have more than 1,001 bytes of it on hand, though it arrives in chunks of up to 64 KB.
   That nothing else keeps a long line is only tested.
 
+Images and files:
+
+- When a picture is turned into pixels, each dot whose color differs from its background has exactly that
+  color in the four middle pixels of its square. Every pixel outside those squares is drawn as background.
+  That the background has nothing of the dots in it is only tested.
+- The only call that writes a file is Stet's `io.save_new`, which adds a whole file under a free name, and
+  no file's contents are read, apart from the input. That it never replaces a file or leaves part of one
+  is the library's promise, and is tested here. On a disk with neither hard links nor an exclusive rename,
+  it could replace a file that's made at the very same instant.
+- It's only called for a `keep` that has just been read, or if `--save` was given.
+
 Only planning is proved not to panic. In painting and printing, whatever index or sum the compiler can't
 show to be safe is checked at run time.
 
@@ -121,6 +155,12 @@ Most of these tests draw their seeds and sizes.
 - That a line of more than 1,000 bytes gets one hint and isn't obeyed, however the input is split. That a
   line of 300 MB takes about as much memory as one of 1 MB, and one that never ends doesn't hold up the
   night. `slow/endless_line.sh` watches that until dawn, and is run by hand.
+- That an image has the dots that a pipe prints at its moment, no trace of a sprite that has yet to open,
+  and a darker channel between sprites. That its washes are blended and have the terminal's colors, that
+  its caption is right, and that a terminal and a pipe write the same bytes in any color setting.
+- That the file is a valid PNG, and that the largest takes less than ten seconds. It's usually one or two.
+- The names that `keep` chooses, even for several runs at once, and that it neither moves the night nor
+  skips a frame. That a failed write is reported, and that Ctrl-C or a full disk leaves no file.
 - The sprites' shapes, the commands, the choice of colors and the caption.
 
 ## The code
@@ -130,3 +170,6 @@ that plan, with `cloud` and `pigment`. `live` plays it through `fade` and `displ
 it to a pipe. For 256 colors, `basic` rounds each picture, and `steady` shows it through a `spot` for
 each color, which keeps the limits. Without color, `plain` does the same for each cell. `live` and
 `stills` both read their commands through `input`.
+
+`image` makes a moment's PNG with `watercolor`, `lettering` and `png`. `album` names and writes the ones
+that `keep` asks for, and `main` writes the one for `--save`.
