@@ -7,8 +7,8 @@ None.
 1. Every sprite answers a stroke in the cloud directly below it.
 2. A stain never vanishes, even for one frame.
 3. No sprite crosses or touches another: a dark channel always lies between their dots.
-4. Brightness always changes gently, and nothing strobes or flickers, whatever colors the terminal has.
-   README.md gives the limits for 256 colors, and for none.
+4. Brightness always changes gently, and nothing strobes or flickers, whatever colors the terminal has,
+   and at any speed. README.md gives the limits.
 5. The clocks never run backward, the red one runs only while a sprite is open, and by dawn it has
    counted about a second.
 6. A seed always paints the same night, and another seed paints a different one. It paints the
@@ -22,6 +22,8 @@ None.
 10. Saving never replaces or changes an existing file, even one that appears during the night, and never
     leaves a partial image under its name.
 11. Nothing is written without `keep` or `--save`.
+12. At any speed, a seed and a size end in the same painting, the same caption and the same saved image.
+13. At any speed, `next` stops at the same moments, and never passes one of them by.
 
 ## Other rules
 - Commands are whole lines, and so are pictures: there are no raw keys and no alternate screen. On a
@@ -45,6 +47,9 @@ None.
   left. Its title is the longest that fits of `One Second of Red, no. 7, 80 by 21`, `no. 7, 80 by 21`,
   `no. 7` and nothing. A pipe always gets it whole.
 - A slow terminal slows the night. Frames are never skipped or hurried.
+- `--speed` moves the clocks further in each frame, and there are still 20 frames to a second. Where the
+  picture can't keep up with them and stay gentle, rule 4 wins, and it lags. Every sprite still goes from
+  crimson to violet to a pale stain.
 - Ctrl-C leaves the picture and the clocks, as `quit` does, if the terminal takes them in five seconds.
 - A line that isn't a command gets a hint, and changes nothing. Case and outer spaces are ignored.
 - A carriage return, or a byte-order mark at the start of the input, is ignored too, but counts toward a
@@ -56,8 +61,8 @@ None.
     - After `keep`: `kept NAME` or `kept`, or if the write failed, `not kept` or `failed`.
   - While paused, by Enter or by `next`: `paused: Enter, next, keep, dawn or quit`,
     `paused: Enter goes on` or `paused`.
-  - For the first 15 seconds that the night plays: `Enter pauses; or type next, keep, dawn or quit`,
-    `Enter pauses; q quits` or `q quits`.
+  - For the first 15 seconds (300 frames) that the night plays, at any speed, unless it's dawn:
+    `Enter pauses; or type next, keep, dawn or quit`, `Enter pauses; q quits` or `q quits`.
 - With 256 colors, a sprite's dots appear once about a third of their pigment has soaked in. None of the
   first 16 colors is used, since terminals differ in those.
 - `NO_COLOR`, or a terminal with only 16 colors, gets no color. A dumb terminal is treated as a pipe.
