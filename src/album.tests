@@ -368,3 +368,48 @@ test "Ctrl-C in the middle of a write leaves no file, not even a hidden one" wit
     expect process.wait_for_exit(5s) == 130 and file_names().is_empty()
   })
 }
+
+test "in a pipe, the speed changes neither an image nor its name" with scenarios {
+  with_tool(() => {
+    _ = run_command("{small} --save usual.png", input: "n\nk\ndawn\n")
+    expect run_command("{small} --speed 5", input: "n\nk\nq\n").stderr
+      == "kept red-7-40x12-0h24m-2.png\n"
+    expect bytes_of("red-7-40x12-0h24m-2.png") == bytes_of(first_bloom)
+    expect run_command("{small} --save night.png --speed 3", input: "dawn\n").exit_code == 0
+    expect bytes_of("night.png") == bytes_of("usual.png")
+  })
+}
+
+test "with a speed that's refused, --save makes no file" with scenarios {
+  with_tool(() => {
+    result = run_command("{small} --save night.png --speed 7")
+    expect result.exit_code == 2 and result.stdout == "" and result.stderr.contains("--speed")
+    expect file_names().is_empty()
+  })
+}
+
+test "at any speed, next pauses sooner at the same moment, and the same images are written"
+    with scenarios {
+  speed = each(2..=6)
+  with_tool(() => {
+    process = watch("{small} --speed {speed} --save live.png")
+    type_line(process, "next")
+    _ = tasks.sleep(7s / speed)
+    expect screen(process)[12].contains("q quits")
+    _ = tasks.sleep(1s / speed)
+    expect screen(process)[12] == " 0h 24m of night  paused  0.167s of red"
+
+    type_line(process, "k")
+    _ = tasks.sleep(50ms * 99)
+    expect screen(process)[12] == " 0h 24m of night   kept   0.167s of red"
+    _ = tasks.sleep(50ms)
+    expect screen(process)[12] == " 0h 24m of night  paused  0.167s of red"
+    expect file_names() == [first_bloom]
+
+    type_line(process, "dawn")
+    expect process.wait_for_exit(7s) == 0
+    _ = run_command("{small} --save piped.png", input: "n\nk\ndawn\n")
+    expect bytes_of(first_bloom) == bytes_of("red-7-40x12-0h24m-2.png")
+    expect bytes_of("live.png") == bytes_of("piped.png")
+  })
+}

@@ -7,7 +7,7 @@ import ./fade { Pace }
 import ./input { Input, Line }
 import ./margin
 import ./picture { Palette }
-import ./playhead { Playhead }
+import ./playhead { Playhead, Speed }
 import ./scene { Scene }
 import ./storm { Tick, dawn, ticks_per_second }
 
@@ -19,6 +19,7 @@ pub const dawn_pace: Pace = 4    // a skip to dawn changes the whole picture, so
 const lines_per_frame = 10
 
 const hint_frames = 5 * ticks_per_second  // Frames go on during a pause, and ticks don't.
+const opening_note_frames = 15 * ticks_per_second
 
 // What the margin says for a while, in answer to the last line.
 type Hint = puzzled | kept(Text) | not_kept
@@ -33,8 +34,8 @@ pub fn window() -> Window {
 }
 
 // Returns the moment that it ended on.
-pub fn show(scene: Scene, palette: Palette, edit album: Album) -> Tick {
-  var display = Display(scene.picture(0), palette, window()), head = Playhead()
+pub fn show(scene: Scene, palette: Palette, speed: Speed, edit album: Album) -> Tick {
+  var display = Display(scene.picture(0), palette, window()), head = Playhead(speed)
   io.write_stdout(display.make_room())
   is_finished = play(scene, edit head, edit display, edit album) catch e {
     if e.reason is not :canceled { fail e }
@@ -110,7 +111,7 @@ fn notes(head: Playhead, hint: Hint?) -> List<Text> {
     return ["paused: Enter, next, keep, dawn or quit", "paused: Enter goes on", "paused"]
   }
 
-  if head.tick >= 15 * ticks_per_second { return [] }
+  if head.frames_played >= opening_note_frames or head.tick == dawn { return [] }
   ["Enter pauses; or type next, keep, dawn or quit", "Enter pauses; q quits", "q quits"]
 }
 

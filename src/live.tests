@@ -43,8 +43,8 @@ test "at every width and time, a paused margin is one full line that says so bet
   }
 }
 
-test "the opening note lasts for 15 seconds of the night, and a later pause still says so" {
-  var head = Playhead()
+test "the opening note lasts for 15 seconds of play, and a later pause still says so" {
+  var head = Playhead(each(1..=6))
   for _ in 0..15 * 20 {
     expect notes(head, hint: none).last() == "q quits"
     head.advance()

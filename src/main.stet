@@ -11,6 +11,7 @@ import ./interrupt { until_interrupted }
 import ./live
 import ./night { Canvas, Columns, Rows, max_columns, max_rows }
 import ./picture { Palette }
+import ./playhead { Speed }
 import ./scene { Scene }
 import ./stills
 import ./storm { Tick }
@@ -38,10 +39,13 @@ data Options {
   columns: Columns?,  // the picture's width (default: fit the terminal)
   rows: Rows?,        // the picture's height (default: fit the terminal)
   color: Palette?,    // 24-bit, 256 colors or none (default: what the terminal has)
+  speed: Speed = 1,   // on a terminal, play the night N times as fast
   save: cli.File?,    // write the last picture to this new file, as a PNG
 }
 
-Options is cli.Cli { color as "--color", save as "--save FILE" }
+Options is cli.Cli {
+  color as "--color", speed as "--speed N", save as "--save FILE"
+}
 
 // Returns none if the terminal is too small for a picture.
 fn choose_canvas(options: Options) -> Canvas? {
@@ -62,10 +66,10 @@ fn detect_palette() -> Palette {
 }
 
 // Returns the moment that the night ended on, or none if it was interrupted.
-fn show(scene: Scene, palette: Palette, edit album: Album) -> Tick? {
+fn show(scene: Scene, palette: Palette, speed: Speed, edit album: Album) -> Tick? {
   // A pipe, a file or a dumb terminal can't print one picture over another.
   if terminal.palette(:output) is :plain { return stills.show(scene, palette, edit album) }
-  until_interrupted(() => live.show(scene, palette, edit album))
+  until_interrupted(() => live.show(scene, palette, speed, edit album))
 }
 
 fn save(scene: Scene, tick: Tick, path: Path) {
@@ -86,7 +90,7 @@ fn main() -> u8 {
   scene = Scene(options.seed else Random.below(100_000), canvas)
   palette = options.color else detect_palette()
   var album = Album()
-  last = show(scene, palette, edit album) catch e {
+  last = show(scene, palette, options.speed, edit album) catch e {
     album.report_failures()
     return report(1, e)
   }

@@ -728,3 +728,108 @@ test "in any colors, no seed, size or command brings flicker, a lost stain or a 
   lines[0].0 += 60
   with_tool(() => watch_closely("--seed {seed} {size} --color {color.name}", lines))
 }
+
+const small_night_7 = "--seed 7 --columns 40 --rows 12"
+
+test "a speed that isn't a whole number from 1 to 6 is refused by name" with scenarios {
+  speed = each("0", "7", "1.5", "-1", "fast", "99999999999999999999", "")
+  with_tool(() => {
+    result = run_command("{small_night_7} --speed {speed}")
+    expect result.exit_code == 2 and result.stdout == "" and result.stderr.contains("--speed")
+  })
+}
+
+test "--help gives the speed" with scenarios {
+  with_tool(() => { expect run_command("--help").stdout.contains("--speed N") })
+}
+
+test "in a pipe, the speed changes nothing" with scenarios {
+  (speed, input) = each((1, ""), (6, "next\n\nquit\n"), (5, "n\nwhat\nq\n"), (3, "dawn\n"))
+  with_tool(() => {
+    expect run_command("{small_night_7} --speed {speed}", input: input)
+      == run_command(small_night_7, input: input)
+  })
+}
+
+test "the clocks reach dawn after 170 seconds divided by the speed" with scenarios {
+  set_time_limit(120s)
+  (speed, seconds) = each((2, 85), (3, 57), (6, 28))
+  with_tool(() => {
+    process = start_command("{small_night_7} --color plain --speed {speed}", has_terminal: true)
+    _ = tasks.sleep(1s * seconds - 500ms)
+    expect not process.terminal_output().contains("9h 11m of night")
+    _ = tasks.sleep(1s)
+    expect process.terminal_output().contains("9h 11m of night")
+    expect process.wait_for_exit(3s) == 0
+    expect screen(process)[..14] == painting()
+  })
+}
+
+test "after a pause, the night goes on at its speed" with scenarios {
+  with_tool(() => {
+    fast = Session(40, "--seed 7 --speed 5")
+    fast.type_line("")
+    _ = tasks.sleep(20s)
+    expect fast.note() == "paused" and fast.clocks() == " 0h 00m of night0.000s of red "
+    fast.type_line("")
+    wait_frames(59)
+    clocks = fast.clocks()
+
+    usual = Session(40)
+    wait_frames(5 * 60)
+    expect usual.clocks() == clocks
+  })
+}
+
+test "at any speed, the opening note lasts for 300 frames of play, and a hint for 100"
+    with scenarios {
+  speed = each(1, 2, 6)
+  with_tool(() => {
+    session = Session(40, "--seed 7 --speed {speed}")
+    session.type_line("what")
+    wait_frames(99)
+    expect session.note() == "n, d, q?"
+    wait_frames(1)
+    expect session.note() == "q quits"
+    session.type_line("")
+    _ = tasks.sleep(20s)
+    session.type_line("")
+    wait_frames(197)
+    expect session.note() == "q quits"
+    wait_frames(1)
+    expect session.note() == ""
+  })
+}
+
+test "with --speed 1, every frame is the same as without it" with scenarios {
+  color = each(Palette.all)
+  with_tool(() => {
+    runs = ["", "--speed 1"].map(speed => {
+      start_command("{small_night_7} --color {color.name} {speed}", has_terminal: true)
+    })
+
+    _ = tasks.sleep(25ms)
+    for line in ["next", "", "dawn"] {
+      for run in runs { run.type_text("{line}\r") }
+      _ = tasks.sleep(9s)
+    }
+
+    expect runs[0].exit_code() == 0 and runs[0].terminal_output() == runs[1].terminal_output()
+  })
+}
+
+test "at any speed, a skip to dawn at once fades in just as it does without one" with scenarios {
+  color = each(Palette.all)
+  with_tool(() => {
+    runs = ["", "--speed 6"].map(speed => {
+      start_command("{small_night_7} --color {color.name} {speed}", has_terminal: true)
+    })
+
+    for run in runs { run.type_text("dawn\r") }
+    for run in runs { expect run.wait_for_exit(7s) == 0 }
+    expect runs[0].terminal_output() == runs[1].terminal_output()
+    expect not runs[1].terminal_output().contains("9h 11m of night q quits")
+    expect screen(runs[1])[12..14]
+      == ["   One Second of Red, no. 7, 40 by 12", "     9h 11m of night, 1.006s of red"]
+  })
+}

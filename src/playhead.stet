@@ -31,19 +31,30 @@ pub fn next_bloom(night: Night, now: Tick) -> Tick {
   dawn
 }
 
-// A night that's playing by itself.
-pub type Playhead { pub readonly tick: Tick = 0, pause_at: Tick = dawn }
+// How many ticks pass in each frame.
+pub type Speed = Int where 1 <= it <= 6
 
-pub fn Playhead.new() -> Playhead { Playhead {} }
+// A night that's playing by itself.
+pub type Playhead {
+  speed: Speed,
+  pub readonly tick: Tick = 0,
+  pub readonly frames_played: Size = 0,  // not counting pauses
+  pause_at: Tick = dawn,
+}
+
+pub fn Playhead.new(speed: Speed = 1) -> Playhead { Playhead { speed } }
 
 pub fn Playhead.is_paused(self) -> Bool { @pause_at <= @tick < dawn }
 
 pub fn Playhead.play_on(edit self) { @pause_at = dawn }
 
 pub fn Playhead.advance(edit self) {
-  claim old @tick <= @tick <= old @tick + 1
+  claim old @tick <= @tick <= old @tick + @speed
 
-  if @tick < @pause_at { @tick += 1 }
+  if @tick < @pause_at {
+    @tick = min(@tick + @speed, @pause_at)
+    @frames_played += 1
+  }
 }
 
 // Returns false if it's time to leave.

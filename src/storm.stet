@@ -1,5 +1,5 @@
 // The night's timetable, and the thunderhead that drifts through it. Time is counted in ticks, one
-// for each frame of the picture.
+// for each frame of the picture at the usual speed.
 import random { Rng }
 import ./paper { Extent }
 
