@@ -56,11 +56,15 @@ test "a stroke glows in the cloud, and its sprite is crimson and then violet" (
     and opened < bled
 }
 
-fn is_crimson(color: Color) -> Bool { color.red >= 175 and color.green == 0 and color.blue <= 95 }
+pub fn is_crimson(color: Color) -> Bool {
+  color.red >= 175 and color.green == 0 and color.blue <= 95
+}
 
-fn is_violet(color: Color) -> Bool { color.blue >= 215 and color.blue > color.red > color.green }
+pub fn is_violet(color: Color) -> Bool {
+  color.blue >= 215 and color.blue > color.red > color.green
+}
 
-fn is_pale_rose_or_lilac(color: Color) -> Bool {
+pub fn is_pale_rose_or_lilac(color: Color) -> Bool {
   brightness(color) >= 11000 and color.red > color.green and color.blue > color.green
 }
 

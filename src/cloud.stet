@@ -1,5 +1,6 @@
 // The thunderhead, and the light of the strokes inside it. Places are given by a column and by
 // `down`, which is 0 at the top of the cloud's band of the picture and 1 at the bottom.
+import ./ages { Ages }
 import ./night { Night, answer_ticks, breath_ticks }
 import ./storm { Stroke, Tick }
 import ./tint { Tint, fraction, hex, noise, ramp }
@@ -42,7 +43,7 @@ pub spec fn is_awaiting(stroke: Stroke, tick: Tick) -> Bool {
   stroke.tick <= tick <= stroke.tick + answer_ticks + breath_ticks
 }
 
-pub fn Cloud.new(night: Night, tick: Tick) -> Cloud {
+pub fn Cloud.new(night: Night, tick: Tick, ages: Ages = Ages()) -> Cloud {
   claim every stroke in night.strokes {
     if is_awaiting(stroke, tick) { result.has_full_knot(stroke.x / 2) }
   }
@@ -53,8 +54,8 @@ pub fn Cloud.new(night: Night, tick: Tick) -> Cloud {
     half_width: if night.storm.is_eastbound { half_width } else { -half_width },
     pattern: F64(night.seed.floor_mod(251)) * 3.7,
     churn: F64(tick) / 900.0,
-    glows: night.strokes.filter_map(stroke => glow(stroke, tick)),
-    knots: night.strokes.filter_map(stroke => knot(stroke, tick)),
+    glows: night.strokes.filter_map(stroke => glow(stroke, ages.tick_for(stroke.tick, tick))),
+    knots: night.strokes.filter_map(stroke => knot(stroke, ages.tick_for(stroke.tick, tick))),
   }
 }
 

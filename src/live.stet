@@ -1,6 +1,7 @@
 // Plays the night on a terminal, and reads typed lines between its frames.
 import io
 import tasks
+import ./ages { Ages }
 import ./album { Album }
 import ./display { Display, Window }
 import ./fade { Pace }
@@ -55,10 +56,12 @@ pub fn show(scene: Scene, palette: Palette, speed: Speed, edit album: Album) -> 
 // Plays until the painting is finished, or returns false if it's told to stop first.
 fn play(scene: Scene, edit head: Playhead, edit display: Display, edit album: Album) -> Bool {
   var typing = Input(), has_input = true, hint: Hint? = none, hint_frames_left = 0
+  var ages = Ages()
   loop {
     // This counts from now, so a slow terminal slows the night, which never rushes to catch up.
     frame_end = Clock.monotonic() + frame_time
-    target = scene.picture(head.tick)
+    ages.follow(head.tick)
+    target = scene.picture(head.tick, ages)
     pace = if head.tick == dawn { dawn_pace } else { night_pace }
     if hint_frames_left > 0 { hint_frames_left -= 1 } else { hint = none }
     clocks = margin.clocks(scene, head.tick, notes(head, hint), margin_width(scene))

@@ -1,8 +1,9 @@
 // How a sprite's pigment looks in one cell, as it arrives, bleeds and dries.
+import ./ages { Ages }
 import ./night { Night, Sprite, breath_ticks }
 import ./paper { Paper, Spot }
 import ./picture { Cell, dot_bits }
-import ./storm { dawn }
+import ./storm { Tick, dawn }
 import ./tint { Tint, hex, ramp }
 
 const crimson = hex(0xff2442)
@@ -81,11 +82,11 @@ pub fn add_halo(sky: Tint, sprite: Sprite, spot: Spot, tick: Int) -> Tint {
 }
 
 // Lays the pigment over the sky. `grain`, from 0 to 1, is how much of it the paper takes up here.
-pub fn Mark.paint(self, sky: Tint, grain: F64, tick: Int) -> Cell {
+pub fn Mark.paint(self, sky: Tint, grain: F64, tick: Tick, ages: Ages) -> Cell {
   claim result.shape == :dots(@bits)
   claim if tick == dawn { result.tone == 255 }
 
-  age = F64(tick) - @arrives
+  age = F64(ages.tick_for(@arrives.to_int_clamped(), tick)) - @arrives
   soaked = ramp(0.0, 20.0, age)
 
   // A tendril turns violet just behind its running tip, while the bell holds its crimson.

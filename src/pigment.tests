@@ -5,15 +5,17 @@ import ./scene { Scene }
 import ./storm { Tick, dawn }
 import ./viewer { Seen, brightness }
 
-fn is_crimson(color: Color) -> Bool { color.red >= 220 and color.green <= 60 and color.blue <= 100 }
+pub fn is_crimson(color: Color) -> Bool {
+  color.red >= 220 and color.green <= 60 and color.blue <= 100
+}
 
-fn is_violet(color: Color) -> Bool {
+pub fn is_violet(color: Color) -> Bool {
   color.blue >= 180 and color.blue >= Int(color.red) + 25 and 2 * Int(color.green) < color.blue
 }
 
 // A rose or a lilac with much white in it, which isn't dark or gray. Wet pigment's green is under a
 // third of its strongest level.
-fn is_pale(color: Color) -> Bool {
+pub fn is_pale(color: Color) -> Bool {
   100 * Int(color.green) >= 55 * Int(max(color.red, color.blue))
     and Int(color.green) + 5 <= min(color.red, color.blue)
     and brightness(color) >= 8000

@@ -1,5 +1,6 @@
 // Paints what a night looks like at any tick.
 import random { Rng }
+import ./ages { Ages }
 import ./clocks { Clocks }
 import ./cloud { Cloud }
 import ./night { Canvas, Night, Sprite, breath_ticks }
@@ -95,7 +96,8 @@ spec fn is_blank_or_soaked(cell: Cell) -> Bool {
   dots_of(cell) == 0 or (cell.tone == 255 and cell.glyph().ink == 8)
 }
 
-pub fn Scene.picture(self, tick: Tick) -> Picture {
+// With `ages`, the glows and the sprites are only as far on as a faster night has brought them.
+pub fn Scene.picture(self, tick: Tick, ages: Ages = Ages()) -> Picture {
   claim result.size == @night.canvas.rows
   claim every row in result { row.size == @night.canvas.columns }
 
@@ -120,11 +122,11 @@ pub fn Scene.picture(self, tick: Tick) -> Picture {
   }
 
   canvas = @night.canvas
-  cloud = Cloud(@night, tick)
-  open = @night.sprites.filter(sprite => sprite.is_open(tick))
+  cloud = Cloud(@night, tick, ages)
+  open = @night.sprites.filter(sprite => sprite.is_open(ages.tick_for(sprite.opens(), tick)))
   List.filled_by(canvas.rows, row => List.filled_by(canvas.columns, column => {
     if row < canvas.sky_rows() {
-      @sky_cell(open, column, row, tick)
+      @sky_cell(open, column, row, tick, ages)
     } else {
       @storm_cell(cloud, column, row, tick)
     }
@@ -185,7 +187,14 @@ fn Scene.storm_wash(self, cloud: Cloud, column: Int, row: F64, tick: Tick) -> (T
   (wash.mix(hills, ground), shown * (1.0 - ground))
 }
 
-fn Scene.sky_cell(self, open: [Sprite], column: Int, row: Int, tick: Tick) -> Cell {
+fn Scene.sky_cell(
+  self,
+  open: [Sprite],
+  column: Int,
+  row: Int,
+  tick: Tick,
+  ages: Ages = Ages(),
+) -> Cell {
   require 0 <= row < @night.canvas.rows, 0 <= column < @night.canvas.columns
   claim dots_of(result) == pigment.pattern(@night.paper, column, row)
   claim if tick == dawn { is_blank_or_soaked(result) }
@@ -195,10 +204,13 @@ fn Scene.sky_cell(self, open: [Sprite], column: Int, row: Int, tick: Tick) -> Ce
   down = (F64(row) + 0.5) / F64(@night.canvas.rows)
   var sky = sky_tint(down, light).scale(0.95 + 0.1 * patch.grain)
   middle = Spot { x: 2 * column, y: 4 * row + 2 }
-  for sprite in open { sky = pigment.add_halo(sky, sprite, middle, tick) }
+  for sprite in open {
+    sky = pigment.add_halo(sky, sprite, middle, ages.tick_for(sprite.opens(), tick))
+  }
+
   back = tint.color(sky)
   match patch.content {
-    :pigment(mark) => mark.paint(sky, patch.grain, tick)
+    :pigment(mark) => mark.paint(sky, patch.grain, tick, ages)
     :star(brightness) => {
       shine = brightness * (1.0 - 0.8 * light)
       front = tint.color(sky.mix(starlight, shine))

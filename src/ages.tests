@@ -1,0 +1,98 @@
+// These tests watch a faster night, in the text that's sent to a terminal.
+import ./basic
+import ./display { Display, Window, rows_below_picture }
+import ./live
+import ./night { Canvas }
+import ./picture { Color, Palette }
+import ./pigment
+import ./playhead { Playhead, Speed }
+import ./samples { printed }
+import ./scene { Scene }
+import ./viewer { Seen, Viewer, brightness }
+
+// What's on the terminal in one frame, and the tick on its clocks.
+data Frame { tick: Tick, cells: List<List<Seen>> }
+
+// Plays a whole night, as `live` does. It fails the test if anything flickers or a stain vanishes.
+fn play(scene: Scene, palette: Palette, speed: Speed) -> List<Frame> {
+  canvas = scene.night.canvas
+  window = Window { columns: canvas.columns, rows: canvas.rows + rows_below_picture }
+  var display = Display(scene.picture(0), palette, window), head = Playhead(speed), ages = Ages()
+  var watching = Viewer(canvas.rows), frames = List<Frame>()
+  loop {
+    ages.follow(head.tick)
+    target = scene.picture(head.tick, ages)
+    pace = if head.tick == dawn { live.dawn_pace } else { live.night_pace }
+    watching.see(display.frame(target, pace, "", window))
+    frames.push(Frame {
+      tick: head.tick,
+      cells: watching.lines.map(line => viewer.read_line(line)),
+    })
+
+    if head.tick == dawn and display.has_reached(target) { return frames }
+    head.advance()
+  }
+}
+
+type Stage = crimson | violet | pale
+
+fn stage_of(color: Color, palette: Palette) -> Stage? {
+  matches = if palette is :full {
+    [pigment.is_crimson(color), pigment.is_violet(color), pigment.is_pale(color)]
+  } else {
+    [basic.is_crimson(color), basic.is_violet(color), basic.is_pale_rose_or_lilac(color)]
+  }
+
+  // With 256 colors, a pale lilac passes for violet too.
+  matches.find_last_where(is_match => is_match).map(at => Stage.all[at])
+}
+
+fn expect_every_stage(frames: [Frame], palette: Palette) {
+  for row, cells in frames[frames.size - 1].cells {
+    for column, last in cells {
+      if not last.has_dots() { continue }
+      seen = frames.map(frame => frame.cells[row][column]).filter(cell => cell.has_dots())
+      var stages = seen.filter_map(cell => stage_of(cell.front, palette))
+      stages.dedup()
+      expect stages == [:crimson, :violet, :pale]
+    }
+  }
+}
+
+// Within two seconds of its stroke, a sprite is still open at any speed.
+fn expect_every_glow(frames: [Frame], scene: Scene, palette: Palette) {
+  canvas = scene.night.canvas
+  for sprite in scene.night.sprites {
+    column = sprite.form.heart.x / 2
+    unlit = printed(scene.picture(sprite.stroke.tick), palette)
+      .map(line => viewer.read_line(line + " ".repeat(canvas.columns))[column])
+    first = frames.partition_point(frame => frame.tick < sprite.stroke.tick)
+    expect frames[first..].first_items(2 * 20).any(frame => {
+      List.filled_by(canvas.rows, row => row)[canvas.sky_rows()..].any(row => {
+        brightness(frame.cells[row][column].front) - brightness(unlit[row].front) >= 3000
+          or brightness(frame.cells[row][column].back) - brightness(unlit[row].back) >= 3000
+      })
+    })
+  }
+}
+
+fn expect_whole_night(scene: Scene, palette: Palette, speed: Speed) {
+  frames = play(scene, palette, speed)
+  expect_every_glow(frames, scene, palette)
+  if palette is not :plain { expect_every_stage(frames, palette) }
+  expect frames.count(frame => frame.tick == dawn) <= 4 * 20
+}
+
+type Faster = Int where 2 <= it <= 6
+type Extra = Int where 0 <= it <= 8  // Small pictures keep the test quick.
+
+test "in any faster night, each sprite has its glow, and is crimson, violet and then pale" (
+  seed: Int,
+  extra_columns: Extra,
+  extra_rows: Extra,
+  speed: Faster,
+) {
+  set_time_limit(240s)
+  scene = Scene(seed, Canvas { columns: 40 + extra_columns, rows: 12 + extra_rows })
+  expect_whole_night(scene, each(:basic, :plain), speed)
+}
