@@ -17,7 +17,9 @@ data Frame { tick: Tick, cells: List<List<Seen>> }
 fn play(scene: Scene, palette: Palette, speed: Speed) -> List<Frame> {
   canvas = scene.night.canvas
   window = Window { columns: canvas.columns, rows: canvas.rows + rows_below_picture }
-  var display = Display(scene.picture(0), palette, window), head = Playhead(speed), ages = Ages()
+  var display = Display(scene.picture(0), palette, window, speed)
+  var head = Playhead(speed)
+  var ages = Ages()
   var watching = Viewer(canvas.rows), frames = List<Frame>()
   loop {
     ages.follow(head.tick)
@@ -94,5 +96,10 @@ test "in any faster night, each sprite has its glow, and is crimson, violet and 
 ) {
   set_time_limit(240s)
   scene = Scene(seed, Canvas { columns: 40 + extra_columns, rows: 12 + extra_rows })
-  expect_whole_night(scene, each(:basic, :plain), speed)
+  expect_whole_night(scene, each(Palette.all), speed)
+}
+
+test "at the highest speed, so do night 7's at the usual size" {
+  set_time_limit(240s)
+  expect_whole_night(Scene(7, Canvas { columns: 80, rows: 21 }), each(Palette.all), 6)
 }

@@ -1,9 +1,11 @@
 // Prints each picture over the last one on a terminal, a whole line at a time. The line under the
 // margin is left to the terminal, for whatever is being typed.
+import ./afterglow { Afterglow }
 import ./basic
 import ./fade { Pace }
 import ./picture { Palette, Picture }
 import ./plain { Sketch }
+import ./playhead { Speed }
 import ./steady { Steady }
 
 pub const rows_below_picture = 3  // the margin, the line being typed, and room to press Enter
@@ -17,8 +19,9 @@ const repaint_every = 20  // frames, to mend whatever else has written on the te
 // A terminal's size.
 pub data Window { columns: Int, rows: Int } where columns >= 1, rows >= 1
 
-// The coarser palettes would flicker, so each prints a steadier picture in place of the exact one.
-type Medium = full | basic(Steady) | plain(Sketch)
+// The coarser palettes would flicker, and so would a faster night in 24-bit color. So each prints a
+// steadier picture in place of the exact one.
+type Medium = full | faster(Afterglow) | basic(Steady) | plain(Sketch)
 
 pub type Display {
   pub readonly shown: Picture,
@@ -28,8 +31,14 @@ pub type Display {
   frames: Int = 0,
 }
 
-pub fn Display.new(take first: Picture, palette: Palette, window: Window) -> Display {
+pub fn Display.new(
+  take first: Picture,
+  palette: Palette,
+  window: Window,
+  speed: Speed = 1,
+) -> Display {
   medium: Medium = match palette {
+    :full if speed > 1 => :faster(Afterglow(first))
     :full => :full
     :basic => :basic(Steady(basic.round(first)))
     :plain => :plain(Sketch(first))
@@ -43,6 +52,7 @@ pub fn Display.has_reached(self, target: Picture) -> Bool {
   if @shown != target { return false }
   match @medium {
     :full => true
+    :faster(afterglow) => afterglow.shown() == target
     :basic(steady) => steady.shown() == basic.round(target)
     :plain(sketch) => sketch.shown() == target.map(row => row.map(cell => cell.glyph()))
   }
@@ -85,6 +95,7 @@ pub fn Display.frame(edit self, target: Picture, pace: Pace, margin: Str, window
   @shown = fade.step(@shown, target, pace)
   match edit @medium {
     :full => {}
+    :faster(afterglow) => afterglow.follow(@shown)
     :basic(steady) => steady.follow(basic.round(@shown))
     :plain(sketch) => sketch.follow(@shown)
   }
@@ -107,6 +118,8 @@ fn Display.picture_lines(self) -> List<Text> {
   (rows, columns) = (@visible_rows(), @window.columns)
   match @medium {
     :full => @shown[..rows].map(row => picture.line(row.first_items(columns), :full))
+    :faster(afterglow) =>
+      afterglow.shown()[..rows].map(row => picture.line(row.first_items(columns), :full))
     :basic(steady) =>
       steady.shown()[..rows].map(row => picture.line(row.first_items(columns), :basic))
     :plain(sketch) =>

@@ -246,3 +246,23 @@ test "without color nothing flickers and no stain vanishes, whatever tones are a
   expect display.has_reached(last)
   expect watching.lines == [picture.line(last[0], :plain).pad_end(1)]
 }
+
+test "in a faster night, 24-bit color doesn't flicker, whatever pictures are asked for" (
+  first: Cell,
+  wishes: List<Wish>,
+  pace: Pace,
+) {
+  cloud = Cell { ..first, shape: :halves }
+  var display = Display([[cloud]], :full, roomy, speed: 6), watching = Viewer(1)
+  for wish in wishes {
+    target: Picture = [[Cell { ..cloud, front: wish.front, back: wish.back }]]
+    for _ in 0..wish.frames { watching.see(display.frame(target, pace, "", roomy)) }
+  }
+
+  for _ in 0..255.ceil_div(pace) + 8 * 20 {
+    watching.see(display.frame([[cloud]], pace, "", roomy))
+  }
+
+  expect display.has_reached([[cloud]])
+  expect watching.lines == [picture.line([cloud], :full)]
+}

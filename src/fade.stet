@@ -30,7 +30,7 @@ fn step_level(from: u8, to: u8, pace: Pace) -> u8 {
   u8(Int(to).clamp(from - pace, from + pace))
 }
 
-fn step_color(from: Color, to: Color, pace: Pace) -> Color {
+pub fn step_color(from: Color, to: Color, pace: Pace) -> Color {
   Color {
     red: step_level(from.red, to.red, pace),
     green: step_level(from.green, to.green, pace),

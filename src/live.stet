@@ -36,7 +36,7 @@ pub fn window() -> Window {
 
 // Returns the moment that it ended on.
 pub fn show(scene: Scene, palette: Palette, speed: Speed, edit album: Album) -> Tick {
-  var display = Display(scene.picture(0), palette, window()), head = Playhead(speed)
+  var display = Display(scene.picture(0), palette, window(), speed), head = Playhead(speed)
   io.write_stdout(display.make_room())
   is_finished = play(scene, edit head, edit display, edit album) catch e {
     if e.reason is not :canceled { fail e }

@@ -3,6 +3,7 @@ import tasks
 import extra/tui
 import server/scenarios { CommandResult, HostProcess, run_command, start_command }
 import ./emulator { Emulator }
+import ./pigment
 import ./samples { SmallCanvas }
 import ./viewer { Viewer }
 
@@ -831,5 +832,64 @@ test "at any speed, a skip to dawn at once fades in just as it does without one"
     expect not runs[1].terminal_output().contains("9h 11m of night q quits")
     expect screen(runs[1])[12..14]
       == ["   One Second of Red, no. 7, 40 by 12", "     9h 11m of night, 1.006s of red"]
+  })
+}
+
+test "in any colors, the fastest night doesn't flicker, through pauses and a skip to dawn"
+    with scenarios {
+  set_time_limit(240s)
+  color = each(Palette.all)
+  with_tool(() => watch_closely("{small_night_7} --speed 6 --color {color.name}", [
+    (150, "next"),
+    (30, ""),
+    (100, ""),
+    (5, ""),
+    (60, "dawn"),
+  ]))
+}
+
+test "at any speed, no seed or command brings flicker, a lost stain or a clock set back" (
+  seed: Int,
+  speed: Speed,
+  script: Script,
+  last_wait: Wait,
+  color: Palette,
+) with scenarios {
+  set_time_limit(240s)
+  var lines = script.map(((wait, typed)) => (Int(wait), Text(typed.line)))
+  lines.push((last_wait, "dawn"))
+  arguments = "--seed {seed} --columns 40 --rows 12 --speed {speed} --color {color.name}"
+  with_tool(() => watch_closely(arguments, lines))
+}
+
+// Types `next` at once, and returns the cells that were crimson in any frame. After these frames,
+// the picture has to be the one that a pipe prints.
+fn crimson_by_first_pause(arguments: Str, frames: Int) -> Set<(Int, Int)> {
+  process = start_command(arguments, has_terminal: true)
+  var watching = Viewer(12), seen = 0, crimson = Set<(Int, Int)>()
+  process.type_text("next\r")
+  _ = tasks.sleep(25ms)
+  for _ in 0..frames {
+    look(process, edit watching, edit seen)
+    for row, line in watching.lines {
+      for column, cell in viewer.read_line(line) {
+        if pigment.is_crimson(cell.front) { _ = crimson.add((row, column)) }
+      }
+    }
+  }
+
+  expect watching.lines.map(line => Text(line.trim_end())) == piped_lines(arguments, "n\nq\n")[..12]
+  crimson
+}
+
+test "the fastest night's sprite is as crimson as ever, and its picture catches up at a pause"
+    with scenarios {
+  color = each(Palette.all)
+  with_tool(() => {
+    arguments = "{small_night_7} --color {color.name}"
+    fast = crimson_by_first_pause("{arguments} --speed 6", 6 * 20)
+    if color is :full {
+      expect fast.size > 20 and fast == crimson_by_first_pause(arguments, 8 * 20)
+    }
   })
 }

@@ -1,0 +1,97 @@
+// A faster night in 24-bit color. Its strokes can come a second apart, so the cloud and the halos
+// would strobe. Here a spot that has brightened waits for two seconds before it dims. Brightening
+// doesn't wait, so no stroke is missed.
+import ./fade { Pace }
+import ./picture { Cell, Color, Picture, Shape }
+
+// Two seconds, with a little to spare for frames that arrive unevenly.
+const hold_frames = 44
+
+// A rise or a fall of no more than this, in hundredths, is only the cloud's drift.
+const swing = 800
+
+const brightening_pace: Pace = 20
+const dimming_pace: Pace = 4  // A spot that has waited has far to go, and mustn't drop at once.
+
+// A cell's text or its background.
+type Ember {
+  color: Color,
+  frame: Size = 0,
+  extreme: Int,             // its brightness at this swell's peak, or at its lowest since the last
+  peaked_at: Size? = none,  // none between swells
+}
+
+fn Ember.new(color: Color) -> Ember { Ember { color, extreme: color.brightness() } }
+
+fn Ember.can_show(self, color: Color) -> Bool {
+  if @peaked_at is some(peak) and @frame - peak < hold_frames {
+    color.brightness() >= @extreme - swing
+  } else {
+    true
+  }
+}
+
+fn Ember.step_toward(self, wanted: Color) -> Color {
+  is_dimming = wanted.brightness() < @color.brightness()
+  fade.step_color(@color, wanted, if is_dimming { dimming_pace } else { brightening_pace })
+}
+
+// Goes on to the next frame.
+fn Ember.show(edit self, color: Color) {
+  @frame += 1
+  @color = color
+  level = color.brightness()
+  is_swelling = @peaked_at is not none
+  if level > @extreme + if is_swelling { 0 } else { swing } {
+    @peaked_at = @frame
+    @extreme = level
+  } else if level < @extreme - if is_swelling { swing } else { 0 } {
+    @peaked_at = none
+    @extreme = level
+  }
+}
+
+type GlowingCell { shape: Shape, front: Ember, back: Ember, tone: u8 }
+
+fn GlowingCell.new(first: Cell) -> GlowingCell {
+  GlowingCell {
+    shape: first.shape,
+    front: Ember(first.front),
+    back: Ember(first.back),
+    tone: first.tone,
+  }
+}
+
+fn GlowingCell.shown(self) -> Cell {
+  Cell { shape: @shape, front: @front.color, back: @back.color, tone: @tone }
+}
+
+fn GlowingCell.follow(edit self, wanted: Cell) {
+  var front = @front.step_toward(wanted.front), back = @back.step_toward(wanted.back)
+  if not @front.can_show(front) { front = @front.color }
+  if not @back.can_show(back) {
+    back = @back.color
+
+    // Dots that were darker than a waiting halo would vanish as they brightened past it.
+    if @shape is :dots(_) and front.brightness() <= back.brightness() { front = @front.color }
+  }
+
+  @front.show(front)
+  @back.show(back)
+  @tone = wanted.tone
+}
+
+pub type Afterglow { cells: List<List<GlowingCell>> }
+
+pub fn Afterglow.new(first: Picture) -> Afterglow {
+  Afterglow { cells: first.map(row => row.map(cell => GlowingCell(cell))) }
+}
+
+pub fn Afterglow.shown(self) -> Picture { @cells.map(row => row.map(cell => cell.shown())) }
+
+// Goes on to the next frame, which is as near to `wanted` as it can safely be.
+pub fn Afterglow.follow(edit self, wanted: Picture) {
+  for y, row in wanted {
+    for x, cell in row { @cells[y][x].follow(cell) }
+  }
+}
