@@ -17,11 +17,44 @@ const dimming_pace: Pace = 4  // A spot that has waited has far to go, and mustn
 type Ember {
   color: Color,
   frame: Size = 0,
-  extreme: Int,             // its brightness at this swell's peak, or at its lowest since the last
+  extreme: Int,  // its brightness at this swell's peak, or at its lowest since the last
   peaked_at: Size? = none,  // none between swells
+  history: ProofOnly<List<Int>>,  // its brightness in every frame so far, at 20 to a second
 }
+  claim @history.size == @frame + 1 and @history[@frame] == light(@color)
+  // It never rises by more than 10 and then falls by more than 10, all within two seconds. So not
+  // even one whole flash fits in that time.
+  claim every first in 0..=@frame, second in first..=@frame, third in second..=@frame {
+    if third - first <= 40 {
+      @history[second] - @history[first] <= 1000 or @history[second] - @history[third] <= 1000
+    }
+  }
+  // What it remembers is true to its history.
+  claim if @peaked_at is some(peak) {
+    peak <= @frame and @extreme - swing <= light(@color) <= @extreme
+  } else {
+    @extreme <= light(@color) <= @extreme + swing
+  }
+  claim every at in 0..=@frame {
+    if @frame - at <= 40 {
+      if @peaked_at is some(peak) {
+        at < peak or @history[at] >= @extreme - swing
+      } else {
+        @history[at] >= @extreme
+      }
+    }
+  }
+  claim every first in 0..=@frame, second in first..=@frame {
+    if @frame - first <= 40 and @history[second] - @history[first] > swing {
+      @peaked_at is some(peak) and first < peak and @history[second] <= @extreme
+    }
+  }
 
-fn Ember.new(color: Color) -> Ember { Ember { color, extreme: color.brightness() } }
+spec fn light(color: Color) -> Int { 30 * color.red + 59 * color.green + 11 * color.blue }
+
+fn Ember.new(color: Color) -> Ember {
+  Ember { color, extreme: color.brightness(), history: proof_only([color.brightness()]) }
+}
 
 fn Ember.can_show(self, color: Color) -> Bool {
   if @peaked_at is some(peak) and @frame - peak < hold_frames {
@@ -38,9 +71,13 @@ fn Ember.step_toward(self, wanted: Color) -> Color {
 
 // Goes on to the next frame.
 fn Ember.show(edit self, color: Color) {
+  proved require @can_show(color)
+  claim @color == color and @history == old @history + [light(color)]
+
+  level = color.brightness()
   @frame += 1
   @color = color
-  level = color.brightness()
+  @history = proof_only(@history + [level])
   is_swelling = @peaked_at is not none
   if level > @extreme + if is_swelling { 0 } else { swing } {
     @peaked_at = @frame
@@ -67,6 +104,12 @@ fn GlowingCell.shown(self) -> Cell {
 }
 
 fn GlowingCell.follow(edit self, wanted: Cell) {
+  claim @front.frame == old @front.frame + 1 and @back.frame == old @back.frame + 1
+
+  // Brightness always changes gently, even after a wait.
+  claim fade.is_near(old @front.color, @front.color, 20)
+  claim fade.is_near(old @back.color, @back.color, 20)
+
   var front = @front.step_toward(wanted.front), back = @back.step_toward(wanted.back)
   if not @front.can_show(front) { front = @front.color }
   if not @back.can_show(back) {

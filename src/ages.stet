@@ -13,6 +13,16 @@ pub fn Ages.new() -> Ages { Ages {} }
 
 // Goes on to the next frame, in which the clocks are at `now`.
 pub fn Ages.follow(edit self, now: Tick) {
+  // In its first second, nothing moves on by more than a tick in a frame.
+  claim every start, age in old @by_start {
+    if age < 20 { @by_start[start] <= age + 1 }
+  }
+
+  // What has kept up so far still does if the clocks move by one tick, as at the usual speed.
+  claim every start, age in old @by_start {
+    if start <= now <= start + age + 1 { @by_start[start] == now - start }
+  }
+
   @by_start.grow_to(now + 1, 0)
   for start in 0..=now {
     edit age = @by_start[start]

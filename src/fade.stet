@@ -12,7 +12,7 @@ pub spec fn is_gentle(before: Cell, after: Cell) -> Bool {
     and (Int(before.tone) - after.tone).abs() <= 20
 }
 
-spec fn is_near(a: Color, b: Color, limit: Int) -> Bool {
+pub spec fn is_near(a: Color, b: Color, limit: Int) -> Bool {
   (Int(a.red) - b.red).abs() <= limit
     and (Int(a.green) - b.green).abs() <= limit
     and (Int(a.blue) - b.blue).abs() <= limit

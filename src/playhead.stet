@@ -50,6 +50,11 @@ pub fn Playhead.play_on(edit self) { @pause_at = dawn }
 
 pub fn Playhead.advance(edit self) {
   claim old @tick <= @tick <= old @tick + @speed
+  claim @pause_at == old @pause_at
+
+  // At any speed, it never passes the moment where it's to pause, and only that slows it down.
+  claim @tick <= max(old @tick, @pause_at)
+  claim @tick == old @tick + @speed or @tick >= @pause_at
 
   if @tick < @pause_at {
     @tick = min(@tick + @speed, @pause_at)
@@ -61,6 +66,9 @@ pub fn Playhead.advance(edit self) {
 pub fn Playhead.obey(edit self, command: Command, night: Night) -> Bool {
   // No command turns the night back, which would make stains vanish.
   claim @tick >= old @tick
+
+  // Where `next` stops has nothing to do with the speed.
+  claim if command is :next { @tick == old @tick and @pause_at == next_bloom(night, @tick) }
 
   match command {
     :enter => @pause_at = if @is_paused() { dawn } else { @tick }
