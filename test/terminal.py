@@ -17,7 +17,7 @@ FRAME = re.compile(r"\x1b7(.*?)\x1b8", re.S)
 LINE = re.compile(r"\x1b\[(\d+)H(.*?)(?:\x1b\[K)?\n")
 
 
-def start(columns, rows, has_full_color=True):
+def start(columns, rows, has_full_color=True, options=()):
     """Returns the running program, and our end of its terminal."""
     ours, theirs = pty.openpty()
     fcntl.ioctl(theirs, termios.TIOCSWINSZ, struct.pack("HHHH", rows, columns, 0, 0))
@@ -25,9 +25,8 @@ def start(columns, rows, has_full_color=True):
     modes[3] &= ~termios.ECHO  # The echo could land in the middle of a frame.
     termios.tcsetattr(theirs, termios.TCSANOW, modes)
     settings = {"TERM": "xterm-256color", "COLORTERM": "truecolor" if has_full_color else ""}
-    process = subprocess.Popen(
-        [PROGRAM, "--seed", "7"], stdin=theirs, stdout=theirs, stderr=theirs, env=settings
-    )
+    command = [PROGRAM, "--seed", "7", *options]
+    process = subprocess.Popen(command, stdin=theirs, stdout=theirs, stderr=theirs, env=settings)
     os.close(theirs)
     return process, ours
 
@@ -39,12 +38,14 @@ def read(terminal):
         return b""
 
 
-def watch(columns, rows, frames_before_dawn, has_full_color=True, on_frames=lambda count: None):
+def watch(
+    columns, rows, frames_before_dawn, has_full_color=True, on_frames=lambda count: None, options=()
+):
     """Types `dawn` after that many frames, and returns the exit code and all that was printed.
 
     Until then, `on_frames` is told after each read how many frames have come so far.
     """
-    process, ours = start(columns, rows, has_full_color)
+    process, ours = start(columns, rows, has_full_color, options)
     output, has_typed = bytearray(), False
     while chunk := read(ours):
         output += chunk
@@ -139,5 +140,15 @@ for row, line in printed(output, 150):
     shown[row] = line
 
 options = ["--seed", "7", "--columns", "500", "--rows", "150", "--color", "basic"]
+piped = subprocess.run([PROGRAM, *options], input=b"", capture_output=True, check=True)
+assert shown == piped.stdout.decode().splitlines()[:150]
+
+# And at the highest speed, where 27 frames reach the first sprite's fullest. It ends the same way.
+code, output = watch(600, 200, 27, options=["--speed", "6"])
+assert code == 0 and "0h 24m of night" in output, code
+for row, line in printed(output, 150):
+    shown[row] = line
+
+options[-1] = "full"
 piped = subprocess.run([PROGRAM, *options], input=b"", capture_output=True, check=True)
 assert shown == piped.stdout.decode().splitlines()[:150]
