@@ -49,7 +49,8 @@ None.
 - A slow terminal slows the night. Frames are never skipped or hurried.
 - `--speed` moves the clocks further in each frame, and there are still 20 frames to a second. Where the
   picture can't keep up with them and stay gentle, rule 4 wins, and it lags. Every sprite still goes from
-  crimson to violet to a pale stain.
+  crimson to violet to a pale stain, unless `dawn` is typed first. The last picture can come up to four
+  seconds after the clocks reach dawn.
 - Ctrl-C leaves the picture and the clocks, as `quit` does, if the terminal takes them in five seconds.
 - A line that isn't a command gets a hint, and changes nothing. Case and outer spaces are ignored.
 - A carriage return, or a byte-order mark at the start of the input, is ignored too, but counts toward a

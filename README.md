@@ -12,6 +12,7 @@ Build it with `stet release`, and then:
     out/main --seed 7                         # the same night each time, at the same size
     out/main --seed 7 < /dev/null > night.txt # just the finished painting, without color
     out/main --save night.png                 # play the night, and keep the painting
+    out/main --speed 3                        # a whole night in a minute
 
 It looks best in a large terminal with 24-bit color, and needs a font with braille. If your terminal
 has 24-bit color but doesn't say so, add `--color full`. `--columns` and `--rows` set the size.
@@ -32,6 +33,21 @@ The rest of the time, the margin says if the night is paused.
 
 A line with more than 1,000 bytes before its newline, or before the end of the input, isn't a command,
 whatever it holds. It gets one hint, and the next line is read as usual.
+
+## A shorter night
+
+`--speed N`, from 1 to 6, plays the same night N times as fast on a terminal. The clocks reach dawn after
+about 170 seconds divided by N: 57 at 3, and 28 at 6. The painting, its caption, the images and the moments
+where `next` stops are the same at any speed, and the margin's notes keep their real time. In a pipe it
+changes nothing. Any other value exits with 2.
+
+So that a faster night doesn't strobe, its picture can lag a few seconds behind the clocks. It catches up
+at a pause, and at dawn.
+
+- Each glow and sprite begins when the clocks say. But it still takes a second to swell or soak in, and
+  after that it goes at most three times as fast. So several sprites can be open at once.
+- In 24-bit color, a spot that has brightened stays so for two seconds, and then dims slowly. With 256
+  colors or none, the limits below hold at any speed.
 
 ## Keeping a painting
 
@@ -93,7 +109,8 @@ The pictures, before they're rounded to 256 colors or turned into text:
   none lies in a channel. By dawn they've all soaked in. When they come into view, and that their
   24-bit colors stand out, are only tested.
 - From a sprite's stroke until it closes, there's cloud directly below its heart, thick enough to show
-  without color. The cloud's colors and its glow are only tested.
+  without color. That goes by the clocks, so it leaves out the time that a sprite lags in a faster night.
+  The cloud's colors and its glow are only tested.
 - From one frame to the next on a terminal, no cell changes its shape, and no level of its colors moves
   by more than 20 in 255.
 
@@ -103,7 +120,9 @@ One cell on a terminal, whatever it's asked to show, counting 20 frames to a sec
   they differ in every later frame.
 - Without color, it changes by one shade or dot at a time, never turns around within a second of a
   change, and never loses a dot.
-- In both, that it ever reaches what it's asked for is only tested.
+- In 24-bit color above speed 1, no level of its colors moves by more than 20 in a frame, and no whole
+  flash fits in two seconds. That its dots stay in view is only tested.
+- In all three, that it ever reaches what it's asked for is only tested.
 
 Rounding and the clocks:
 
@@ -112,6 +131,8 @@ Rounding and the clocks:
 - The counts behind both clocks start from nothing and never fall as the night goes on, and the red one
   stands still unless a sprite is open. No command turns a playing night back.
 - At dawn the clocks have counted 7 to 10 hours, and from 960 to 1,040 thousandths of a second.
+- `next` chooses its moment without regard to the speed, and no frame takes the clocks past that moment.
+  That it's the very next sprite's fullest is only tested.
 
 The input:
 
@@ -161,6 +182,11 @@ Most of these tests draw their seeds and sizes.
 - That the file is a valid PNG, and that the largest takes less than ten seconds. It's usually one or two.
 - The names that `keep` chooses, even for several runs at once, and that it neither moves the night nor
   skips a frame. That a failed write is reported, and that Ctrl-C or a full disk leaves no file.
+- That in a faster night, in all three color settings, the cloud glows under each sprite, nothing flickers
+  and no stain vanishes, and that in color every stained cell is crimson, violet and then pale. Whole
+  nights are watched for this, in small pictures.
+- That the speed changes how long the night takes, and not the painting, its caption, an image or how long
+  a note lasts.
 - The sprites' shapes, the commands, the choice of colors and the caption.
 
 ## The code
@@ -168,7 +194,8 @@ Most of these tests draw their seeds and sizes.
 `night` plans everything from the seed, with `storm`, `sprite` and `paper`. `scene` paints any moment of
 that plan, with `cloud` and `pigment`. `live` plays it through `fade` and `display`, and `stills` prints
 it to a pipe. For 256 colors, `basic` rounds each picture, and `steady` shows it through a `spot` for
-each color, which keeps the limits. Without color, `plain` does the same for each cell. `live` and
+each color, which keeps the limits. Without color, `plain` does the same for each cell. In a faster night,
+`ages` says how far each glow and sprite has got, and `afterglow` steadies 24-bit color. `live` and
 `stills` both read their commands through `input`.
 
 `image` makes a moment's PNG with `watercolor`, `lettering` and `png`. `album` names and writes the ones
