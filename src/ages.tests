@@ -93,10 +93,11 @@ test "in any faster night, each sprite has its glow, and is crimson, violet and 
   extra_columns: Extra,
   extra_rows: Extra,
   speed: Faster,
+  palette: Palette,
 ) {
   set_time_limit(240s)
   scene = Scene(seed, Canvas { columns: 40 + extra_columns, rows: 12 + extra_rows })
-  expect_whole_night(scene, each(Palette.all), speed)
+  expect_whole_night(scene, palette, speed)
 }
 
 test "at the highest speed, so do night 7's at the usual size" {

@@ -46,12 +46,12 @@ def watch(
     Until then, `on_frames` is told after each read how many frames have come so far.
     """
     process, ours = start(columns, rows, has_full_color, options)
-    output, has_typed = bytearray(), False
+    output, count, has_typed = bytearray(), 0, False
     while chunk := read(ours):
         output += chunk
         if has_typed:
             continue
-        count = output.count(b"\x1b8")
+        count += output[-len(chunk) - 1 :].count(b"\x1b8")  # A frame's end can span two reads.
         on_frames(count)
         if count >= frames_before_dawn:
             os.write(ours, b"dawn\n")
