@@ -94,10 +94,13 @@ lag by about a second. The painting that remains is the one that a pipe prints.
 
 ## What's proved
 
+Here a sprite opens and closes when the clocks say. In a faster night it stays in view for longer, and the
+rules about an open sprite leave that time out.
+
 The plan:
 
 - Planning a night never panics, for any seed and size. A night has 25 strokes and at least one sprite,
-  and the paper has room for every dot that a sprite grows. That planning ends is only tested.
+  and every dot that a sprite grows is put on the paper. That planning ends is only tested.
 - Adding pigment to the paper never erases or covers a stain, and two sprites' dots are always parted
   by a channel of at least 2 dots sideways or 3 dots vertically. The faint wash behind the dots fills
   whole cells, so it can reach across a channel.
@@ -105,14 +108,13 @@ The plan:
 
 The pictures, before they're rounded to 256 colors or turned into text:
 
-- At every moment, each cell has just the dots that are stained on the paper, so none is left out and
-  none lies in a channel. By dawn they've all soaked in. When they come into view, and that their
-  24-bit colors stand out, are only tested.
+- Every picture of a night has the same dots as the finished paper, so none is left out and none lies in
+  a channel. By dawn they've all soaked in. That they're hidden until their sprite opens, and that their
+  24-bit colors stand out from then on, are only tested.
 - From a sprite's stroke until it closes, there's cloud directly below its heart, thick enough to show
-  without color. That goes by the clocks, so it leaves out the time that a sprite lags in a faster night.
-  The cloud's colors and its glow are only tested.
-- From one frame to the next on a terminal, no cell changes its shape, and no level of its colors moves
-  by more than 20 in 255.
+  without color. The cloud's colors and its glow are only tested.
+- From one frame to the next on a terminal, no cell changes its shape, and its red, green and blue move
+  by at most 20 in 255.
 
 One cell on a terminal, whatever it's asked to show, counting 20 frames to a second:
 
@@ -120,9 +122,11 @@ One cell on a terminal, whatever it's asked to show, counting 20 frames to a sec
   they differ in every later frame.
 - Without color, it changes by one shade or dot at a time, never turns around within a second of a
   change, and never loses a dot.
-- In 24-bit color above speed 1, no level of its colors moves by more than 20 in a frame, and no whole
-  flash fits in two seconds. That its dots stay in view is only tested.
-- In all three, that it ever reaches what it's asked for is only tested.
+- In 24-bit color above speed 1, its red, green and blue move by at most 20 in a frame, and no spot
+  brightens by more than 10 and then dims by more than 10 within two seconds. That its dots stay in view
+  is only tested, and so is that it doesn't flash at speed 1.
+- In all three, the cell may wait before it changes. That it ever catches up is only tested, and nothing
+  is proved about its keeping in step with other cells.
 
 Rounding and the clocks:
 
@@ -131,8 +135,9 @@ Rounding and the clocks:
 - The counts behind both clocks start from nothing and never fall as the night goes on, and the red one
   stands still unless a sprite is open. No command turns a playing night back.
 - At dawn the clocks have counted 7 to 10 hours, and from 960 to 1,040 thousandths of a second.
-- `next` chooses its moment without regard to the speed, and no frame takes the clocks past that moment.
-  That it's the very next sprite's fullest is only tested.
+- From the same time on the clocks, `next` chooses the same moment to pause at any speed. No frame takes
+  the clocks past that moment, unless another command or the end of the input calls the pause off. That
+  the moment is the very next sprite's fullest is only tested.
 
 The input:
 
@@ -157,7 +162,7 @@ show to be safe is checked at run time.
 
 Most of these tests draw their seeds and sizes.
 
-- That the cloud glows under each opening sprite, in all three color settings.
+- That at speed 1 the cloud glows under each opening sprite, in all three color settings.
 - That in 24-bit color nothing flashes twice within two seconds, and no stain fades from sight. Whole
   pictures are watched all night for three seeds. For drawn seeds, one column and every sprite's heart
   are watched all night, and whole pictures for a stretch of it.
@@ -182,9 +187,10 @@ Most of these tests draw their seeds and sizes.
 - That the file is a valid PNG, and that the largest takes less than ten seconds. It's usually one or two.
 - The names that `keep` chooses, even for several runs at once, and that it neither moves the night nor
   skips a frame. That a failed write is reported, and that Ctrl-C or a full disk leaves no file.
-- That in a faster night, in all three color settings, the cloud glows under each sprite, nothing flickers
-  and no stain vanishes, and that in color every stained cell is crimson, violet and then pale. Whole
-  nights are watched for this, in small pictures.
+- That in a faster night, in all three color settings, nothing flickers and no stain vanishes, and that in
+  color every stained cell is crimson, violet and then pale. That the cloud glows under each sprite within
+  two seconds of its stroke, which can be after the sprite has opened. Whole nights are watched for this,
+  in small pictures.
 - That the speed changes how long the night takes, and not the painting, its caption, an image or how long
   a note lasts.
 - The sprites' shapes, the commands, the choice of colors and the caption.
