@@ -57,3 +57,50 @@ These follow from the lag that README.md describes, and look deliberate.
 - Odd values of `--speed`. For `--save`: links, `..`, devices, 255 bytes, and names that aren't UTF-8.
   Six runs keeping the same moment at once. The extreme seeds and sizes. A closed input, a folder as
   input, a full output, and the program piped into itself.
+
+## 2027-01-07, at 282a542, a second look
+
+No new bug. The program hasn't changed, so the two above still stand. This review looked mostly at speed 1,
+at odd sizes, and at what's around the program: the shell, the terminal's settings, and where its input comes from.
+
+### For the owner to decide
+
+- **A night that's stopped early can be lost for good.** Without `--seed`, the number is only in the caption
+  and in images. After `quit` or Ctrl-C, the picture is left with its clocks and no number, so it can't be
+  painted again. This meets a gap in NOTES.md, that a folder that can't be written to is only found out by the
+  write. `--save /proc/night.png` and then `quit` ends in `access is denied`, with no image and no seed.
+- **The same lines keep a different image on a terminal.** `printf 'next\nkeep\nquit\n'` into
+  `--seed 7 --columns 40 --rows 12` writes the first sprite, at `0h24m`, if the output is a pipe. On a terminal
+  it writes the empty dusk, at `0h00m`, and exits with 0. README.md does say to wait for the pause.
+- **The opening note offers commands that can't be given.** With `< /dev/null`, or after Ctrl-D, the margin still
+  says `Enter pauses; or type next, keep, dawn or quit`. None of those does anything then, and only Ctrl-C leaves.
+- **`nohup` saves nothing.** From a terminal, `nohup out/main --save a.png` exits with 1, and says
+  `"standard input": the system reported an error`. NOTES.md has this, as input that can't be read.
+- **A small night can run out of sprites.** `--seed 276 --columns 40 --rows 12` has its last at `5h 54m` of
+  `9h 56m`, so the last 69 seconds have none. At that size, 17 of 4,000 seeds go a minute without one. At 80 by 21
+  the longest wait was 50 seconds.
+- **Stars avoid the sprites that are still to come.** With `--seed 7 --columns 500 --rows 150`, none of the 13,972
+  cells that are stained after the first `next` has a star, and 1 in 28 of the others does. So an image of the dusk
+  has starless patches where the bells will be. Rule 9 allows "no trace" of them, but SPEC.md leaves stars to taste.
+
+### For whoever next changes the tests
+
+A pause in a faster night, in 24-bit color, can bring dots that are 3 or 4 levels from their background back to
+within 2. Nobody could see that, but the tests' viewer counts it as a lost stain. A copy of the viewer did so in 49
+of 360 replayed nights with random pauses, at 80 by 21 and speeds 2, 3, 4 and 6, and in none without pauses. So the
+test "at any speed, no seed or command brings flicker, a lost stain or a clock set back" might draw such a case.
+
+### Tried, and found right
+
+- 1,206 nights replayed frame by frame at speed 1, through a throwaway caller, in all three color settings and
+  five sizes. Half had random pauses and `next`, and two thirds a `dawn` at a random moment. None flickered or lost
+  a stain, every pause that was left alone caught up, and every night ended.
+- 9,200 nights through a pipe, in five sizes from 40 by 12 to 500 by 12 and 200 by 50. Every `next` added dots and
+  took none away, and no two seeds painted the same sky. I also looked at images of the tallest and widest shapes.
+- Whole nights at speed 1 on a terminal of 160 by 45, in each color setting. They took 172 seconds and about 6 MB,
+  and saved the same bytes.
+- Ctrl-Z, `bg` and `fg` in a shell, Ctrl-S and Ctrl-Q, Ctrl-D in mid-line, a terminal that hangs up, and Ctrl-C
+  during the largest `keep` and `--save`. Fifteen settings of `TERM` and its kin, and windows of 0 by 0 and 20 by 3.
+- 150 `keep`s sent a byte at a time from a terminal, a pipe and a socket, which each wrote 150 files.
+- Names for `--save` with `*`, `$`, a newline or a leading dash. A working folder that's a link or has been
+  removed, a limit on file size, and a closed or full standard error.
