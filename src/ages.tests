@@ -10,6 +10,8 @@ import ./samples { printed }
 import ./scene { Scene }
 import ./viewer { Seen, Viewer, brightness }
 
+const usual = Canvas { columns: 80, rows: 21 }
+
 // What's on the terminal in one frame, and the tick on its clocks.
 data Frame { tick: Tick, cells: List<List<Seen>> }
 
@@ -102,5 +104,21 @@ test "in any faster night, each sprite has its glow, and is crimson, violet and 
 
 test "at the highest speed, so do night 7's at the usual size" {
   set_time_limit(240s)
-  expect_whole_night(Scene(7, Canvas { columns: 80, rows: 21 }), each(Palette.all), 6)
+  expect_whole_night(Scene(7, usual), each(Palette.all), 6)
+}
+
+// Each half of each cell in the cloud's band, as rows of spots that are side by side.
+fn cloud_spots(frame: Frame, canvas: Canvas) -> List<List<Color>> {
+  frame.cells[canvas.sky_rows()..].flat_map(cells => {
+    [cells.map(cell => cell.front), cells.map(cell => cell.back)]
+  })
+}
+
+test "with 256 colors, the fastest night has no orange sparks in its cloud" {
+  set_time_limit(240s)
+  for frame in play(Scene(each(1, 3, 4, 5, 7), usual), :basic, 6)[..24 * 20] {
+    for spots in cloud_spots(frame, usual) {
+      expect spots.all(spot => spot.green <= Int(spot.blue) + 30)
+    }
+  }
 }
