@@ -80,9 +80,29 @@ fn expect_every_glow(frames: [Frame], scene: Scene, palette: Palette) {
   }
 }
 
+// Each half of each cell in the cloud's band, as rows of spots that are side by side.
+fn cloud_spots(frame: Frame, canvas: Canvas) -> List<List<Color>> {
+  frame.cells[canvas.sky_rows()..].flat_map(cells => {
+    [cells.map(cell => cell.front), cells.map(cell => cell.back)]
+  })
+}
+
+// Dawn begins to color the sky 22 seconds before it comes.
+fn expect_storm_colors(frames: [Frame], canvas: Canvas) {
+  for frame in frames {
+    if frame.tick > dawn - 22 * 20 { break }
+    for spots in cloud_spots(frame, canvas) {
+      expect spots.all(spot => {
+        (spot.blue >= spot.red and spot.blue > spot.green) or spot.red == spot.green == spot.blue
+      })
+    }
+  }
+}
+
 fn expect_whole_night(scene: Scene, palette: Palette, speed: Speed) {
   frames = play(scene, palette, speed)
   expect_every_glow(frames, scene, palette)
+  expect_storm_colors(frames, scene.night.canvas)
   if palette is not :plain { expect_every_stage(frames, palette) }
   expect frames.count(frame => frame.tick == dawn) <= 4 * 20
 }
@@ -105,13 +125,6 @@ test "in any faster night, each sprite has its glow, and is crimson, violet and 
 test "at the highest speed, so do night 7's at the usual size" {
   set_time_limit(240s)
   expect_whole_night(Scene(7, usual), each(Palette.all), 6)
-}
-
-// Each half of each cell in the cloud's band, as rows of spots that are side by side.
-fn cloud_spots(frame: Frame, canvas: Canvas) -> List<List<Color>> {
-  frame.cells[canvas.sky_rows()..].flat_map(cells => {
-    [cells.map(cell => cell.front), cells.map(cell => cell.back)]
-  })
 }
 
 test "with 256 colors, the fastest night has no orange sparks in its cloud" {

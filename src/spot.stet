@@ -64,6 +64,16 @@ spec fn is_jump(from: Color, to: Color) -> Bool {
     or (Int(from.blue) - to.blue).abs() > 20
 }
 
+// A blue, a violet or a gray.
+spec fn suits_storm(color: Color) -> Bool {
+  (color.blue >= color.red and color.blue > color.green) or color.red == color.green == color.blue
+}
+
+// The paler grays are the horizon's at dawn. Until then, the cloud is only asked for these.
+spec fn suits_night(color: Color) -> Bool {
+  suits_storm(color) and (color.blue > color.green or light(color) < 8000)
+}
+
 fn differences(a: Color, b: Color) -> [Int; 3] {
   [Int(a.red) - b.red, Int(a.green) - b.green, Int(a.blue) - b.blue]
 }
@@ -102,6 +112,9 @@ pub fn Spot.can_show(self, color: Color) -> Bool {
 // A step toward the wanted color, or its own color if it has to wait.
 pub fn Spot.next_color(self, wanted: Color) -> Color {
   claim @can_show(result)
+
+  // However far it has to catch up, the storm keeps its colors on the way.
+  claim if suits_storm(@color) and suits_night(wanted) { suits_storm(result) }
 
   next = step_toward(@color, wanted)
   if @can_show(next) { next } else { @color }
