@@ -24,6 +24,7 @@ None.
 11. Nothing is written without `keep` or `--save`.
 12. At any speed, a seed and a size end in the same painting, the same caption and the same saved image.
 13. At any speed, `next` stops at the same moments, and never passes one of them by.
+14. At any speed, the cloud and its glows are blue, violet or gray until dawn begins to color the sky.
 
 ## Other rules
 - Commands are whole lines, and so are pictures: there are no raw keys and no alternate screen. On a

@@ -82,12 +82,20 @@ fn are_far(a: Color, b: Color) -> Bool { differences(a, b).any(each => each.abs(
 
 fn distance(a: Color, b: Color) -> Int { differences(a, b).sum(each => each * each) }
 
+fn is_gray(color: Color) -> Bool { color.red == color.green == color.blue }
+
+fn is_blue(color: Color) -> Bool { color.blue >= max(Int(color.red), Int(color.green) + 1) }
+
 // Returns `to` if it's within one step, and otherwise a color on the way there.
 fn step_toward(from: Color, to: Color) -> Color {
   gap = to.brightness() - from.brightness()
   if gap.abs() < step_limit { return to }
+
+  // The quickest way from one blue to another can lead through orange or green.
+  is_storm = (is_blue(from) or is_gray(from)) and (is_blue(to) or (is_gray(to) and to.blue < 80))
   within_reach = basic_colors.filter(color => {
     0 < (color.brightness() - from.brightness()) * gap.sign() < step_limit
+      and (not is_storm or is_blue(color) or is_gray(color))
   })
 
   within_reach.min_by(color => {
