@@ -135,3 +135,11 @@ test "with 256 colors, the fastest night has no orange sparks in its cloud" {
     }
   }
 }
+
+test "in 24-bit color, a stain that's barely there doesn't blink" {
+  set_time_limit(240s)
+  (seed, speed, row, column) = each((11, 1, 3, 75), (1, 5, 3, 70))
+  var chars = play(Scene(seed, usual), :full, speed).map(frame => frame.cells[row][column].char)
+  chars.dedup()
+  expect chars.size == 2 and chars[0] == ' '
+}
