@@ -266,3 +266,30 @@ test "in a faster night, 24-bit color doesn't flicker, whatever pictures are ask
   expect display.has_reached([[cloud]])
   expect watching.lines == [picture.line([cloud], :full)]
 }
+
+// Colors that are this close often round to the same one.
+type Faint = u8 where it <= 2
+
+test "a cell that's been printed with dots keeps them, however faint they're asked to be" (
+  bits: u8,
+  wishes: List<(Faint, Faint, u8)>,
+  palette: Palette,
+  speed: Speed,
+) {
+  black = Color { red: 0, green: 0, blue: 0 }
+  blank = Cell { shape: :dots(bits), front: black, back: black, tone: 0 }
+  var display = Display([[blank]], palette, roomy, speed), watching = Viewer(1)
+  for (front, back, tone) in wishes {
+    cell = Cell {
+      ..blank,
+      front: Color { ..black, red: front },
+      back: Color { ..black, red: back },
+      tone,
+    }
+
+    watching.see(display.frame([[cell]], 20, "", roomy))
+  }
+
+  // Nor does the last picture lose them.
+  watching.see(display.sign_off([]))
+}

@@ -169,11 +169,11 @@ fn Viewer.see_margin(edit self, margin: Str) {
 fn Viewer.see_line(edit self, row: Int, line: Str) {
   cells = read_line(line)
   for column, before in read_line(@lines[row]) {
-    if not before.has_dots() { continue }
-    expect cells[column].has_dots()
+    if before.has_dots() { expect cells[column].has_dots() }
 
-    // Without color, a cell's dots come one by one.
+    // A terminal that forces contrast shows even the faintest. Without color, they come one by one.
     (had, has) = (dots_of(before.char), dots_of(cells[column].char))
+    if had == 0 { continue }
     expect if is_plain(line) { (has & had) == had } else { has == had }
   }
 
