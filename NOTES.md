@@ -5,7 +5,8 @@ None.
 
 ## Rules that must always hold
 1. Every sprite answers a stroke in the cloud directly below it.
-2. A stain never vanishes, even for one frame.
+2. A stain never vanishes, even for one frame. A cell that has been printed with dots has them in every
+   later frame, however faint they are.
 3. No sprite crosses or touches another: a dark channel always lies between their dots.
 4. Brightness always changes gently, and nothing strobes or flickers, whatever colors the terminal has,
    and at any speed. README.md gives the limits.

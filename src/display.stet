@@ -3,6 +3,7 @@
 import ./afterglow { Afterglow }
 import ./basic
 import ./fade { Pace }
+import ./full { Print }
 import ./picture { Palette, Picture }
 import ./plain { Sketch }
 import ./playhead { Speed }
@@ -21,7 +22,7 @@ pub data Window { columns: Int, rows: Int } where columns >= 1, rows >= 1
 
 // The coarser palettes would flicker, and so would a faster night in 24-bit color. So each prints a
 // steadier picture in place of the exact one.
-type Medium = full | faster(Afterglow) | basic(Steady) | plain(Sketch)
+type Medium = full(Print) | faster(Afterglow, Print) | basic(Steady) | plain(Sketch)
 
 pub type Display {
   pub readonly shown: Picture,
@@ -38,8 +39,8 @@ pub fn Display.new(
   speed: Speed = 1,
 ) -> Display {
   medium: Medium = match palette {
-    :full if speed > 1 => :faster(Afterglow(first))
-    :full => :full
+    :full if speed > 1 => :faster(Afterglow(first), Print(first))
+    :full => :full(Print(first))
     :basic => :basic(Steady(basic.round(first)))
     :plain => :plain(Sketch(first))
   }
@@ -51,8 +52,8 @@ pub fn Display.new(
 pub fn Display.has_reached(self, target: Picture) -> Bool {
   if @shown != target { return false }
   match @medium {
-    :full => true
-    :faster(afterglow) => afterglow.shown() == target
+    :full(_) => true
+    :faster(afterglow, _) => afterglow.shown() == target
     :basic(steady) => steady.shown() == basic.round(target)
     :plain(sketch) => sketch.shown() == target.map(row => row.map(cell => cell.glyph()))
   }
@@ -94,8 +95,11 @@ pub fn Display.frame(edit self, target: Picture, pace: Pace, margin: Str, window
 
   @shown = fade.step(@shown, target, pace)
   match edit @medium {
-    :full => {}
-    :faster(afterglow) => afterglow.follow(@shown)
+    :full(print) => print.follow(@shown)
+    :faster(afterglow, print) => {
+      afterglow.follow(@shown)
+      print.follow(afterglow.shown())
+    }
     :basic(steady) => steady.follow(basic.round(@shown))
     :plain(sketch) => sketch.follow(@shown)
   }
@@ -117,9 +121,8 @@ pub fn Display.frame(edit self, target: Picture, pace: Pace, margin: Str, window
 fn Display.picture_lines(self) -> List<Text> {
   (rows, columns) = (@visible_rows(), @window.columns)
   match @medium {
-    :full => @shown[..rows].map(row => picture.line(row.first_items(columns), :full))
-    :faster(afterglow) =>
-      afterglow.shown()[..rows].map(row => picture.line(row.first_items(columns), :full))
+    :full(print) | :faster(_, print) =>
+      print.letters[..rows].map(row => picture.colored_line(row.first_items(columns), :full))
     :basic(steady) =>
       steady.shown()[..rows].map(row => picture.line(row.first_items(columns), :basic))
     :plain(sketch) =>

@@ -43,6 +43,11 @@ fn Cell.colored_char(self) -> Char {
   }
 }
 
+// A cell as it shows in color.
+pub data Letter { char: Char, front: Color, back: Color }
+
+pub fn Cell.letter(self) -> Letter { Letter { char: @colored_char(), front: @front, back: @back } }
+
 // How many of a cell's dots may show, or which of the shades it has.
 pub type Ink = Int where 0 <= it <= 8
 
@@ -114,27 +119,31 @@ fn Color.code(self, palette: Palette) -> Text {
   if palette is :basic { "5;{@basic_index()}" } else { "2;{@red};{@green};{@blue}" }
 }
 
-// Returns one row as text, with no line ending. It leaves the terminal's colors as they were.
+// Returns one row as text, and leaves the terminal's colors as they were.
+pub fn colored_line(letters: [Letter], palette: Palette) -> Text {
+  var text = "", front: Color? = none, back: Color? = none
+  for letter in letters {
+    if back != letter.back {
+      text.add("\u{1b}[48;{letter.back.code(palette)}m")
+      back = letter.back
+    }
+
+    if letter.char != ' ' and front != letter.front {
+      text.add("\u{1b}[38;{letter.front.code(palette)}m")
+      front = letter.front
+    }
+
+    text.push_char(letter.char)
+  }
+
+  text + "\u{1b}[0m"
+}
+
+// Returns one row as text, with no line ending.
 pub fn line(cells: [Cell], palette: Palette) -> Text {
   if palette is :plain {
     return plain_line(cells.map(cell => cell.glyph())).trim_end()
   }
 
-  var text = "", front: Color? = none, back: Color? = none
-  for cell in cells {
-    char = cell.colored_char()
-    if back != cell.back {
-      text.add("\u{1b}[48;{cell.back.code(palette)}m")
-      back = cell.back
-    }
-
-    if char != ' ' and front != cell.front {
-      text.add("\u{1b}[38;{cell.front.code(palette)}m")
-      front = cell.front
-    }
-
-    text.push_char(char)
-  }
-
-  text + "\u{1b}[0m"
+  colored_line(cells.map(cell => cell.letter()), palette)
 }
