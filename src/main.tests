@@ -893,3 +893,64 @@ test "the fastest night's sprite is as crimson as ever, and its picture catches 
     }
   })
 }
+
+const night_11_two_sprites: [u8] = embed "golden/night-11-two-sprites.txt"
+
+test "after quit, standard error has the whole title, and the output doesn't" with scenarios {
+  with_tool(() => {
+    expect run_command(small_night_7, input: "q\n")
+      == CommandResult { stderr: "One Second of Red, no. 7, 40 by 12\n" }
+    expect run_command("--seed 11 --speed 6", input: "n\nn\nq\n") == CommandResult {
+      stdout: night_11_two_sprites.utf8_lossy(),
+      stderr: "One Second of Red, no. 11, 80 by 21\n",
+    }
+
+    for (seed, options) in [(Int.min_value(), ""), (9, "--speed 6 --color full --save night.png")] {
+      result = run_command("--seed {seed} --columns 40 --rows 12 {options}", input: "next\nquit\n")
+      expect result.exit_code == 0 and result.stdout.lines().size == 14
+      expect result.stderr == "One Second of Red, no. {seed}, 40 by 12\n"
+    }
+  })
+}
+
+test "a quit that comes after the caption gets no title" with scenarios {
+  with_tool(() => {
+    arguments = "--seed 61 --columns 40 --rows 12 --speed 3 --color basic"
+    expect run_command(arguments, input: "dawn\nquit\n")
+      == CommandResult { stdout: run_command(arguments).stdout }
+  })
+}
+
+test "the title is told even if --save then fails" with scenarios {
+  with_tool(() => {
+    name = "red-7-40x12-0h00m.png"
+    result = run_command("{small_night_7} --save {name}", input: "k\nq\n")
+    expect result.exit_code == 1 and result.stdout == ""
+    expect result.stderr.lines() == [
+      "kept {name}",
+      "One Second of Red, no. 7, 40 by 12",
+      "one-second-of-red: \"{name}\": it already exists",
+    ]
+  })
+}
+
+test "on a terminal, the title is left below the clocks, and its number paints the night again"
+    with scenarios {
+  ending = each(Ending.quit, :interrupt)
+  with_tool(() => {
+    process = start_command("--color plain", has_terminal: true)
+    var terminal = Emulator(80, 24)
+    terminal.type_text(process, "next\n")
+    _ = tasks.sleep(10s)
+    terminal.type_text(process, ending.typed)
+    if ending is :interrupt { process.signal(:int) }
+    expect process.wait_for_exit(1s) == ending.exit_code
+    terminal.follow(process)
+
+    lines = terminal.lines()
+    seed = lines[22].trim_prefix("One Second of Red, no. ").trim_suffix(", 80 by 21")
+    expect lines[22] == "One Second of Red, no. {seed}, 80 by 21" and lines[23] == ""
+    expect lines[..22]
+      == piped_lines("--seed {seed}", "n\nq\n")[..22].map(line => { Text(line.trim_end()) })
+  })
+}
