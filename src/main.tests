@@ -954,3 +954,52 @@ test "on a terminal, the title is left below the clocks, and its number paints t
       == piped_lines("--seed {seed}", "n\nq\n")[..22].map(line => { Text(line.trim_end()) })
   })
 }
+
+table Output | settings: Str | has_terminal: Bool {
+  terminal   | ""            | true
+  dumb       | "TERM=dumb"   | true
+  pipe       | ""            | false
+}
+
+type Word = next | keep | dawn | dusk
+type Words = List<(Word, Wait)> where it.size <= 3
+
+test "however a night ends, it gives its title just once, in its caption or on standard error" (
+  seed: Int?,
+  words: Words,
+  is_disk_full: Bool,
+) with scenarios {
+  set_time_limit(240s)
+  (output, ending) = (each(Output.all), each(Ending.all))
+  with_tool(() => {
+    size = "--columns 41 --rows 12 --color plain"
+    chosen = if seed is some(number) { "--seed {number}" } else { "" }
+    process = start_command(
+      "{output.settings} {chosen} {size} --save night.png",
+      has_terminal: output.has_terminal,
+    )
+
+    if is_disk_full {
+      scenarios.main_host().edit_disk(disk => { disk.free_bytes = 1000 })
+    }
+
+    wait_frames(1)
+    for (word, frames) in words {
+      process.type_text("{word.name}\n")
+      wait_frames(frames + 1)
+    }
+
+    if ending is :interrupt { process.signal(:int) } else { process.type_text(ending.typed) }
+    expect process.wait_for_exit(7s) is not none
+    titles = process.stderr().lines().filter(line => line.contains("One Second of Red"))
+    if process.stdout().contains(" of night, ") {
+      expect titles.is_empty()
+      return
+    }
+
+    expect titles.size == 1
+    told = titles[0].trim_prefix("One Second of Red, no. ").trim_suffix(", 41 by 12")
+    expect titles[0] == "One Second of Red, no. {told}, 41 by 12"
+    expect told.to_int() is some(number) and number == (seed else number)
+  })
+}
