@@ -26,6 +26,7 @@ None.
 12. At any speed, a seed and a size end in the same painting, the same caption and the same saved image.
 13. At any speed, `next` stops at the same moments, and never passes one of them by.
 14. At any speed, the cloud and its glows are blue, violet or gray until dawn begins to color the sky.
+15. A night that's stopped before its caption always says how to paint it again.
 
 ## Other rules
 - Commands are whole lines, and so are pictures: there are no raw keys and no alternate screen. On a
@@ -54,6 +55,11 @@ None.
   crimson to violet to a pale stain, unless `dawn` is typed first. The last picture can come up to four
   seconds after the clocks reach dawn.
 - Ctrl-C leaves the picture and the clocks, as `quit` does, if the terminal takes them in five seconds.
+- After `quit` or Ctrl-C, the whole title goes to standard error, before any failures that are still to be
+  reported. That's so even in the fade after `dawn`, and SIGTERM counts as Ctrl-C. On a terminal it's on the
+  line below the clocks, and wraps if it has to. A stalled terminal may never get it.
+- In a pipe, Ctrl-C gives the title while the program waits for a line or keeps an image. While it's
+  printing, Ctrl-C ends it at once, with no title. Nor does a night that ends in an error give one.
 - A line that isn't a command gets a hint, and changes nothing. Case and outer spaces are ignored.
 - A carriage return, or a byte-order mark at the start of the input, is ignored too, but counts toward a
   line's 1,000 bytes. A longer line gets its one hint when it ends, so one that never ends gets none.

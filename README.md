@@ -70,6 +70,8 @@ The title has all that's needed: the seed, and then the columns and the rows. So
     out/main --seed 7 --columns 80 --rows 21
     out/main --seed 7 --columns 80 --rows 21 --save again.png < /dev/null > /dev/null
 
+If `quit` or Ctrl-C stops a night before its caption, the title goes to standard error instead.
+
 ## With 256 colors
 
 `--color basic` uses 256 colors, which is what the program often chooses inside tmux. The cloud is then

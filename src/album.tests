@@ -14,6 +14,7 @@ import ./watercolor { expect_dots, printed_dots }
 fn with_tool(scene: fn()) { scenarios.run(main.main, autostart: false, scene) }
 
 const small = "--seed 7 --columns 40 --rows 12"
+const title = "One Second of Red, no. 7, 40 by 12\n"
 const night_7_plain: [u8] = embed "golden/night-7-plain.txt"
 
 fn file_names() -> List<Text> { main_host().edit_disk(disk => disk.files.keys()).sorted() }
@@ -183,7 +184,7 @@ test "keep prints only its file's name, and writes what --save does at that mome
   with_tool(() => {
     stdout = run_command(small, input: "next\nquit\n").stdout
     expect run_command("{small} --save first.png", input: "next\nkeep\nquit\n")
-      == CommandResult { stdout, stderr: "kept {first_bloom}\n" }
+      == CommandResult { stdout, stderr: "kept {first_bloom}\n{title}" }
     expect_picture(first_bloom, "next\nquit\n")
     expect file_names() == ["first.png", first_bloom]
     expect bytes_of("first.png") == bytes_of(first_bloom)
@@ -197,7 +198,7 @@ test "keep takes the first free name, and doesn't move the night" with scenarios
     write_file("red-7-40x12-0h24m-4.png", "")
     _ = run_command("{small} --save first.png", input: "n\nq\n")
     result = run_command("{small} --color basic", input: "n\n K \nn\nq\n")
-    expect result.exit_code == 0 and result.stderr == "kept red-7-40x12-0h24m-3.png\n"
+    expect result.exit_code == 0 and result.stderr == "kept red-7-40x12-0h24m-3.png\n{title}"
     expect result.stdout == run_command("{small} --color basic", input: "n\nn\nq\n").stdout
     expect read_file(first_bloom) == "mine\n" and read_file("red-7-40x12-0h24m-2.png") == ""
     expect bytes_of("red-7-40x12-0h24m-3.png") == bytes_of("first.png")
@@ -208,7 +209,7 @@ test "before any picture is printed, keep writes the dusk" with scenarios {
   with_tool(() => {
     (first, second) = ("red-7-40x12-0h00m.png", "red-7-40x12-0h00m-2.png")
     expect run_command(small, input: "k\nk\nq\n")
-      == CommandResult { stderr: "kept {first}\nkept {second}\n" }
+      == CommandResult { stderr: "kept {first}\nkept {second}\n{title}" }
     expect bytes_of(first) == bytes_of(second)
     expect read_caption(pixels_of(first)).1 == "0h 00m of night, 0.000s of red"
   })
@@ -352,7 +353,8 @@ test "on a terminal, a failed keep is noted in the margin, and explained after t
     if ending == "^C" { process.signal(:int) } else { type_line(process, ending) }
     expect process.wait_for_exit(7s) == exit_code and file_names().is_empty()
     (before, last) = process.terminal_output().trim_end().cut_last('\n')
-    expect before.trim_end().ends_with("s of red")
+    told = if ending == "dawn" { "" } else { " \nOne Second of Red, no. 7, 80 by 21" }
+    expect before.replace("\r", "").ends_with("s of red{told}")
     expect last == "one-second-of-red: \"./red-7-80x21-0h00m.png\": the disk is full"
   })
 }
@@ -366,6 +368,7 @@ test "Ctrl-C in the middle of a write leaves no file, not even a hidden one" wit
     expect scenarios.becomes_true(1s, () => not file_names().is_empty())
     process.signal(:int)
     expect process.wait_for_exit(5s) == 130 and file_names().is_empty()
+    expect process.stderr().count(title) == 1
   })
 }
 
@@ -373,7 +376,7 @@ test "in a pipe, the speed changes neither an image nor its name" with scenarios
   with_tool(() => {
     _ = run_command("{small} --save usual.png", input: "n\nk\ndawn\n")
     expect run_command("{small} --speed 5", input: "n\nk\nq\n").stderr
-      == "kept red-7-40x12-0h24m-2.png\n"
+      == "kept red-7-40x12-0h24m-2.png\n{title}"
     expect bytes_of("red-7-40x12-0h24m-2.png") == bytes_of(first_bloom)
     expect run_command("{small} --save night.png --speed 3", input: "dawn\n").exit_code == 0
     expect bytes_of("night.png") == bytes_of("usual.png")

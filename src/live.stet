@@ -37,7 +37,6 @@ pub fn window() -> Window {
 // Returns the moment that it ended on.
 pub fn show(scene: Scene, palette: Palette, speed: Speed, edit album: Album) -> Tick {
   var display = Display(scene.picture(0), palette, window(), speed), head = Playhead(speed)
-  io.write_stdout(display.make_room())
   is_finished = play(scene, edit head, edit display, edit album) catch e {
     if e.reason is not :canceled { fail e }
     false
@@ -49,7 +48,12 @@ pub fn show(scene: Scene, palette: Palette, speed: Speed, edit album: Album) -> 
     [margin.clocks(scene, head.tick, [], margin_width(scene))]
   }
 
+  // Without a caption, only the title says how to paint this night again. On a terminal it goes
+  // below the clocks. Anywhere else it goes first, in case the last picture is never taken.
+  is_title_below = Terminal.is_terminal(:error)
+  if not is_finished and not is_title_below { io.print_error(margin.title(scene)) }
   as_cleanup(() => io.write_stdout(display.sign_off(words)))
+  if not is_finished and is_title_below { io.print_error(margin.title(scene)) }
   head.tick
 }
 
@@ -57,6 +61,7 @@ pub fn show(scene: Scene, palette: Palette, speed: Speed, edit album: Album) -> 
 fn play(scene: Scene, edit head: Playhead, edit display: Display, edit album: Album) -> Bool {
   var typing = Input(), has_input = true, hint: Hint? = none, hint_frames_left = 0
   var ages = Ages()
+  io.write_stdout(display.make_room())
   loop {
     // This counts from now, so a slow terminal slows the night, which never rushes to catch up.
     frame_end = Clock.monotonic() + frame_time

@@ -9,6 +9,10 @@ import ./viewer { Viewer }
 
 fn with_tool(scene: fn()) { scenarios.run(main, autostart: false, scene) }
 
+const small_night_7 = "--seed 7 --columns 40 --rows 12"
+const small_title_7 = "One Second of Red, no. 7, 40 by 12\n"
+const piped_hint = "That isn't a command: try Enter, next, keep, dawn or quit.\n"
+
 test "the finished painting is captioned with its seed, its size and both clocks" with scenarios {
   with_tool(() => {
     result = run_command("--seed 7")
@@ -26,15 +30,20 @@ const night_7_plain: [u8] = embed "golden/night-7-plain.txt"
 const night_12_first_sprite: [u8] = embed "golden/night-12-first-sprite.txt"
 
 test "a seed paints the night that it has always painted" with scenarios {
-  (arguments, input, expected) = each(
-    ("--seed 7 --color full", "", night_7_full),
-    ("--seed 7 --color plain", "", night_7_plain),
-    ("--seed 12 --color plain", "next\nquit\n", night_12_first_sprite),
+  (arguments, input, expected, stderr) = each(
+    ("--seed 7 --color full", "", night_7_full, ""),
+    ("--seed 7 --color plain", "", night_7_plain, ""),
+    (
+      "--seed 12 --color plain",
+      "next\nquit\n",
+      night_12_first_sprite,
+      "One Second of Red, no. 12, 40 by 12\n",
+    ),
   )
 
   with_tool(() => {
     expect run_command("{arguments} --columns 40 --rows 12", input: input)
-      == CommandResult { stdout: expected.utf8_lossy() }
+      == CommandResult { stdout: expected.utf8_lossy(), stderr }
   })
 }
 
@@ -87,10 +96,10 @@ test "dawn comes after the last sprite, and the rest of the input is left alone"
   })
 }
 
-test "an unknown command gets a hint, and quit prints nothing" with scenarios {
+test "an unknown command gets a hint, and quit prints no picture" with scenarios {
   with_tool(() => {
-    expect run_command("", input: "dusk\nquit\n")
-      == CommandResult { stderr: "That isn't a command: try Enter, next, keep, dawn or quit.\n" }
+    expect run_command(small_night_7, input: "dusk\nquit\n")
+      == CommandResult { stderr: piped_hint + small_title_7 }
   })
 }
 
@@ -115,7 +124,7 @@ test "through a pipe, a line of more than 1,000 bytes gets one hint, and isn't o
   with_tool(() => {
     arguments = "--seed 7 --columns 40 --rows 12"
     stdout = run_command(arguments, input: obeyed).stdout
-    stderr = "That isn't a command: try Enter, next, keep, dawn or quit.\n".repeat(hints)
+    stderr = piped_hint.repeat(hints) + if obeyed.ends_with("q\n") { small_title_7 } else { "" }
     expect run_command(arguments, input: input) == CommandResult { stdout, stderr }
   })
 }
@@ -168,9 +177,10 @@ test "however the input is split, a long line acts as one mistyped word, and a s
 test "a byte-order mark and a carriage return are ignored, but count toward a line's limit"
     with scenarios {
   with_tool(() => {
-    expect run_command("", input: "\u{feff}" + " ".repeat(995) + "q\r\n") == CommandResult {}
-    expect run_command("", input: "\u{feff}" + " ".repeat(996) + "d\r\nq\n")
-      == CommandResult { stderr: "That isn't a command: try Enter, next, keep, dawn or quit.\n" }
+    expect run_command(small_night_7, input: "\u{feff}" + " ".repeat(995) + "q\r\n")
+      == CommandResult { stderr: small_title_7 }
+    expect run_command(small_night_7, input: "\u{feff}" + " ".repeat(996) + "d\r\nq\n")
+      == CommandResult { stderr: piped_hint + small_title_7 }
   })
 }
 
@@ -729,8 +739,6 @@ test "in any colors, no seed, size or command brings flicker, a lost stain or a 
   lines[0].0 += 60
   with_tool(() => watch_closely("--seed {seed} {size} --color {color.name}", lines))
 }
-
-const small_night_7 = "--seed 7 --columns 40 --rows 12"
 
 test "a speed that isn't a whole number from 1 to 6 is refused by name" with scenarios {
   speed = each("0", "7", "1.5", "-1", "fast", "99999999999999999999", "")

@@ -19,7 +19,7 @@ pub fn caption(scene: Scene, room: Int = Int.max_value()) -> List<Text> {
 }
 
 // A number that was cut short would be another night's, so the title gives way a part at a time.
-pub fn title(scene: Scene, room: Int) -> Text {
+pub fn title(scene: Scene, room: Int = Int.max_value()) -> Text {
   number = "no. {scene.night.seed}"
   sized = "{number}, {scene.night.canvas.columns} by {scene.night.canvas.rows}"
   ["One Second of Red, {sized}", sized, number].first_where(each => each.size <= room) else ""

@@ -3,7 +3,7 @@
 import io
 import ./album { Album }
 import ./basic
-import ./input { Input }
+import ./input { Input, Line }
 import ./interrupt { until_interrupted }
 import ./margin
 import ./picture { Palette }
@@ -17,14 +17,40 @@ pub fn show(scene: Scene, palette: Palette, edit album: Album) -> Tick? {
     io.print_error("Waiting for a command: {playhead.commands_hint}.")
   }
 
+  last = play(scene, palette, edit album) catch e {
+    if e.reason is :canceled { tell_title(scene, is_interrupted: true) }
+    fail e
+  }
+
+  if last != dawn { tell_title(scene, is_interrupted: last is none) }
+  last
+}
+
+// Without a caption, only this says how to paint the night again.
+fn tell_title(scene: Scene, is_interrupted: Bool) {
+  _ = Stdout.flush()
+
+  // A terminal's echo of Ctrl-C doesn't end its line.
+  if is_interrupted and Terminal.is_terminal(:error) { io.print_error("") }
+  io.print_error(margin.title(scene))
+}
+
+// Returns none at Ctrl-C.
+fn read_line(edit typing: Input) -> Line? {
+  _ = Stdout.flush()  // A closed pipe ends the program here, and isn't taken for Ctrl-C.
+  until_interrupted(() => {
+    typing.read_line() catch io.Error { reason: :canceled, .. } { :end_of_input }
+  })
+}
+
+fn play(scene: Scene, palette: Palette, edit album: Album) -> Tick? {
   var typing = Input()
   var tick: Tick = 0
   while tick < dawn {
-    match typing.read_line() {
+    match try read_line(edit typing) {
       :command(:enter | :next) => tick = playhead.next_bloom(scene.night, tick)
       :command(:dawn) | :end_of_input => tick = dawn
       :command(:keep) => {
-        _ = Stdout.flush()  // The last picture needn't wait for a large image.
         try until_interrupted(() => {
           if album.keep(scene, tick) is some(name) { io.print_error("kept {name}") }
         })

@@ -13,6 +13,7 @@ import zlib
 
 PROGRAM = os.path.abspath(os.environ["PROGRAM"])
 SMALL = [PROGRAM, "--seed", "7", "--columns", "40", "--rows", "12"]
+TITLE = "One Second of Red, no. 7, 40 by 12"
 LARGEST = [PROGRAM, "--seed", "7", "--columns", "500", "--rows", "150", "--color", "full"]
 TOKEN = re.compile(r"\x1b\[38;2;(\d+);(\d+);(\d+)m|\x1b\[[\d;]*m|(.)")
 DOT_PLACES = [(0, 0), (0, 1), (0, 2), (1, 0), (1, 1), (1, 2), (0, 3), (1, 3)]
@@ -84,7 +85,7 @@ def a_link_or_a_folder_takes_a_name():
     result = run([*SMALL, "--save", "red-7-40x12-0h00m.png"])
     assert (result.returncode, result.stdout) == (2, "") and "0h00m.png" in result.stderr, result
     result = run(SMALL, "k\nq\n")
-    assert (result.returncode, result.stderr) == (0, "kept red-7-40x12-0h00m-3.png\n"), result
+    assert (result.returncode, result.stderr) == (0, f"kept red-7-40x12-0h00m-3.png\n{TITLE}\n"), result
     assert len(os.listdir()) == 3 and not os.path.exists("../gone")
 
 
@@ -101,8 +102,9 @@ def runs_that_keep_at_once_each_get_a_file():
     for each in runs:
         each.stdin.write(b"k\nk\nk\nq\n")
         each.stdin.flush()
-    names = [line[5:] for each in runs for line in each.communicate()[1].decode().splitlines()]
-    assert all(each.returncode == 0 for each in runs)
+    said = [each.communicate()[1].decode().splitlines() for each in runs]
+    names = [line[5:] for lines in said for line in lines[:-1]]
+    assert all(each.returncode == 0 for each in runs) and all(lines[-1] == TITLE for lines in said)
     assert len(names) == 18 and sorted(names) == sorted(os.listdir())
     assert len({read(name) for name in names}) == 1
 

@@ -31,7 +31,8 @@ def peak_after_line(megabytes):
         process.stdin.flush()
         assert b"isn't a command" in process.stderr.readline()
         peak = peak_kb(process)
-        assert process.communicate(b"q\n") == (b"", b"") and process.returncode == 0
+        title = b"One Second of Red, no. 7, 80 by 21\n"
+        assert process.communicate(b"q\n") == (b"", title) and process.returncode == 0
     return peak
 
 
