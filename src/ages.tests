@@ -3,7 +3,7 @@ import ./basic
 import ./display { Display, Window, rows_below_picture }
 import ./live
 import ./night { Canvas }
-import ./picture { Color, Palette }
+import ./picture { Color, Palette, Picture }
 import ./pigment
 import ./playhead { Playhead, Speed }
 import ./samples { printed }
@@ -35,6 +35,35 @@ fn play(scene: Scene, palette: Palette, speed: Speed) -> List<Frame> {
 
     if head.tick == dawn and display.has_reached(target) { return frames }
     head.advance()
+  }
+}
+
+// The brightness of each spot of the cloud's band in this column.
+fn lights_below(cells: [List<Seen>], column: Int, canvas: Canvas) -> List<Int> {
+  cells[canvas.sky_rows()..].flat_map(row => {
+    [brightness(row[column].front), brightness(row[column].back)]
+  })
+}
+
+// A moment as a pipe prints it.
+fn piped(exact: Picture, palette: Palette) -> List<List<Seen>> {
+  printed(exact, palette).map(line => viewer.read_line(line.pad_end(exact[0].size)))
+}
+
+// Looks below each sprite's heart, in the frame that has the first of its dots.
+fn expect_lit_cloud(frames: [Frame], scene: Scene, palette: Palette) {
+  canvas = scene.night.canvas
+  for index, sprite in scene.night.sprites {
+    cells = pigment.cells_of(scene, index)
+    first = frames.first_where(frame => {
+      cells.any(((row, column)) => frame.cells[row][column].char != ' ')
+    }) else panic("every sprite is in the painting")
+
+    // Without color, an unlit cloud can be dense too, so it also has to have gained a shade.
+    column = sprite.form.heart.x / 2
+    unlit = lights_below(piped(scene.picture(sprite.stroke.tick), palette), column, canvas)
+    lit = lights_below(first.cells, column, canvas)
+    expect List.filled_by(lit.size, at => lit[at] >= max(unlit[at] + 3000, 8000)).has(true)
   }
 }
 
@@ -142,4 +171,11 @@ test "in 24-bit color, a stain that's barely there doesn't blink" {
   var chars = play(Scene(seed, usual), :full, speed).map(frame => frame.cells[row][column].char)
   chars.dedup()
   expect chars.size == 2 and chars[0] == ' '
+}
+
+test "a sprite doesn't open over a dark cloud" {
+  set_time_limit(240s)
+  (seed, speed, palette) = each((61, 3, Palette.basic), (61, 3, :plain), (11, 6, :basic))
+  scene = Scene(seed, usual)
+  expect_lit_cloud(play(scene, palette, speed), scene, palette)
 }

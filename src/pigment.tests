@@ -22,7 +22,7 @@ pub fn is_pale(color: Color) -> Bool {
 }
 
 // The row and column of each cell that the sprite stains, from the top down.
-fn cells_of(scene: Scene, sprite: Int) -> List<(Int, Int)> {
+pub fn cells_of(scene: Scene, sprite: Int) -> List<(Int, Int)> {
   var cells = Set<(Int, Int)>()
   for y, row in scene.night.paper.rows {
     for x, dot in row {
