@@ -5,7 +5,7 @@ import ./live
 import ./night { Canvas }
 import ./picture { Color, Palette, Picture }
 import ./pigment
-import ./playhead { Playhead, Speed }
+import ./playhead { Command, Playhead, Speed }
 import ./samples { printed }
 import ./scene { Scene }
 import ./viewer { Seen, Viewer, brightness }
@@ -15,14 +15,26 @@ const usual = Canvas { columns: 80, rows: 21 }
 // What's on the terminal in one frame, and the tick on its clocks.
 data Frame { tick: Tick, cells: List<List<Seen>> }
 
+// Enter or `next` is typed this long after the last pause, and the night goes on a while later.
+data Pause { after: Frames, is_next: Bool, lasts: Frames }
+type Frames = Int where 1 <= it <= 100
+type Pauses = List<Pause> where it.size <= 6
+
 // Plays a whole night, as `live` does. It fails the test if anything flickers or a stain vanishes.
-fn play(scene: Scene, palette: Palette, speed: Speed) -> List<Frame> {
+fn play(scene: Scene, palette: Palette, speed: Speed, pauses: [Pause] = []) -> List<Frame> {
   canvas = scene.night.canvas
   window = Window { columns: canvas.columns, rows: canvas.rows + rows_below_picture }
   var display = Display(scene.picture(0), palette, window, speed)
   var head = Playhead(speed)
   var ages = Ages()
   var watching = Viewer(canvas.rows), frames = List<Frame>()
+  var typed = Map<Int, Command?>(), waited = 0
+  for pause in pauses {
+    typed[waited + pause.after] = if pause.is_next { :next } else { :enter }
+    waited += pause.after + pause.lasts
+    typed[waited] = none
+  }
+
   loop {
     ages.follow(head.tick)
     target = scene.picture(head.tick, ages)
@@ -34,6 +46,12 @@ fn play(scene: Scene, palette: Palette, speed: Speed) -> List<Frame> {
     })
 
     if head.tick == dawn and display.has_reached(target) { return frames }
+    match typed.get(frames.size) {
+      some(some(command)) => _ = head.obey(command, scene.night)
+      some(none) => head.play_on()
+      none => {}
+    }
+
     head.advance()
   }
 }
@@ -131,6 +149,7 @@ fn expect_storm_colors(frames: [Frame], canvas: Canvas) {
 fn expect_whole_night(scene: Scene, palette: Palette, speed: Speed) {
   frames = play(scene, palette, speed)
   expect_every_glow(frames, scene, palette)
+  expect_lit_cloud(frames, scene, palette)
   expect_storm_colors(frames, scene.night.canvas)
   if palette is not :plain { expect_every_stage(frames, palette) }
   expect frames.count(frame => frame.tick == dawn) <= 4 * 20
@@ -178,4 +197,17 @@ test "a sprite doesn't open over a dark cloud" {
   (seed, speed, palette) = each((61, 3, Palette.basic), (61, 3, :plain), (11, 6, :basic))
   scene = Scene(seed, usual)
   expect_lit_cloud(play(scene, palette, speed), scene, palette)
+}
+
+test "at any speed, however it's paused, the cloud is lit below each sprite that comes into view" (
+  seed: Int,
+  speed: Speed,
+  palette: Palette,
+  pauses: Pauses,
+) {
+  set_time_limit(240s)
+  scene = Scene(seed, Canvas { columns: 40, rows: 12 })
+  frames = play(scene, palette, speed, pauses)
+  expect_lit_cloud(frames, scene, palette)
+  expect_storm_colors(frames, scene.night.canvas)
 }
