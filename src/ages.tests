@@ -128,17 +128,22 @@ fn expect_every_glow(frames: [Frame], scene: Scene, palette: Palette) {
 }
 
 // Each half of each cell in the cloud's band, as rows of spots that are side by side.
-fn cloud_spots(frame: Frame, canvas: Canvas) -> List<List<Color>> {
-  frame.cells[canvas.sky_rows()..].flat_map(cells => {
+fn cloud_spots(picture: [List<Seen>], canvas: Canvas) -> List<List<Color>> {
+  picture[canvas.sky_rows()..].flat_map(cells => {
     [cells.map(cell => cell.front), cells.map(cell => cell.back)]
   })
+}
+
+// How far each spot's brightness is from the next one's.
+fn steps(spots: [Color]) -> List<Int> {
+  List.filled_by(spots.size - 1, at => (brightness(spots[at + 1]) - brightness(spots[at])).abs())
 }
 
 // Dawn begins to color the sky 22 seconds before it comes.
 fn expect_storm_colors(frames: [Frame], canvas: Canvas) {
   for frame in frames {
     if frame.tick > dawn - 22 * 20 { break }
-    for spots in cloud_spots(frame, canvas) {
+    for spots in cloud_spots(frame.cells, canvas) {
       expect spots.all(spot => {
         (spot.blue >= spot.red and spot.blue > spot.green) or spot.red == spot.green == spot.blue
       })
@@ -178,7 +183,7 @@ test "at the highest speed, so do night 7's at the usual size" {
 test "with 256 colors, the fastest night has no orange sparks in its cloud" {
   set_time_limit(240s)
   for frame in play(Scene(each(1, 3, 4, 5, 7), usual), :basic, 6)[..24 * 20] {
-    for spots in cloud_spots(frame, usual) {
+    for spots in cloud_spots(frame.cells, usual) {
       expect spots.all(spot => spot.green <= Int(spot.blue) + 30)
     }
   }
@@ -210,4 +215,27 @@ test "at any speed, however it's paused, the cloud is lit below each sprite that
   frames = play(scene, palette, speed, pauses)
   expect_lit_cloud(frames, scene, palette)
   expect_storm_colors(frames, scene.night.canvas)
+}
+
+// How much darker each spot is than the brighter of the two on its left, and of the two on its
+// right.
+fn holes(spots: [Color]) -> List<Int> {
+  lights = spots.map(brightness)
+  List.filled_by(lights.size - 4, at => {
+    min(max(lights[at], lights[at + 1]), max(lights[at + 3], lights[at + 4])) - lights[at + 2]
+  })
+}
+
+test "a faster night's glows have no hard edges and no holes" {
+  set_time_limit(240s)
+  (seed, speed) = each((7, 3), (9, 6))
+
+  // A coarser palette has larger steps, even at speed 1.
+  (palette, sharpest, deepest) = each((Palette.full, 85, 50), (:basic, 130, 90), (:plain, 120, 60))
+  for frame in play(Scene(seed, usual), palette, speed) {
+    for spots in cloud_spots(frame.cells, usual) {
+      expect steps(spots).all(step => step <= 100 * sharpest)
+      expect holes(spots).all(depth => depth <= 100 * deepest)
+    }
+  }
 }
