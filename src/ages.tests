@@ -239,3 +239,28 @@ test "a faster night's glows have no hard edges and no holes" {
     }
   }
 }
+
+// With 256 colors, rounding alone can make a spot wait at a glow's rim, as it does at speed 1.
+test "in any faster night, the cloud has no edge that's harder than it was painted" (
+  seed: Int,
+  speed: Faster,
+  has_color: Bool,
+  pauses: Pauses,
+) {
+  set_time_limit(240s)
+  canvas = Canvas { columns: 40, rows: 12 }
+  scene = Scene(seed, canvas)
+  palette: Palette = if has_color { :full } else { :plain }
+  var ages = Ages(), hardest = List<Int>()
+  for frame in play(scene, palette, speed, pauses) {
+    ages.follow(frame.tick)
+    painted = cloud_spots(piped(scene.picture(frame.tick, ages), palette), canvas).flat_map(steps)
+    hardest.grow_to(painted.size, 0)
+    for at, step in cloud_spots(frame.cells, canvas).flat_map(steps) {
+      hardest[at] = max(hardest[at], painted[at])
+
+      // Red, green and blue fade separately, which can add a little.
+      expect step <= hardest[at] + 1000
+    }
+  }
+}
