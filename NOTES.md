@@ -26,7 +26,8 @@ None.
 12. At any speed, a seed and a size end in the same painting, the same caption and the same saved image.
 13. At any speed, `next` stops at the same moments, and never passes one of them by.
 14. At any speed, the cloud and its glows are blue, violet or gray until dawn begins to color the sky.
-15. A night that's stopped before its caption always says how to paint it again.
+15. At any speed, a glow is soft and fades as a whole: it has no hard edge or hole but the cloud's own.
+16. A night that's stopped before its caption always says how to paint it again.
 
 ## Other rules
 - Commands are whole lines, and so are pictures: there are no raw keys and no alternate screen. On a

@@ -1,11 +1,11 @@
-// A faster night in 24-bit color. Its strokes can come a second apart, so the cloud and the halos
-// would strobe. Here a spot that has brightened waits for two seconds before it dims. Brightening
-// doesn't wait, so no stroke is missed.
+// A faster night in 24-bit color. Its sprites can come a second apart, so their halos would strobe.
+// Here a spot that has brightened waits for two seconds before it dims. The cloud's light has
+// already lingered for that long.
 import ./fade { Pace }
 import ./picture { Cell, Color, Picture, Shape }
 
 // Two seconds, with a little to spare for frames that arrive unevenly.
-const hold_frames = 44
+pub const hold_frames = 44
 
 // A rise or a fall of no more than this, in hundredths, is only the cloud's drift.
 const swing = 800

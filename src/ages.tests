@@ -1,7 +1,10 @@
 // These tests watch a faster night, in the text that's sent to a terminal.
+import tasks
+import server/scenarios
 import ./basic
 import ./display { Display, Window, rows_below_picture }
 import ./live
+import ./main
 import ./night { Canvas }
 import ./picture { Color, Palette, Picture }
 import ./pigment
@@ -36,6 +39,7 @@ fn play(scene: Scene, palette: Palette, speed: Speed, pauses: [Pause] = []) -> L
   }
 
   loop {
+    if scene.night.strokes[0].tick <= head.tick < dawn { display.begin_storm() }
     ages.follow(head.tick)
     target = scene.picture(head.tick, ages)
     pace = if head.tick == dawn { live.dawn_pace } else { live.night_pace }
@@ -240,17 +244,15 @@ test "a faster night's glows have no hard edges and no holes" {
   }
 }
 
-// With 256 colors, rounding alone can make a spot wait at a glow's rim, as it does at speed 1.
 test "in any faster night, the cloud has no edge that's harder than it was painted" (
   seed: Int,
   speed: Faster,
-  has_color: Bool,
+  palette: Palette,
   pauses: Pauses,
 ) {
   set_time_limit(240s)
   canvas = Canvas { columns: 40, rows: 12 }
   scene = Scene(seed, canvas)
-  palette: Palette = if has_color { :full } else { :plain }
   var ages = Ages(), hardest = List<Int>()
   for frame in play(scene, palette, speed, pauses) {
     ages.follow(frame.tick)
@@ -259,8 +261,27 @@ test "in any faster night, the cloud has no edge that's harder than it was paint
     for at, step in cloud_spots(frame.cells, canvas).flat_map(steps) {
       hardest[at] = max(hardest[at], painted[at])
 
-      // Red, green and blue fade separately, which can add a little.
-      expect step <= hardest[at] + 1000
+      // Red, green and blue fade separately, and with 256 colors a spot may be a step behind.
+      expect step <= hardest[at] + if palette is :basic { 4000 } else { 1000 }
     }
   }
+}
+
+test "the program sends a terminal the very frames that these tests watch" with scenarios {
+  set_time_limit(120s)
+  palette = each(Palette.all)
+  frames = play(Scene(7, Canvas { columns: 40, rows: 12 }), palette, 6)
+  scenarios.run(main.main, autostart: false, () => {
+    arguments = "--seed 7 --columns 40 --rows 12 --speed 6 --color {palette.name}"
+    process = scenarios.start_command(arguments, has_terminal: true)
+    var watching = Viewer(12), seen = 0
+    _ = tasks.sleep(25ms)  // This is halfway between two frames.
+    for frame in frames[..10 * 20] {
+      output = process.terminal_output()
+      watching.see(output[seen..])
+      seen = output.size
+      expect watching.lines.map(line => viewer.read_line(line)) == frame.cells
+      _ = tasks.sleep(50ms)
+    }
+  })
 }

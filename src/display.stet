@@ -4,6 +4,7 @@ import ./afterglow { Afterglow }
 import ./basic
 import ./fade { Pace }
 import ./full { Print }
+import ./linger { Linger }
 import ./picture { Palette, Picture }
 import ./plain { Sketch }
 import ./playhead { Speed }
@@ -26,7 +27,10 @@ type Medium = full(Print) | faster(Afterglow, Print) | basic(Steady) | plain(Ske
 
 pub type Display {
   pub readonly shown: Picture,
+  palette: Palette,
+  speed: Speed,
   medium: Medium,
+  linger: Linger? = none,
   window: Window,
   lines: List<Text> = [],  // what's on the terminal now
   frames: Int = 0,
@@ -45,7 +49,12 @@ pub fn Display.new(
     :plain => :plain(Sketch(first))
   }
 
-  Display { shown: first, medium, window }
+  Display { shown: first, palette, speed, medium, window }
+}
+
+// Lets the cloud's light linger from now on, which a faster night needs from its first stroke.
+pub fn Display.begin_storm(edit self) {
+  if @speed > 1 and @linger is none { @linger = Linger(@shown, @palette) }
 }
 
 // Says whether the terminal shows this picture, just as a pipe would print it.
@@ -94,14 +103,16 @@ pub fn Display.frame(edit self, target: Picture, pace: Pace, margin: Str, window
   }
 
   @shown = fade.step(@shown, target, pace)
+  var wanted = if @palette is :basic { basic.round(@shown) } else { @shown }
+  if edit @linger is some(linger) { wanted = linger.follow(wanted) }
   match edit @medium {
-    :full(print) => print.follow(@shown)
+    :full(print) => print.follow(wanted)
     :faster(afterglow, print) => {
-      afterglow.follow(@shown)
+      afterglow.follow(wanted)
       print.follow(afterglow.shown())
     }
-    :basic(steady) => steady.follow(basic.round(@shown))
-    :plain(sketch) => sketch.follow(@shown)
+    :basic(steady) => steady.follow(wanted)
+    :plain(sketch) => sketch.follow(wanted)
   }
 
   is_resized = window != @window

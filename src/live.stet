@@ -65,6 +65,7 @@ fn play(scene: Scene, edit head: Playhead, edit display: Display, edit album: Al
   loop {
     // This counts from now, so a slow terminal slows the night, which never rushes to catch up.
     frame_end = Clock.monotonic() + frame_time
+    if scene.night.strokes[0].tick <= head.tick < dawn { display.begin_storm() }
     ages.follow(head.tick)
     target = scene.picture(head.tick, ages)
     pace = if head.tick == dawn { dawn_pace } else { night_pace }

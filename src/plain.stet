@@ -3,7 +3,7 @@
 import ./picture { Glyph, Ink, Picture }
 
 // A second, with a little to spare for frames that arrive unevenly.
-const turn_frames = 22
+pub const turn_frames = 22
 
 type PlainCell {
   glyph: Glyph,

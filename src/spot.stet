@@ -4,7 +4,7 @@ import ./picture { Color, basic_color }
 
 // Two seconds and half a second, with a little to spare for frames that arrive unevenly.
 const flash_frames = 44
-const return_frames = 12
+pub const return_frames = 12
 
 const step_limit = 4000  // in hundredths, as a brightness is
 

@@ -1,0 +1,69 @@
+// In a faster night, the cloud's light comes and goes so quickly that its spots would have to wait
+// to keep from flickering, each at a time of its own, which would cut the glows up. So here they
+// all wait alike: light stays for two seconds, and may also come a little late.
+import ./afterglow { hold_frames }
+import ./picture { Cell, Palette, Picture }
+import ./plain
+import ./spot
+
+// How long a spot that has just dimmed would have to wait before it could brighten.
+table late_frames(palette: Palette) -> Size {
+  :full  => 0
+  :basic => spot.return_frames
+  :plain => plain.turn_frames
+}
+
+// 1 to look for the brightest, and -1 for the dimmest.
+type Lean = Int where it == 1 or it == -1
+
+// Each part of a cell, as it was at its brightest or its dimmest in these frames.
+fn extreme(frames: [Cell], lean: Lean) -> Cell {
+  require frames.size >= 1
+
+  var found = frames[0]
+  for cell in frames {
+    if lean * (cell.front.brightness() - found.front.brightness()) >= 0 { found.front = cell.front }
+    if lean * (cell.back.brightness() - found.back.brightness()) >= 0 { found.back = cell.back }
+    if lean * (Int(cell.tone) - found.tone) >= 0 { found.tone = cell.tone }
+  }
+
+  found
+}
+
+// Adds the newest frame, and keeps only `age` of those before it.
+fn remember<T>(edit frames: List<T>, take newest: T, age: Size) {
+  frames.push(newest)
+  if frames.size > age + 1 { _ = frames.remove(0) }
+}
+
+type CloudCell { painted: List<Cell> = [], held: List<Cell> = [] }
+
+fn CloudCell.follow(edit self, wanted: Cell, late: Size) -> Cell {
+  // The brightest of many frames has no short peak, and the dimmest of many has no short dip.
+  remember(edit @painted, wanted, hold_frames)
+  remember(edit @held, extreme(@painted, 1), late)
+  extreme(@held, -1)
+}
+
+pub type Linger {
+  palette: Palette,
+  cloud: List<List<CloudCell>>,
+  skies: List<Picture> = [],  // The sky is as late as the light below it.
+}
+
+pub fn Linger.new(first: Picture, palette: Palette) -> Linger {
+  band = first.filter(row => row.all(cell => cell.shape is :halves))
+  Linger { palette, cloud: band.map(row => row.map(_ => CloudCell {})) }
+}
+
+// Goes on to the next frame, and returns what to show in place of `wanted`.
+pub fn Linger.follow(edit self, take wanted: Picture) -> Picture {
+  late = late_frames(@palette)
+  var band = wanted.split_off(wanted.size - @cloud.size)
+  for y, edit row in band {
+    for x, edit cell in row { cell = @cloud[y][x].follow(cell, late) }
+  }
+
+  remember(edit @skies, wanted, late)
+  @skies[0] + band
+}
