@@ -4,7 +4,8 @@
 None.
 
 ## Rules that must always hold
-1. Every sprite answers a stroke in the cloud directly below it.
+1. Every sprite answers a stroke in the cloud directly below it. At any speed and in any colors, it only
+   comes into view once that cloud is lit, unless `dawn` is typed first.
 2. A stain never vanishes, even for one frame. A cell that has been printed with dots has them in every
    later frame, however faint they are.
 3. No sprite crosses or touches another: a dark channel always lies between their dots.

@@ -1,7 +1,9 @@
 // In a faster night, the cloud's light comes and goes so quickly that its spots would have to wait
 // to keep from flickering, each at a time of its own, which would cut the glows up. So here they
-// all wait alike: light stays for two seconds, and may also come a little late.
+// all wait alike: light stays for two seconds, and may also come a little late. The sky waits
+// longer still, so that no sprite opens before its stroke has lit the cloud.
 import ./afterglow { hold_frames }
+import ./night { answer_ticks }
 import ./picture { Cell, Palette, Picture }
 import ./plain
 import ./spot
@@ -12,6 +14,10 @@ table late_frames(palette: Palette) -> Size {
   :basic => spot.return_frames
   :plain => plain.turn_frames
 }
+
+// A glow swells by a tick in each frame, and needs `answer_ticks` of them before its sprite opens.
+// The clocks get there in as few as two frames, so the sky waits for the rest.
+const answer_frames = answer_ticks - 2
 
 // 1 to look for the brightest, and -1 for the dimmest.
 type Lean = Int where it == 1 or it == -1
@@ -48,7 +54,7 @@ fn CloudCell.follow(edit self, wanted: Cell, late: Size) -> Cell {
 pub type Linger {
   palette: Palette,
   cloud: List<List<CloudCell>>,
-  skies: List<Picture> = [],  // The sky is as late as the light below it.
+  skies: List<Picture> = [],  // those that are waiting to be shown, from the oldest
 }
 
 pub fn Linger.new(first: Picture, palette: Palette) -> Linger {
@@ -64,6 +70,6 @@ pub fn Linger.follow(edit self, take wanted: Picture) -> Picture {
     for x, edit cell in row { cell = @cloud[y][x].follow(cell, late) }
   }
 
-  remember(edit @skies, wanted, late)
+  remember(edit @skies, wanted, late + answer_frames)
   @skies[0] + band
 }
