@@ -69,9 +69,9 @@ spec fn suits_storm(color: Color) -> Bool {
   (color.blue >= color.red and color.blue > color.green) or color.red == color.green == color.blue
 }
 
-// The paler grays are the horizon's at dawn. Until then, the cloud is only asked for these.
+// Until dawn, the cloud is only asked for these. The rest are the horizon's or a dry stain's.
 spec fn suits_night(color: Color) -> Bool {
-  suits_storm(color) and (color.blue > color.green or light(color) < 8000)
+  suits_storm(color) and (color.blue > color.red or light(color) < 8000)
 }
 
 fn differences(a: Color, b: Color) -> [Int; 3] {
@@ -82,9 +82,13 @@ fn are_far(a: Color, b: Color) -> Bool { differences(a, b).any(each => each.abs(
 
 fn distance(a: Color, b: Color) -> Int { differences(a, b).sum(each => each * each) }
 
-fn is_gray(color: Color) -> Bool { color.red == color.green == color.blue }
-
-fn is_blue(color: Color) -> Bool { color.blue >= max(Int(color.red), Int(color.green) + 1) }
+fn is_stormy(color: Color) -> Bool {
+  if color.blue == color.green {
+    color.red == color.blue
+  } else {
+    color.blue >= max(color.red, color.green)
+  }
+}
 
 // Returns `to` if it's within one step, and otherwise a color on the way there.
 fn step_toward(from: Color, to: Color) -> Color {
@@ -92,10 +96,10 @@ fn step_toward(from: Color, to: Color) -> Color {
   if gap.abs() < step_limit { return to }
 
   // The quickest way from one blue to another can lead through orange or green.
-  is_storm = (is_blue(from) or is_gray(from)) and (is_blue(to) or (is_gray(to) and to.blue < 80))
+  is_storm = is_stormy(from) and is_stormy(to) and (to.blue > to.red or to.brightness() < 8000)
   within_reach = basic_colors.filter(color => {
     0 < (color.brightness() - from.brightness()) * gap.sign() < step_limit
-      and (not is_storm or is_blue(color) or is_gray(color))
+      and (not is_storm or is_stormy(color))
   })
 
   within_reach.min_by(color => {
