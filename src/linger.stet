@@ -4,7 +4,7 @@
 // longer still, so that no sprite opens before its stroke has lit the cloud.
 import ./afterglow { hold_frames }
 import ./night { answer_ticks }
-import ./picture { Cell, Palette, Picture }
+import ./picture { Cell, Color, Palette, Picture }
 import ./plain
 import ./spot
 
@@ -22,9 +22,20 @@ const answer_frames = answer_ticks - 2
 // 1 to look for the brightest, and -1 for the dimmest.
 type Lean = Int where it == 1 or it == -1
 
+spec fn light(color: Color) -> Int { 30 * color.red + 59 * color.green + 11 * color.blue }
+
+spec fn is_extreme(found: Int, levels: [Int], lean: Int) -> Bool {
+  (any at in 0..levels.size { levels[at] == found }) and every at in 0..levels.size {
+    if lean == 1 { levels[at] <= found } else { levels[at] >= found }
+  }
+}
+
 // Each part of a cell, as it was at its brightest or its dimmest in these frames.
 fn extreme(frames: [Cell], lean: Lean) -> Cell {
   require frames.size >= 1
+  claim is_extreme(light(result.front), frames.map(cell => light(cell.front)), lean)
+  claim is_extreme(light(result.back), frames.map(cell => light(cell.back)), lean)
+  claim is_extreme(result.tone, frames.map(cell => Int(cell.tone)), lean)
 
   var found = frames[0]
   for cell in frames {
@@ -34,6 +45,19 @@ fn extreme(frames: [Cell], lean: Lean) -> Cell {
   }
 
   found
+}
+
+spec fn are_close(left: Cell, right: Cell, limit: Int) -> Bool {
+  (light(left.front) - light(right.front)).abs() <= limit
+    and (light(left.back) - light(right.back)).abs() <= limit
+    and 100 * (Int(left.tone) - right.tone).abs() <= limit
+}
+
+// Lingering makes no edge: it leaves two cells no further apart than they were in some frame.
+pub proof fn stays_soft(left: List<Cell>, right: List<Cell>, lean: Lean, limit: Int) {
+  require left.size == right.size and left.size >= 1
+  require every at in 0..left.size { are_close(left[at], right[at], limit) }
+  claim are_close(extreme(left, lean), extreme(right, lean), limit)
 }
 
 // Adds the newest frame, and keeps only `age` of those before it.
