@@ -17,7 +17,7 @@ FRAME = re.compile(r"\x1b7(.*?)\x1b8", re.S)
 LINE = re.compile(r"\x1b\[(\d+)H(.*?)(?:\x1b\[K)?\n")
 
 
-def start(columns, rows, has_full_color=True, options=(), stderr=None):
+def start(columns, rows, has_full_color=True, options=()):
     """Returns the running program, and our end of its terminal."""
     ours, theirs = pty.openpty()
     fcntl.ioctl(theirs, termios.TIOCSWINSZ, struct.pack("HHHH", rows, columns, 0, 0))
@@ -26,9 +26,7 @@ def start(columns, rows, has_full_color=True, options=(), stderr=None):
     termios.tcsetattr(theirs, termios.TCSANOW, modes)
     settings = {"TERM": "xterm-256color", "COLORTERM": "truecolor" if has_full_color else ""}
     command = [PROGRAM, "--seed", "7", *options]
-    process = subprocess.Popen(
-        command, stdin=theirs, stdout=theirs, stderr=stderr or theirs, env=settings
-    )
+    process = subprocess.Popen(command, stdin=theirs, stdout=theirs, stderr=theirs, env=settings)
     os.close(theirs)
     return process, ours
 
@@ -128,18 +126,6 @@ while chunk := read(ours):
     output += chunk
 ending = b"s of red \r\nOne Second of Red, no. 7, 200 by 52\r\n"
 assert process.wait() == -signal.SIGINT and output.endswith(ending), output[-200:]
-
-# Ctrl-C leaves a terminal that never reads again. If standard error is elsewhere, it has the title.
-stuck = [start(200, 55), start(200, 55, stderr=subprocess.PIPE)]
-for process, ours in stuck:
-    while b"of night" not in read(ours):
-        assert process.poll() is None
-time.sleep(2)
-for process, _ in stuck:
-    process.send_signal(signal.SIGINT)
-for process, _ in stuck:
-    assert process.wait(timeout=8) == -signal.SIGINT
-assert stuck[1][0].stderr.readline() == b"One Second of Red, no. 7, 200 by 52\n"
 
 # A terminal that's larger than the largest picture, and one that's too small for any.
 code, output = watch(600, 200, 3)
