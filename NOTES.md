@@ -55,7 +55,9 @@ None.
 - `--speed` moves the clocks further in each frame, and there are still 20 frames to a second. Where the
   picture can't keep up with them and stay gentle, rule 4 wins, and it lags. Every sprite still goes from
   crimson to violet to a pale stain, unless `dawn` is typed first. The last picture can come up to four
-  seconds after the clocks reach dawn.
+  seconds after the clocks reach dawn, or about five after `dawn` is typed.
+- The fade after `dawn` brings in all the sprites that are left, with no strokes. Before the first stroke
+  it's the same at any speed.
 - Ctrl-C leaves the picture and the clocks, as `quit` does, if the terminal takes them in five seconds.
 - After `quit` or Ctrl-C, the whole title goes to standard error, before any failures that are still to be
   reported. That's so even in the fade after `dawn`, and SIGTERM counts as Ctrl-C. On a terminal it's on the

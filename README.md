@@ -44,8 +44,11 @@ changes nothing. Any other value exits with 2.
 So that a faster night doesn't strobe, its picture can lag a few seconds behind the clocks. It catches up
 at a pause, and at dawn.
 
-- Each glow and sprite begins when the clocks say. But it still takes a second to swell or soak in, and
-  after that it goes at most three times as fast. So several sprites can be open at once.
+- Each glow and sprite still takes a second to swell or soak in, and after that it goes at most three times
+  as fast. So several sprites can be open at once.
+- The cloud's light fades about two seconds late, all alike. So a glow stays soft, and may run into the next.
+- A sprite waits until the cloud below it is lit. It comes 0.6 seconds after the clocks say in 24-bit color,
+  1.2 with 256 colors, and 1.7 without color.
 - In 24-bit color, a spot that has brightened stays so for two seconds, and then dims slowly. With 256
   colors or none, the limits below hold at any speed.
 
@@ -96,8 +99,8 @@ lag by about a second. The painting that remains is the one that a pipe prints.
 
 ## What's proved
 
-Here a sprite opens and closes when the clocks say. In a faster night it stays in view for longer, and the
-rules about an open sprite leave that time out.
+Here a sprite opens and closes when the clocks say. In a faster night it comes into view later and stays for
+longer, and the rules about an open sprite leave that out.
 
 The plan:
 
@@ -121,7 +124,9 @@ The pictures, before they're rounded to 256 colors or turned into text:
 One cell on a terminal, whatever it's asked to show, counting 20 frames to a second:
 
 - With 256 colors, its spots keep the three limits above. Once its dots differ from their background,
-  they differ in every later frame.
+  they differ in every later frame. A spot that's blue, violet or gray stays one of those while it's asked
+  for a color that's bluer than it's red or green, or for a dark gray.
+- In 24-bit color, once it has been printed with dots, it has the same dots in the next frame.
 - Without color, it changes by one shade or dot at a time, never turns around within a second of a
   change, and never loses a dot.
 - In 24-bit color above speed 1, its red, green and blue move by at most 20 in a frame, and no spot
@@ -129,6 +134,11 @@ One cell on a terminal, whatever it's asked to show, counting 20 frames to a sec
   is only tested, and so is that it doesn't flash at speed 1.
 - In all three, the cell may wait before it changes. That it ever catches up is only tested, and nothing
   is proved about its keeping in step with other cells.
+
+A faster night's cloud:
+
+- The step that makes its light linger leaves two cells no further apart in brightness than they were in one
+  of the frames that it looks back on. That the cloud is still soft on the terminal is only tested.
 
 Rounding and the clocks:
 
@@ -190,9 +200,13 @@ Most of these tests draw their seeds and sizes.
 - The names that `keep` chooses, even for several runs at once, and that it neither moves the night nor
   skips a frame. That a failed write is reported, and that Ctrl-C or a full disk leaves no file.
 - That in a faster night, in all three color settings, nothing flickers and no stain vanishes, and that in
-  color every stained cell is crimson, violet and then pale. That the cloud glows under each sprite within
-  two seconds of its stroke, which can be after the sprite has opened. Whole nights are watched for this,
-  in small pictures.
+  color every stained cell is crimson, violet and then pale. That the cloud glows within two seconds of each
+  stroke that's answered, and has no edge much harder than it was painted with. Whole nights are watched
+  for this, in small pictures.
+- That at any speed, in all three color settings and through pauses, the cloud below a sprite is lit when its
+  first dots appear, and that the cloud is blue, violet or gray until dawn colors the sky.
+- That a night that's stopped before its caption gives its title once on standard error, and that Ctrl-C
+  ends the program on a stalled terminal.
 - That the speed changes how long the night takes, and not the painting, its caption, an image or how long
   a note lasts.
 - The sprites' shapes, the commands, the choice of colors and the caption.
@@ -202,8 +216,9 @@ Most of these tests draw their seeds and sizes.
 `night` plans everything from the seed, with `storm`, `sprite` and `paper`. `scene` paints any moment of
 that plan, with `cloud` and `pigment`. `live` plays it through `fade` and `display`, and `stills` prints
 it to a pipe. For 256 colors, `basic` rounds each picture, and `steady` shows it through a `spot` for
-each color, which keeps the limits. Without color, `plain` does the same for each cell. In a faster night,
-`ages` says how far each glow and sprite has got, and `afterglow` steadies 24-bit color. `live` and
+each color, which keeps the limits. Without color, `plain` does the same for each cell. In 24-bit color,
+`full` keeps each cell's dots. In a faster night, `ages` says how far each glow and sprite has got, `linger`
+holds the cloud's light and makes the sky wait for it, and `afterglow` steadies 24-bit color. `live` and
 `stills` both read their commands through `input`.
 
 `image` makes a moment's PNG with `watercolor`, `lettering` and `png`. `album` names and writes the ones

@@ -1,5 +1,5 @@
 // In a faster night, a glow would be a flash, and pigment would be violet before it had gently come
-// into view. So each of them begins when the clocks say, and then ages at a pace of its own.
+// into view. So each of them is painted from when the clocks say, and ages at a pace of its own.
 import ./storm { Tick, dawn, ticks_per_second }
 
 const slow_ticks = ticks_per_second  // A glow swells and pigment soaks in, at a tick to a frame.
