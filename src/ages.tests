@@ -285,3 +285,15 @@ test "the program sends a terminal the very frames that these tests watch" with 
     }
   })
 }
+
+test "a pause that holds a stain at the edge of sight doesn't make it blink" {
+  frames = play(Scene(11, Canvas { columns: 40, rows: 12 }), :full, 4, [
+    Pause { after: 15, is_next: true, lasts: 22 },
+    Pause { after: 22, is_next: false, lasts: 1 },
+    Pause { after: 28, is_next: false, lasts: 5 },
+  ])
+
+  var chars = frames.map(frame => frame.cells[2][18].char)
+  chars.dedup()
+  expect chars == [' ', '⣷']
+}

@@ -8,20 +8,20 @@ const frames_per_second = 20
 pub data Seen { char: Char, front: Color, back: Color }
 
 // Any two of the 256 colors can be told apart, but 24-bit ones that are very close can't.
-pub fn Seen.has_dots(self) -> Bool { @char is '⠁'..='⣿' and differ_by(@front, @back, 2) }
+pub fn Seen.has_dots(self) -> Bool { @char is '⠁'..='⣿' and gap(@front, @back) > 2 }
 
 // In hundredths of a level.
 pub fn brightness(color: Color) -> Int {
   30 * Int(color.red) + 59 * Int(color.green) + 11 * Int(color.blue)
 }
 
-fn differ_by(from: Color, to: Color, levels: Int) -> Bool {
-  (Int(from.red) - to.red).abs() > levels
-    or (Int(from.green) - to.green).abs() > levels
-    or (Int(from.blue) - to.blue).abs() > levels
+// The most that red, green or blue differs.
+fn gap(from: Color, to: Color) -> Int {
+  red = (Int(from.red) - to.red).abs()
+  max(red, max((Int(from.green) - to.green).abs(), (Int(from.blue) - to.blue).abs()))
 }
 
-fn is_jump(from: Color, to: Color) -> Bool { differ_by(from, to, 20) }
+fn is_jump(from: Color, to: Color) -> Bool { gap(from, to) > 20 }
 
 fn cube_level(step: Int) -> Int {
   if step == 0 { 0 } else { 55 + 40 * step }
@@ -129,12 +129,17 @@ fn Eye.see(edit self, color: Color, frame: Int) {
 pub type Viewer {
   pub readonly lines: List<Text>,  // the picture's, as they were last sent
   eyes: List<List<(Eye, Eye)>>,
+  contrasts: List<List<Int>>,  // the most that each cell's dots have stood out
   frame: Int = 0,
   pub readonly clocks: (Int, Int) = (0, 0),  // the digits of each, as one number
 }
 
 pub fn Viewer.new(rows: Size) -> Viewer {
-  Viewer { lines: List.filled(rows, ""), eyes: List.filled(rows, []) }
+  Viewer {
+    lines: List.filled(rows, ""),
+    eyes: List.filled(rows, []),
+    contrasts: List.filled(rows, []),
+  }
 }
 
 // Takes all that was sent in one twentieth of a second.
@@ -168,13 +173,18 @@ fn Viewer.see_margin(edit self, margin: Str) {
 
 fn Viewer.see_line(edit self, row: Int, line: Str) {
   cells = read_line(line)
+  @contrasts[row].grow_to(cells.size, 0)
   for column, before in read_line(@lines[row]) {
-    if before.has_dots() { expect cells[column].has_dots() }
-
     // A terminal that forces contrast shows even the faintest. Without color, they come one by one.
     (had, has) = (dots_of(before.char), dots_of(cells[column].char))
     if had == 0 { continue }
     expect if is_plain(line) { (has & had) == had } else { has == had }
+
+    // Dots stay in view. But a pause can hold them at the very edge of sight while a halo changes
+    // behind them, and their two colors are each rounded, so there they may lose two levels.
+    edit most = @contrasts[row][column]
+    most = max(most, gap(before.front, before.back))
+    expect gap(cells[column].front, cells[column].back) >= min(most - 2, 3)
   }
 
   if @lines[row] == "" {
