@@ -360,7 +360,13 @@ test "on a terminal, a failed keep is noted in the margin, and explained after t
 }
 
 test "Ctrl-C in the middle of a write leaves no file, not even a hidden one" with scenarios {
-  (has_terminal, typed) = each((false, "k\n"), (false, "q\n"), (true, "k\r"), (true, "q\r"))
+  (has_terminal, typed, reported) = each(
+    (false, "k\n", "one-second-of-red: \"./red-7-40x12-0h00m.png\": it was stopped\n"),
+    (false, "q\n", "one-second-of-red: \"night.png\": it was stopped\n"),
+    (true, "k\r", ""),
+    (true, "q\r", "one-second-of-red: \"night.png\": it was stopped\n"),
+  )
+
   with_tool(() => {
     scenarios.set_disk_fault(:slow(1s))
     process = start_command("{small} --save night.png", has_terminal: has_terminal)
@@ -368,7 +374,7 @@ test "Ctrl-C in the middle of a write leaves no file, not even a hidden one" wit
     expect scenarios.becomes_true(1s, () => not file_names().is_empty())
     process.signal(:int)
     expect process.wait_for_exit(5s) == 130 and file_names().is_empty()
-    expect process.stderr().count(title) == 1
+    expect process.stderr() == title + reported
   })
 }
 

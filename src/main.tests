@@ -47,6 +47,15 @@ test "a seed paints the night that it has always painted" with scenarios {
   })
 }
 
+const largest_seed: [u8] = embed "golden/largest-seed.txt"
+
+test "the largest seed is painted, and a pipe gets its whole title" with scenarios {
+  with_tool(() => {
+    expect run_command("--seed 9223372036854775807 --columns 40 --rows 12")
+      == CommandResult { stdout: largest_seed.utf8_lossy() }
+  })
+}
+
 test "without a seed each night is new, and its caption's number paints it again" with scenarios {
   with_tool(() => {
     paintings = List.filled_by(3, _ => run_command("--columns 40 --rows 12").stdout)
@@ -68,12 +77,23 @@ test "the size and the colors can be chosen" with scenarios {
   })
 }
 
-test "an option that's out of range is refused" with scenarios {
-  arguments =
-    each("--columns 39", "--columns 501", "--rows 11", "--rows 151", "--seed red", "--color 256")
+test "an option that's out of range or unknown is refused by name" with scenarios {
+  (others, name, value) = each(
+    ("", "--columns", "39"),
+    ("--seed 7", "--columns", "39"),
+    ("", "--columns", "501"),
+    ("", "--rows", "11"),
+    ("", "--rows", "151"),
+    ("--seed 7", "--rows", "151"),
+    ("", "--seed", "red"),
+    ("", "--seed", "9223372036854775808"),
+    ("", "--color", "256"),
+    ("--seed 7", "--size", "3"),
+  )
+
   with_tool(() => {
-    result = run_command(arguments)
-    expect result.exit_code == 2 and result.stdout == "" and result.stderr != ""
+    result = run_command("{others} {name} {value}")
+    expect result.exit_code == 2 and result.stdout == "" and result.stderr.contains(name)
   })
 }
 
@@ -93,6 +113,16 @@ test "dawn comes after the last sprite, and the rest of the input is left alone"
     result = run_command("--seed 7", input: "\n".repeat(40) + "nonsense\n")
     sprites = Scene(7, Canvas { columns: 80, rows: 21 }).night.sprites
     expect result.stdout.lines().size == (sprites.size + 1) * 23 and result.stderr == ""
+  })
+}
+
+const night_276_every_sprite: [u8] = embed "golden/night-276-every-sprite.txt"
+
+test "next brings the dawn after the last sprite, even in a night that runs out of them early"
+    with scenarios {
+  with_tool(() => {
+    expect run_command("--seed 276 --columns 40 --rows 12", input: "n\n".repeat(30) + "nonsense\n")
+      == CommandResult { stdout: night_276_every_sprite.utf8_lossy() }
   })
 }
 
@@ -171,6 +201,15 @@ test "however the input is split, a long line acts as one mistyped word, and a s
     expect process.wait_for_exit(1s) == 0
     expected = run_command(arguments, input: meant.join(""))
     expect process.stdout() == expected.stdout and process.stderr() == expected.stderr
+  })
+}
+
+const night_3_odd_size: [u8] = embed "golden/night-3-odd-size.txt"
+
+test "a byte-order mark, carriage returns, capitals and outer spaces are ignored" with scenarios {
+  with_tool(() => {
+    expect run_command("--seed 3 --columns 41 --rows 13", input: "\u{feff}NEXT\r\n Dawn \r\n")
+      == CommandResult { stdout: night_3_odd_size.utf8_lossy() }
   })
 }
 
@@ -748,8 +787,12 @@ test "a speed that isn't a whole number from 1 to 6 is refused by name" with sce
   })
 }
 
-test "--help gives the speed" with scenarios {
-  with_tool(() => { expect run_command("--help").stdout.contains("--speed N") })
+const help: [u8] = embed "golden/help.txt"
+
+test "--help lists the options" with scenarios {
+  with_tool(() => {
+    expect run_command("--help") == CommandResult { stdout: help.utf8_lossy() }
+  })
 }
 
 test "in a pipe, the speed changes nothing" with scenarios {
