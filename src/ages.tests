@@ -51,7 +51,10 @@ fn play(scene: Scene, palette: Palette, speed: Speed, pauses: [Pause] = []) -> L
 
     if head.tick == dawn and display.has_reached(target) { return frames }
     match typed.get(frames.size) {
-      some(some(command)) => _ = head.obey(command, scene.night)
+      some(some(command)) => {
+        watching.allow_for_pause()
+        _ = head.obey(command, scene.night)
+      }
       some(none) => head.play_on()
       none => {}
     }

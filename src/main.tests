@@ -726,6 +726,7 @@ fn watch_closely(arguments: Str, script: [(Int, Text)]) {
   _ = tasks.sleep(25ms)  // This is halfway between two frames.
   for (frames, line) in script {
     for _ in 0..frames { look(process, edit watching, edit seen) }
+    if line == "" or line == "next" { watching.allow_for_pause() }
     process.type_text("{line}\r")
   }
 

@@ -131,6 +131,7 @@ pub type Viewer {
   eyes: List<List<(Eye, Eye)>>,
   contrasts: List<List<Int>>,  // the most that each cell's dots have stood out
   frame: Int = 0,
+  has_paused: Bool = false,
   pub readonly clocks: (Int, Int) = (0, 0),  // the digits of each, as one number
 }
 
@@ -141,6 +142,10 @@ pub fn Viewer.new(rows: Size) -> Viewer {
     contrasts: List.filled(rows, []),
   }
 }
+
+// Call this when Enter or `next` is typed. A pause can hold dots at the very edge of sight while a
+// halo changes behind them, and their two colors are each rounded, so they may then slip out of it.
+pub fn Viewer.allow_for_pause(edit self) { @has_paused = true }
 
 // Takes all that was sent in one twentieth of a second.
 pub fn Viewer.see(edit self, sent: Str) {
@@ -180,8 +185,9 @@ fn Viewer.see_line(edit self, row: Int, line: Str) {
     if had == 0 { continue }
     expect if is_plain(line) { (has & had) == had } else { has == had }
 
-    // Dots stay in view. But a pause can hold them at the very edge of sight while a halo changes
-    // behind them, and their two colors are each rounded, so there they may lose two levels.
+    if before.has_dots() and not @has_paused { expect cells[column].has_dots() }
+
+    // Even after a pause, only the faintest dots slip out of sight, and by no more than two levels.
     edit most = @contrasts[row][column]
     most = max(most, gap(before.front, before.back))
     expect gap(cells[column].front, cells[column].back) >= min(most - 2, 3)
