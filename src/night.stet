@@ -1,7 +1,7 @@
 // Plans a whole night from its seed: every stroke, and every sprite with its stain. What's on show
 // at any tick is then worked out from the plan, which never changes.
 import random { Rng }
-import ./paper { Paper, Spot }
+import ./paper { Paper, Place }
 import ./sprite { Drop, Form }
 import ./storm { Storm, Stroke, Tick, stroke_count }
 
@@ -103,17 +103,17 @@ fn lay_down(edit paper: Paper, drops: [Drop], newest: ProofOnly<Int>) {
   claim paper.has_only_sprites_below(newest + 1)
 
   // The paper takes every drop, and keeps every stain that it had.
-  claim every drop in drops { identical(paper.stain_at(drop.spot), some(drop.stain)) }
+  claim every drop in drops { identical(paper.stain_at(drop.place), some(drop.stain)) }
   claim every y in 0..paper.height, x in 0..paper.width {
     if (old paper).rows[y][x] is not none { identical(paper.rows[y][x], (old paper).rows[y][x]) }
   }
 
   for at, drop in drops {
     invariant every done in 0..at {
-      identical(paper.stain_at(drops[done].spot), some(drops[done].stain))
+      identical(paper.stain_at(drops[done].place), some(drops[done].stain))
     }
 
-    invariant every left in at..drops.size { paper.stain_at(drops[left].spot) is none }
+    invariant every left in at..drops.size { paper.stain_at(drops[left].place) is none }
     invariant every y in 0..paper.height, x in 0..paper.width {
       identical(paper.rows[y][x], (old paper).rows[y][x])
         or ((old paper).rows[y][x] is none
@@ -121,7 +121,7 @@ fn lay_down(edit paper: Paper, drops: [Drop], newest: ProofOnly<Int>) {
           and stain.sprite == newest)
     }
 
-    _ = paper.soak(drop.spot, drop.stain)
+    _ = paper.soak(drop.place, drop.stain)
   }
 }
 
@@ -177,7 +177,7 @@ fn Night.try_site(self, tick: Tick, scale: F64, altitude: F64, edit rng: Rng) ->
   prove 1.0 <= radius <= 2000.0
   prove height * (0.45 + 0.7 * scale) >= 2.0
   length = min((height * (0.45 + 0.7 * scale)).to_int_clamped(), @paper.height - y)
-  form = Form { heart: Spot { x: stroke.x, y }, radius, rise, length }
+  form = Form { heart: Place { x: stroke.x, y }, radius, rise, length }
   Site { stroke, form, drops: sprite.grow(@paper, @sprites.size, form, edit rng) }
 }
 

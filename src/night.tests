@@ -17,7 +17,7 @@ test "seeds that differ in any one bit paint different nights" (seed: Int, choic
 test "each sprite's stain starts directly above its stroke" {
   night = Night(each(0..10), each(usual, smallest))
   for index, each in night.sprites {
-    first = night.paper.stain_at(Spot { x: each.stroke.x, y: each.form.heart.y })
+    first = night.paper.stain_at(Place { x: each.stroke.x, y: each.form.heart.y })
     expect first is some(stain) and stain.sprite == index and stain.delay == 0
     expect each.opens() > each.stroke.tick
   }

@@ -14,7 +14,7 @@ pub type Extent = Int where 1 <= it <= max_extent
 pub type Delay = Int where 0 <= it <= 80
 
 // A dot's place. y grows downward.
-pub data Spot { x: Int, y: Int }
+pub data Place { x: Int, y: Int }
 
 // The pigment in one dot.
 pub data Stain {
@@ -56,24 +56,24 @@ pub fn Paper.new(width: Extent, height: Extent) -> Paper {
   Paper { width, height, rows: List.filled(height, List.filled(width, blank)) }
 }
 
-pub fn Paper.has(self, spot: Spot) -> Bool { 0 <= spot.x < @width and 0 <= spot.y < @height }
+pub fn Paper.has(self, place: Place) -> Bool { 0 <= place.x < @width and 0 <= place.y < @height }
 
-pub fn Paper.stain_at(self, spot: Spot) -> Stain? {
-  if @has(spot) { @rows[spot.y][spot.x] } else { none }
+pub fn Paper.stain_at(self, place: Place) -> Stain? {
+  if @has(place) { @rows[place.y][place.x] } else { none }
 }
 
-// Says whether the spot is on the paper, and clear of every other sprite and its channel.
-pub fn Paper.is_open(self, spot: Spot, sprite: Int) -> Bool {
+// Says whether the place is on the paper, and clear of every other sprite and its channel.
+pub fn Paper.is_open(self, place: Place, sprite: Int) -> Bool {
   claim result
-    == (@has(spot) and every y in 0..@height, x in 0..@width {
-      if (x - spot.x).abs() <= 2 and (y - spot.y).abs() <= 3 and @rows[y][x] is some(stain) {
+    == (@has(place) and every y in 0..@height, x in 0..@width {
+      if (x - place.x).abs() <= 2 and (y - place.y).abs() <= 3 and @rows[y][x] is some(stain) {
         stain.sprite == sprite
       }
     })
 
-  if not @has(spot) { return false }
-  for y in max(spot.y - channel_height, 0)..min(spot.y + channel_height + 1, @height) {
-    for x in max(spot.x - channel_width, 0)..min(spot.x + channel_width + 1, @width) {
+  if not @has(place) { return false }
+  for y in max(place.y - channel_height, 0)..min(place.y + channel_height + 1, @height) {
+    for x in max(place.x - channel_width, 0)..min(place.x + channel_width + 1, @width) {
       if @rows[y][x] is some(stain) and stain.sprite != sprite { return false }
     }
   }
@@ -82,19 +82,19 @@ pub fn Paper.is_open(self, spot: Spot, sprite: Int) -> Bool {
 }
 
 // Stains a dot, and returns false if it's stained already or isn't open to that sprite.
-pub fn Paper.soak(edit self, spot: Spot, stain: Stain) -> Bool {
+pub fn Paper.soak(edit self, place: Place, stain: Stain) -> Bool {
   claim @width == old @width and @height == old @height
-  claim result == ((old self).is_open(spot, stain.sprite) and (old self).stain_at(spot) is none)
-  claim if result { identical(@stain_at(spot), some(stain)) }
+  claim result == ((old self).is_open(place, stain.sprite) and (old self).stain_at(place) is none)
+  claim if result { identical(@stain_at(place), some(stain)) }
 
   // A stain never vanishes, and is never painted over.
   claim every y in 0..@height, x in 0..@width {
-    if (old @rows)[y][x] is not none or not result or Spot { x, y } != spot {
+    if (old @rows)[y][x] is not none or not result or Place { x, y } != place {
       identical(@rows[y][x], (old @rows)[y][x])
     }
   }
 
-  if not @is_open(spot, stain.sprite) or @stain_at(spot) is not none { return false }
-  @rows[spot.y][spot.x] = stain
+  if not @is_open(place, stain.sprite) or @stain_at(place) is not none { return false }
+  @rows[place.y][place.x] = stain
   true
 }

@@ -1,7 +1,7 @@
 // How a sprite's pigment looks in one cell, as it arrives, bleeds and dries.
 import ./ages { Ages }
 import ./night { Night, Sprite, breath_ticks }
-import ./paper { Paper, Spot }
+import ./paper { Paper, Place }
 import ./picture { Cell, dot_bits }
 import ./storm { Tick, dawn }
 import ./tint { Tint, hex, ramp }
@@ -48,8 +48,8 @@ pub fn mark_at(night: Night, column: Int, row: Int) -> Mark? {
 
   var bits: u8 = 0, count = 0, depth = 0.0, delay = 0, owner: Int? = none
   for index, bit in dot_bits {
-    spot = Spot { x: 2 * column + index % 2, y: 4 * row + index / 2 }
-    stain = night.paper.stain_at(spot) else continue
+    place = Place { x: 2 * column + index % 2, y: 4 * row + index / 2 }
+    stain = night.paper.stain_at(place) else continue
     bits |= bit
     count += 1
     depth += stain.depth
@@ -71,12 +71,12 @@ fn mean_arrival(opens: Int, total_delay: Int, count: Int) -> F64 {
 }
 
 // Reddens the air around an open sprite. This is light and not pigment, so it leaves nothing.
-pub fn add_halo(sky: Tint, sprite: Sprite, spot: Spot, tick: Int) -> Tint {
+pub fn add_halo(sky: Tint, sprite: Sprite, place: Place, tick: Int) -> Tint {
   breath = F64(tick - sprite.opens()) / F64(breath_ticks)
   strength = ramp(0.0, 0.35, breath) - ramp(0.4, 1.0, breath)
   form = sprite.form
-  across = F64(spot.x - form.heart.x) / (1.6 * form.radius + 4.0)
-  below = F64(spot.y - form.heart.y)
+  across = F64(place.x - form.heart.x) / (1.6 * form.radius + 4.0)
+  below = F64(place.y - form.heart.y)
   down = below / if below < 0.0 { 1.5 * form.rise + 2.0 } else { 0.5 * F64(form.length) + 2.0 }
   sky.mix(crimson, 0.2 * strength * (-across * across - down * down).exp())
 }

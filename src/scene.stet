@@ -4,7 +4,7 @@ import ./ages { Ages }
 import ./clocks { Clocks }
 import ./cloud { Cloud }
 import ./night { Canvas, Night, Sprite, breath_ticks }
-import ./paper { Spot }
+import ./paper { Place }
 import ./picture { Cell, Picture }
 import ./pigment { Mark }
 import ./storm { Tick, dawn, daybreak }
@@ -203,7 +203,7 @@ fn Scene.sky_cell(
   light = daylight(tick)
   down = (F64(row) + 0.5) / F64(@night.canvas.rows)
   var sky = sky_tint(down, light).scale(0.95 + 0.1 * patch.grain)
-  middle = Spot { x: 2 * column, y: 4 * row + 2 }
+  middle = Place { x: 2 * column, y: 4 * row + 2 }
   for sprite in open {
     sky = pigment.add_halo(sky, sprite, middle, ages.tick_for(sprite.opens(), tick))
   }
