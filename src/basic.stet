@@ -6,7 +6,7 @@ import ./picture { Cell, Color, Picture, basic_color }
 // One of the 256 colors, and the least level that it stands for.
 data Rung { from: Int, color: Color }
 
-// Each rung is brighter than the last, or one swell of light would zigzag, and a Spot would wait.
+// Each rung is brighter than the last, or one swell of light would zigzag, and a spot would wait.
 type Ramp { rungs: List<Rung> }
   where every at in 1..rungs.size {
     rungs[at - 1].from < rungs[at].from

@@ -1,14 +1,14 @@
 // Prints each picture over the last one on a terminal, a whole line at a time. The line under the
 // margin is left to the terminal, for whatever is being typed.
-import ./afterglow { Afterglow }
 import ./basic
 import ./fade { Pace }
-import ./full { Print }
 import ./linger { Linger }
 import ./picture { Palette, Picture }
-import ./plain { Sketch }
 import ./playhead { Speed }
-import ./steady { Steady }
+import ./steady_basic { SteadyBasic }
+import ./steady_faster_full { SteadyFasterFull }
+import ./steady_full { SteadyFull }
+import ./steady_plain { SteadyPlain }
 
 pub const rows_below_picture = 3  // the margin, the line being typed, and room to press Enter
 
@@ -23,7 +23,11 @@ pub data Window { columns: Int, rows: Int } where columns >= 1, rows >= 1
 
 // The coarser palettes would flicker, and so would a faster night in 24-bit color. So each prints a
 // steadier picture in place of the exact one.
-type Medium = full(Print) | faster(Afterglow, Print) | basic(Steady) | plain(Sketch)
+type Medium =
+  | full(SteadyFull)
+  | faster(SteadyFasterFull, SteadyFull)
+  | basic(SteadyBasic)
+  | plain(SteadyPlain)
 
 pub type Display {
   pub readonly shown: Picture,
@@ -43,10 +47,10 @@ pub fn Display.new(
   speed: Speed = 1,
 ) -> Display {
   medium: Medium = match palette {
-    :full if speed > 1 => :faster(Afterglow(first), Print(first))
-    :full => :full(Print(first))
-    :basic => :basic(Steady(basic.round(first)))
-    :plain => :plain(Sketch(first))
+    :full if speed > 1 => :faster(SteadyFasterFull(first), SteadyFull(first))
+    :full => :full(SteadyFull(first))
+    :basic => :basic(SteadyBasic(basic.round(first)))
+    :plain => :plain(SteadyPlain(first))
   }
 
   Display { shown: first, palette, speed, medium, window }

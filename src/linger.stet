@@ -2,17 +2,17 @@
 // to keep from flickering, each at a time of its own, which would cut the glows up. So here they
 // all wait alike: light stays for two seconds, and may also come a little late. The sky waits
 // longer still, so that no sprite opens before its stroke has lit the cloud.
-import ./afterglow { hold_frames }
+import ./basic_spot
 import ./night { answer_ticks }
 import ./picture { Cell, Color, Palette, Picture }
-import ./plain
-import ./spot
+import ./steady_faster_full { hold_frames }
+import ./steady_plain
 
 // How long a spot that has just dimmed would have to wait before it could brighten.
 table late_frames(palette: Palette) -> Size {
   :full  => 0
-  :basic => spot.return_frames
-  :plain => plain.turn_frames
+  :basic => basic_spot.return_frames
+  :plain => steady_plain.turn_frames
 }
 
 // A glow swells by a tick in each frame, and needs `answer_ticks` of them before its sprite opens.

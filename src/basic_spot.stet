@@ -8,13 +8,17 @@ pub const return_frames = 12
 
 const step_limit = 4000  // in hundredths, as a brightness is
 
+// Before dawn, the cloud's grays are all darker than this. A brighter color with no more blue than
+// red is the horizon's or a dry stain's.
+const night_gray_limit = 8000
+
 const basic_colors = List.filled_by(240, place => basic_color(16 + place))
 
 // A color that a spot jumped away from, and the first frame without it.
 data Jump { from: Color, frame: Int }
 
-// A cell's text or its background.
-pub type Spot {
+// A cell's text or its background, in 256 colors.
+pub type BasicSpot {
   pub readonly color: Color,
   pub readonly frame: Size = 0,
   rose_at: Int = -flash_frames,  // the last frame that was brighter than the one before it
@@ -90,13 +94,17 @@ fn is_stormy(color: Color) -> Bool {
   }
 }
 
+fn is_of_night(color: Color) -> Bool {
+  is_stormy(color) and (color.blue > color.red or color.brightness() < night_gray_limit)
+}
+
 // Returns `to` if it's within one step, and otherwise a color on the way there.
 fn step_toward(from: Color, to: Color) -> Color {
   gap = to.brightness() - from.brightness()
   if gap.abs() < step_limit { return to }
 
   // The quickest way from one blue to another can lead through orange or green.
-  is_storm = is_stormy(from) and is_stormy(to) and (to.blue > to.red or to.brightness() < 8000)
+  is_storm = is_stormy(from) and is_of_night(to)
   within_reach = basic_colors.filter(color => {
     0 < (color.brightness() - from.brightness()) * gap.sign() < step_limit
       and (not is_storm or is_stormy(color))
@@ -108,9 +116,11 @@ fn step_toward(from: Color, to: Color) -> Color {
   }) else panic("the grays are only 10 apart")
 }
 
-pub fn Spot.new(color: Color) -> Spot { Spot { color, history: proof_only([color]) } }
+pub fn BasicSpot.new(color: Color) -> BasicSpot {
+  BasicSpot { color, history: proof_only([color]) }
+}
 
-pub fn Spot.can_show(self, color: Color) -> Bool {
+pub fn BasicSpot.can_show(self, color: Color) -> Bool {
   if color == @color { return true }
   change = color.brightness() - @color.brightness()
   rises_again = change > 0 and @fell_at >= @rose_at and @frame - @rose_at < flash_frames
@@ -122,7 +132,7 @@ pub fn Spot.can_show(self, color: Color) -> Bool {
 }
 
 // A step toward the wanted color, or its own color if it has to wait.
-pub fn Spot.next_color(self, wanted: Color) -> Color {
+pub fn BasicSpot.next_color(self, wanted: Color) -> Color {
   claim @can_show(result)
 
   // However far it has to catch up, the storm keeps its colors on the way.
@@ -133,7 +143,7 @@ pub fn Spot.next_color(self, wanted: Color) -> Color {
 }
 
 // Goes on to the next frame.
-pub fn Spot.show(edit self, color: Color) {
+pub fn BasicSpot.show(edit self, color: Color) {
   proved require @can_show(color)
   claim @color == color and @frame == old @frame + 1
   claim @history == old @history + [color]

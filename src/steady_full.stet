@@ -1,6 +1,6 @@
-// A moving picture in 24-bit color. Dots are printed as a space while they have their background's
-// color, and pigment that's barely there can round back to it. So each cell keeps its dots once it
-// has had them.
+// Steadies a moving picture in 24-bit color. Dots are printed as a space while they have their
+// background's color, and pigment that's barely there can round back to it. So each cell keeps its
+// dots once it has had them.
 import ./picture { Cell, Letter, Picture }
 
 fn next_letter(before: Letter, wanted: Cell) -> Letter {
@@ -14,14 +14,14 @@ fn next_letter(before: Letter, wanted: Cell) -> Letter {
   if is_stained { Letter { ..letter, char: before.char } } else { letter }
 }
 
-pub type Print { pub readonly letters: List<List<Letter>> }
+pub type SteadyFull { pub readonly letters: List<List<Letter>> }
 
-pub fn Print.new(first: Picture) -> Print {
-  Print { letters: first.map(row => row.map(cell => cell.letter())) }
+pub fn SteadyFull.new(first: Picture) -> SteadyFull {
+  SteadyFull { letters: first.map(row => row.map(cell => cell.letter())) }
 }
 
 // Goes on to the next frame, which has just the colors of `wanted`.
-pub fn Print.follow(edit self, wanted: Picture) {
+pub fn SteadyFull.follow(edit self, wanted: Picture) {
   for y, row in wanted {
     for x, cell in row { @letters[y][x] = next_letter(@letters[y][x], cell) }
   }

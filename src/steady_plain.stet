@@ -1,5 +1,5 @@
-// A moving picture without color. The least change of tone can swap one character for another, and
-// the next can swap it straight back. So each cell waits a while before it turns around.
+// Steadies a moving picture without color. The least change of tone can swap one character for
+// another, and the next can swap it straight back. So each cell waits before it turns around.
 import ./picture { Glyph, Ink, Picture }
 
 // A second, with a little to spare for frames that arrive unevenly.
@@ -58,16 +58,18 @@ fn PlainCell.follow(edit self, wanted: Ink) {
   @history = proof_only(@history + [@glyph.ink])
 }
 
-pub type Sketch { cells: List<List<PlainCell>> }
+pub type SteadyPlain { cells: List<List<PlainCell>> }
 
-pub fn Sketch.new(first: Picture) -> Sketch {
-  Sketch { cells: first.map(row => row.map(cell => PlainCell(cell.glyph()))) }
+pub fn SteadyPlain.new(first: Picture) -> SteadyPlain {
+  SteadyPlain { cells: first.map(row => row.map(cell => PlainCell(cell.glyph()))) }
 }
 
-pub fn Sketch.shown(self) -> List<List<Glyph>> { @cells.map(row => row.map(cell => cell.glyph)) }
+pub fn SteadyPlain.shown(self) -> List<List<Glyph>> {
+  @cells.map(row => row.map(cell => cell.glyph))
+}
 
 // Goes on to the next frame, which is as near to `wanted` as it can safely be.
-pub fn Sketch.follow(edit self, wanted: Picture) {
+pub fn SteadyPlain.follow(edit self, wanted: Picture) {
   for y, row in wanted {
     for x, cell in row { @cells[y][x].follow(cell.glyph().ink) }
   }

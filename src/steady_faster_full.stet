@@ -1,6 +1,6 @@
-// A faster night in 24-bit color. Its sprites can come a second apart, so their halos would strobe.
-// Here a spot that has brightened waits for two seconds before it dims. The cloud's light has
-// already lingered for that long.
+// Steadies a faster night in 24-bit color. Its sprites can come a second apart, so their halos
+// would strobe. Here a spot that has brightened waits for two seconds before it dims. The cloud's
+// light has already lingered for that long.
 import ./fade { Pace }
 import ./picture { Cell, Color, Picture, Shape }
 
@@ -13,8 +13,8 @@ const swing = 800
 const brightening_pace: Pace = 20
 const dimming_pace: Pace = 4  // A spot that has waited has far to go, and mustn't drop at once.
 
-// A cell's text or its background.
-type Ember {
+// A cell's text or its background, in 24-bit color.
+type FullSpot {
   color: Color,
   frame: Size = 0,
   extreme: Int,  // its brightness at this swell's peak, or at its lowest since the last
@@ -52,11 +52,11 @@ type Ember {
 
 spec fn light(color: Color) -> Int { 30 * color.red + 59 * color.green + 11 * color.blue }
 
-fn Ember.new(color: Color) -> Ember {
-  Ember { color, extreme: color.brightness(), history: proof_only([color.brightness()]) }
+fn FullSpot.new(color: Color) -> FullSpot {
+  FullSpot { color, extreme: color.brightness(), history: proof_only([color.brightness()]) }
 }
 
-fn Ember.can_show(self, color: Color) -> Bool {
+fn FullSpot.can_show(self, color: Color) -> Bool {
   if @peaked_at is some(peak) and @frame - peak < hold_frames {
     color.brightness() >= @extreme - swing
   } else {
@@ -64,13 +64,13 @@ fn Ember.can_show(self, color: Color) -> Bool {
   }
 }
 
-fn Ember.step_toward(self, wanted: Color) -> Color {
+fn FullSpot.step_toward(self, wanted: Color) -> Color {
   is_dimming = wanted.brightness() < @color.brightness()
   fade.step_color(@color, wanted, if is_dimming { dimming_pace } else { brightening_pace })
 }
 
 // Goes on to the next frame.
-fn Ember.show(edit self, color: Color) {
+fn FullSpot.show(edit self, color: Color) {
   proved require @can_show(color)
   claim @color == color and @history == old @history + [light(color)]
 
@@ -88,22 +88,22 @@ fn Ember.show(edit self, color: Color) {
   }
 }
 
-type GlowingCell { shape: Shape, front: Ember, back: Ember, tone: u8 }
+type FullCell { shape: Shape, front: FullSpot, back: FullSpot, tone: u8 }
 
-fn GlowingCell.new(first: Cell) -> GlowingCell {
-  GlowingCell {
+fn FullCell.new(first: Cell) -> FullCell {
+  FullCell {
     shape: first.shape,
-    front: Ember(first.front),
-    back: Ember(first.back),
+    front: FullSpot(first.front),
+    back: FullSpot(first.back),
     tone: first.tone,
   }
 }
 
-fn GlowingCell.shown(self) -> Cell {
+fn FullCell.shown(self) -> Cell {
   Cell { shape: @shape, front: @front.color, back: @back.color, tone: @tone }
 }
 
-fn GlowingCell.follow(edit self, wanted: Cell) {
+fn FullCell.follow(edit self, wanted: Cell) {
   claim @front.frame == old @front.frame + 1 and @back.frame == old @back.frame + 1
 
   // Brightness always changes gently, even after a wait.
@@ -124,16 +124,16 @@ fn GlowingCell.follow(edit self, wanted: Cell) {
   @tone = wanted.tone
 }
 
-pub type Afterglow { cells: List<List<GlowingCell>> }
+pub type SteadyFasterFull { cells: List<List<FullCell>> }
 
-pub fn Afterglow.new(first: Picture) -> Afterglow {
-  Afterglow { cells: first.map(row => row.map(cell => GlowingCell(cell))) }
+pub fn SteadyFasterFull.new(first: Picture) -> SteadyFasterFull {
+  SteadyFasterFull { cells: first.map(row => row.map(cell => FullCell(cell))) }
 }
 
-pub fn Afterglow.shown(self) -> Picture { @cells.map(row => row.map(cell => cell.shown())) }
+pub fn SteadyFasterFull.shown(self) -> Picture { @cells.map(row => row.map(cell => cell.shown())) }
 
 // Goes on to the next frame, which is as near to `wanted` as it can safely be.
-pub fn Afterglow.follow(edit self, wanted: Picture) {
+pub fn SteadyFasterFull.follow(edit self, wanted: Picture) {
   for y, row in wanted {
     for x, cell in row { @cells[y][x].follow(cell) }
   }

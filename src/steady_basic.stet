@@ -1,33 +1,33 @@
-// A moving picture in 256 colors, in which every color is a Spot, so none can flicker. A stain's
-// dots and wash wait for each other too, so that they never meet in one color.
+// Steadies a moving picture in 256 colors. Every color is a BasicSpot, so none can flicker. A
+// stain's dots and wash wait for each other too, so that they never meet in one color.
+import ./basic_spot { BasicSpot }
 import ./picture { Cell, Picture, Shape }
-import ./spot { Spot }
 
-type SteadyCell { shape: Shape, front: Spot, back: Spot, tone: u8 }
+type BasicCell { shape: Shape, front: BasicSpot, back: BasicSpot, tone: u8 }
   claim if @shape is :dots(_) {
     @front.color == @back.color or @front.color.brightness() > @back.color.brightness()
   }
 
-fn SteadyCell.new(first: Cell) -> SteadyCell {
+fn BasicCell.new(first: Cell) -> BasicCell {
   require if first.shape is :dots(_) {
     first.front == first.back or first.front.brightness() > first.back.brightness()
   }
 
-  SteadyCell {
+  BasicCell {
     shape: first.shape,
-    front: Spot(first.front),
-    back: Spot(first.back),
+    front: BasicSpot(first.front),
+    back: BasicSpot(first.back),
     tone: first.tone,
   }
 }
 
-fn SteadyCell.shown(self) -> Cell {
+fn BasicCell.shown(self) -> Cell {
   Cell { shape: @shape, front: @front.color, back: @back.color, tone: @tone }
 }
 
-spec fn SteadyCell.shows_stain(self) -> Bool { @shape is :dots(_) and @front.color != @back.color }
+spec fn BasicCell.shows_stain(self) -> Bool { @shape is :dots(_) and @front.color != @back.color }
 
-fn SteadyCell.follow(edit self, wanted: Cell) {
+fn BasicCell.follow(edit self, wanted: Cell) {
   claim @front.frame == old @front.frame + 1 and @back.frame == old @back.frame + 1
 
   // A stain never vanishes, even for one frame.
@@ -46,16 +46,16 @@ fn SteadyCell.follow(edit self, wanted: Cell) {
   @tone = wanted.tone
 }
 
-pub type Steady { cells: List<List<SteadyCell>> }
+pub type SteadyBasic { cells: List<List<BasicCell>> }
 
-pub fn Steady.new(first: Picture) -> Steady {
-  Steady { cells: first.map(row => row.map(cell => SteadyCell(cell))) }
+pub fn SteadyBasic.new(first: Picture) -> SteadyBasic {
+  SteadyBasic { cells: first.map(row => row.map(cell => BasicCell(cell))) }
 }
 
-pub fn Steady.shown(self) -> Picture { @cells.map(row => row.map(cell => cell.shown())) }
+pub fn SteadyBasic.shown(self) -> Picture { @cells.map(row => row.map(cell => cell.shown())) }
 
 // Goes on to the next frame, which is as near to `wanted` as it can safely be.
-pub fn Steady.follow(edit self, wanted: Picture) {
+pub fn SteadyBasic.follow(edit self, wanted: Picture) {
   for y, row in wanted {
     for x, cell in row { @cells[y][x].follow(cell) }
   }
