@@ -1,10 +1,7 @@
 // With 256 colors, the least change in a picture can round to a large step, and the next one can
 // round straight back. So each spot remembers what it has shown, and waits if a step would flicker.
+import ./flicker { flash_frames, return_frames }
 import ./picture { Color, basic_color }
-
-// Two seconds and half a second, with a little to spare for frames that arrive unevenly.
-const flash_frames = 44
-pub const return_frames = 12
 
 const step_limit = 4000  // in hundredths, as a brightness is
 

@@ -2,17 +2,15 @@
 // to keep from flickering, each at a time of its own, which would cut the glows up. So here they
 // all wait alike: light stays for two seconds, and may also come a little late. The sky waits
 // longer still, so that no sprite opens before its stroke has lit the cloud.
-import ./basic_spot
+import ./flicker { flash_frames, return_frames, turn_frames }
 import ./night { answer_ticks }
 import ./picture { Cell, Color, Palette, Picture }
-import ./steady_faster_full { hold_frames }
-import ./steady_plain
 
 // How long a spot that has just dimmed would have to wait before it could brighten.
 table late_frames(palette: Palette) -> Size {
   :full  => 0
-  :basic => basic_spot.return_frames
-  :plain => steady_plain.turn_frames
+  :basic => return_frames
+  :plain => turn_frames
 }
 
 // A glow swells by a tick in each frame, and needs `answer_ticks` of them before its sprite opens.
@@ -70,7 +68,7 @@ type CloudCell { painted: List<Cell> = [], held: List<Cell> = [] }
 
 fn CloudCell.follow(edit self, wanted: Cell, late: Size) -> Cell {
   // The brightest of many frames has no short peak, and the dimmest of many has no short dip.
-  remember(edit @painted, wanted, hold_frames)
+  remember(edit @painted, wanted, flash_frames)
   remember(edit @held, extreme(@painted, 1), late)
   extreme(@held, -1)
 }

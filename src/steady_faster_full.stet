@@ -2,10 +2,8 @@
 // would strobe. Here a spot that has brightened waits for two seconds before it dims. The cloud's
 // light has already lingered for that long.
 import ./fade { Pace }
+import ./flicker { flash_frames }
 import ./picture { Cell, Color, Picture, Shape }
-
-// Two seconds, with a little to spare for frames that arrive unevenly.
-pub const hold_frames = 44
 
 // A rise or a fall of no more than this, in hundredths, is only the cloud's drift.
 const swing = 800
@@ -57,7 +55,7 @@ fn FullSpot.new(color: Color) -> FullSpot {
 }
 
 fn FullSpot.can_show(self, color: Color) -> Bool {
-  if @peaked_at is some(peak) and @frame - peak < hold_frames {
+  if @peaked_at is some(peak) and @frame - peak < flash_frames {
     color.brightness() >= @extreme - swing
   } else {
     true

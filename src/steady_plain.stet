@@ -1,9 +1,7 @@
 // Steadies a moving picture without color. The least change of tone can swap one character for
 // another, and the next can swap it straight back. So each cell waits before it turns around.
+import ./flicker { turn_frames }
 import ./picture { Glyph, Ink, Picture }
-
-// A second, with a little to spare for frames that arrive unevenly.
-pub const turn_frames = 22
 
 type PlainCell {
   glyph: Glyph,
