@@ -1,14 +1,10 @@
 // Prints each picture over the last one on a terminal, a whole line at a time. The line under the
 // margin is left to the terminal, for whatever is being typed.
-import ./basic
 import ./fade { Pace }
 import ./linger { Linger }
 import ./picture { Palette, Picture }
 import ./playhead { Speed }
-import ./steady_basic { SteadyBasic }
-import ./steady_faster_full { SteadyFasterFull }
-import ./steady_full { SteadyFull }
-import ./steady_plain { SteadyPlain }
+import ./steady { Steady }
 
 pub const rows_below_picture = 3  // the margin, the line being typed, and room to press Enter
 
@@ -21,19 +17,11 @@ const repaint_every = 20  // frames, to mend whatever else has written on the te
 // A terminal's size.
 pub data Window { columns: Int, rows: Int } where columns >= 1, rows >= 1
 
-// The coarser palettes would flicker, and so would a faster night in 24-bit color. So each prints a
-// steadier picture in place of the exact one.
-type Medium =
-  | full(SteadyFull)
-  | faster(SteadyFasterFull, SteadyFull)
-  | basic(SteadyBasic)
-  | plain(SteadyPlain)
-
 pub type Display {
   pub readonly shown: Picture,
   palette: Palette,
   speed: Speed,
-  medium: Medium,
+  steady: Steady,
   linger: Linger? = none,
   window: Window,
   lines: List<Text> = [],  // what's on the terminal now
@@ -46,14 +34,7 @@ pub fn Display.new(
   window: Window,
   speed: Speed = 1,
 ) -> Display {
-  medium: Medium = match palette {
-    :full if speed > 1 => :faster(SteadyFasterFull(first), SteadyFull(first))
-    :full => :full(SteadyFull(first))
-    :basic => :basic(SteadyBasic(basic.round(first)))
-    :plain => :plain(SteadyPlain(first))
-  }
-
-  Display { shown: first, palette, speed, medium, window }
+  Display { shown: first, palette, speed, steady: Steady(first, palette, speed), window }
 }
 
 // Lets the cloud's light linger from now on, which a faster night needs from its first stroke.
@@ -63,13 +44,7 @@ pub fn Display.begin_storm(edit self) {
 
 // Says whether the terminal shows this picture, just as a pipe would print it.
 pub fn Display.has_reached(self, target: Picture) -> Bool {
-  if @shown != target { return false }
-  match @medium {
-    :full(_) => true
-    :faster(afterglow, _) => afterglow.shown() == target
-    :basic(steady) => steady.shown() == basic.round(target)
-    :plain(sketch) => sketch.shown() == target.map(row => row.map(cell => cell.glyph()))
-  }
+  @shown == target and @steady.has_reached(target)
 }
 
 fn go_to_row(row: Int) -> Text { "\u{1b}[{row + 1}H" }
@@ -107,17 +82,9 @@ pub fn Display.frame(edit self, target: Picture, pace: Pace, margin: Str, window
   }
 
   @shown = fade.step(@shown, target, pace)
-  var wanted = if @palette is :basic { basic.round(@shown) } else { @shown }
+  var wanted = @steady.round(@shown)
   if edit @linger is some(linger) { wanted = linger.follow(wanted) }
-  match edit @medium {
-    :full(print) => print.follow(wanted)
-    :faster(afterglow, print) => {
-      afterglow.follow(wanted)
-      print.follow(afterglow.shown())
-    }
-    :basic(steady) => steady.follow(wanted)
-    :plain(sketch) => sketch.follow(wanted)
-  }
+  @steady.follow(wanted)
 
   is_resized = window != @window
   @window = window
@@ -133,17 +100,7 @@ pub fn Display.frame(edit self, target: Picture, pace: Pace, margin: Str, window
   if is_resized { text + @clear_typing() } else { text }
 }
 
-fn Display.picture_lines(self) -> List<Text> {
-  (rows, columns) = (@visible_rows(), @window.columns)
-  match @medium {
-    :full(print) | :faster(_, print) =>
-      print.letters[..rows].map(row => picture.colored_line(row.first_items(columns), :full))
-    :basic(steady) =>
-      steady.shown()[..rows].map(row => picture.line(row.first_items(columns), :basic))
-    :plain(sketch) =>
-      sketch.shown()[..rows].map(row => picture.plain_line(row.first_items(columns)))
-  }
-}
+fn Display.picture_lines(self) -> List<Text> { @steady.lines(@visible_rows(), @window.columns) }
 
 // Each line is sent to its own row, so an echo in the middle of one can't push the others down.
 fn Display.overprint(self, before: [Text], after: [Text]) -> Text {

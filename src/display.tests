@@ -1,4 +1,5 @@
 import random
+import ./basic
 import ./emulator { Emulator }
 import ./live
 import ./night { Canvas }
