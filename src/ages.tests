@@ -1,9 +1,9 @@
 // These tests watch a faster night, in the text that's sent to a terminal.
 import tasks
 import server/scenarios
+import ./animation { Animation }
 import ./basic
 import ./display { Display, Window, rows_below_picture }
-import ./live
 import ./main
 import ./night { Canvas }
 import ./picture { Color, Palette, Picture }
@@ -27,9 +27,8 @@ type Pauses = List<Pause> where it.size <= 6
 fn play(scene: Scene, palette: Palette, speed: Speed, pauses: [Pause] = []) -> List<Frame> {
   canvas = scene.night.canvas
   window = Window { columns: canvas.columns, rows: canvas.rows + rows_below_picture }
-  var display = Display(scene.picture(0), palette, window, speed)
-  var head = Playhead(speed)
-  var ages = Ages()
+  var head = Playhead(speed), animation = Animation(scene, palette, speed)
+  var display = Display(canvas.columns, canvas.rows, window)
   var watching = Viewer(canvas.rows), frames = List<Frame>()
   var typed = Map<Int, Command?>(), waited = 0
   for pause in pauses {
@@ -39,17 +38,14 @@ fn play(scene: Scene, palette: Palette, speed: Speed, pauses: [Pause] = []) -> L
   }
 
   loop {
-    if scene.night.strokes[0].tick <= head.tick < dawn { display.begin_storm() }
-    ages.follow(head.tick)
-    target = scene.picture(head.tick, ages)
-    pace = if head.tick == dawn { live.dawn_pace } else { live.night_pace }
-    watching.see(display.frame(target, pace, "", window))
+    animation.follow(scene, head.tick)
+    watching.see(display.frame(animation.steady, "", window))
     frames.push(Frame {
       tick: head.tick,
       cells: watching.lines.map(line => viewer.read_line(line)),
     })
 
-    if head.tick == dawn and display.has_reached(target) { return frames }
+    if animation.is_finished { return frames }
     match typed.get(frames.size) {
       some(some(command)) => {
         watching.allow_for_pause()

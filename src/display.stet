@@ -1,9 +1,5 @@
 // Prints each picture over the last one on a terminal, a whole line at a time. The line under the
 // margin is left to the terminal, for whatever is being typed.
-import ./fade { Pace }
-import ./linger { Linger }
-import ./picture { Palette, Picture }
-import ./playhead { Speed }
 import ./steady { Steady }
 
 pub const rows_below_picture = 3  // the margin, the line being typed, and room to press Enter
@@ -18,39 +14,21 @@ const repaint_every = 20  // frames, to mend whatever else has written on the te
 pub data Window { columns: Int, rows: Int } where columns >= 1, rows >= 1
 
 pub type Display {
-  pub readonly shown: Picture,
-  palette: Palette,
-  speed: Speed,
-  steady: Steady,
-  linger: Linger? = none,
+  picture_columns: Size,
+  picture_rows: Size,
   window: Window,
   lines: List<Text> = [],  // what's on the terminal now
   frames: Int = 0,
 }
 
-pub fn Display.new(
-  take first: Picture,
-  palette: Palette,
-  window: Window,
-  speed: Speed = 1,
-) -> Display {
-  Display { shown: first, palette, speed, steady: Steady(first, palette, speed), window }
-}
-
-// Lets the cloud's light linger from now on, which a faster night needs from its first stroke.
-pub fn Display.begin_storm(edit self) {
-  if @speed > 1 and @linger is none { @linger = Linger(@shown, @palette) }
-}
-
-// Says whether the terminal shows this picture, just as a pipe would print it.
-pub fn Display.has_reached(self, target: Picture) -> Bool {
-  @shown == target and @steady.has_reached(target)
+pub fn Display.new(picture_columns: Size, picture_rows: Size, window: Window) -> Display {
+  Display { picture_columns, picture_rows, window }
 }
 
 fn go_to_row(row: Int) -> Text { "\u{1b}[{row + 1}H" }
 
 // If the window has shrunk, the rest of the picture is cut off.
-fn Display.visible_rows(self) -> Int { (@window.rows - rows_below_picture).clamp(0, @shown.size) }
+fn Display.visible_rows(self) -> Int { (@window.rows - rows_below_picture).clamp(0, @picture_rows) }
 
 // Scrolls what the terminal held out of the way, so that it isn't lost.
 pub fn Display.make_room(self) -> Text { "\n".repeat(@window.rows) + @clear_typing() }
@@ -67,31 +45,21 @@ pub fn Display.mend_echo(edit self) -> Text {
 // Prints the whole picture a last time, since nothing will mend it later. Then it puts these lines
 // in the margin's place, cut off so that they can't wrap and scroll it, and leaves the cursor after
 // them.
-pub fn Display.sign_off(self, words: [Text]) -> Text {
-  @overprint([], @picture_lines())
+pub fn Display.sign_off(self, picture: Steady, words: [Text]) -> Text {
+  @overprint([], picture.lines(@visible_rows(), @window.columns))
     + go_to_row(@visible_rows())
     + erase_below
     + words.map(line => "{line.first_bytes(@window.columns)}\n").join("")
 }
 
-// Fades one step toward the target, and returns the text that prints the lines that changed.
-pub fn Display.frame(edit self, target: Picture, pace: Pace, margin: Str, window: Window) -> Text {
-  claim fade.have_same_size(@shown, old @shown)
-  claim every y in 0..@shown.size, x in 0..@shown[y].size {
-    fade.is_gentle((old @shown)[y][x], @shown[y][x])
-  }
-
-  @shown = fade.step(@shown, target, pace)
-  var wanted = @steady.round(@shown)
-  if edit @linger is some(linger) { wanted = linger.follow(wanted) }
-  @steady.follow(wanted)
-
+// Returns the text that prints the lines that have changed since the last frame.
+pub fn Display.frame(edit self, picture: Steady, margin: Str, window: Window) -> Text {
   is_resized = window != @window
   @window = window
   if is_resized or @frames % repaint_every == 0 { @lines.clear() }
   @frames += 1
 
-  var lines = @picture_lines()
+  var lines = picture.lines(@visible_rows(), @window.columns)
   lines.push(margin.first_bytes(@window.columns))
   text = @overprint(@lines, lines)
   @lines = lines
@@ -100,14 +68,12 @@ pub fn Display.frame(edit self, target: Picture, pace: Pace, margin: Str, window
   if is_resized { text + @clear_typing() } else { text }
 }
 
-fn Display.picture_lines(self) -> List<Text> { @steady.lines(@visible_rows(), @window.columns) }
-
 // Each line is sent to its own row, so an echo in the middle of one can't push the others down.
 fn Display.overprint(self, before: [Text], after: [Text]) -> Text {
   if before == after { return "" }
 
   // After a line that fills the window, erasing would take its last cell.
-  is_filled = @shown.any(row => row.size >= @window.columns)
+  is_filled = @picture_columns >= @window.columns
   ending = if is_filled { "\n" } else { "{erase_right}\n" }
   var text = Text(save_cursor)
   for row, line in after {

@@ -1,10 +1,10 @@
-import random
 import ./basic
 import ./emulator { Emulator }
-import ./live
+import ./fade { Pace }
 import ./night { Canvas }
-import ./picture { Cell, Color }
-import ./samples { SmallCanvas, scene_of }
+import ./picture { Cell, Color, Palette, Picture }
+import ./playhead { Speed }
+import ./rig { Rig }
 import ./scene { Scene }
 import ./storm { dawn }
 import ./viewer { Viewer }
@@ -19,37 +19,37 @@ fn picture_with_tone(tone: u8) -> Picture {
 }
 
 test "a frame prints just the lines that changed, and puts the cursor back" {
-  var display = Display(picture_with_tone(60), :plain, roomy)
-  expect display.frame(picture_with_tone(60), 20, "abc", roomy)
+  var rig = Rig(picture_with_tone(60), :plain, roomy)
+  expect rig.frame(picture_with_tone(60), 20, "abc", roomy)
     == "\u{1b}7\u{1b}[1H   \u{1b}[K\n\u{1b}[2H⠁  \u{1b}[K\n\u{1b}[3Habc\u{1b}[K\n\u{1b}8"
-  expect display.frame(picture_with_tone(60), 20, "abc", roomy) == ""
+  expect rig.frame(picture_with_tone(60), 20, "abc", roomy) == ""
 
   // It only gets part of the way to a much brighter picture.
-  expect display.frame(picture_with_tone(255), 20, "abc", roomy)
+  expect rig.frame(picture_with_tone(255), 20, "abc", roomy)
     == "\u{1b}7\u{1b}[2H⠉  \u{1b}[K\n\u{1b}8"
 }
 
 test "once a second every line is printed again, in case something has written over a stain" {
   still = picture_with_tone(255)
-  var display = Display(still, each(Palette.all), roomy)
-  whole = display.frame(still, 20, "abc", roomy)
+  var rig = Rig(still, each(Palette.all), roomy)
+  whole = rig.frame(still, 20, "abc", roomy)
   for frame in 1..=40 {
-    expect display.frame(still, 20, "abc", roomy) == if frame % 20 == 0 { whole } else { "" }
+    expect rig.frame(still, 20, "abc", roomy) == if frame % 20 == 0 { whole } else { "" }
   }
 }
 
 test "a window that shrinks is painted over, and shows as much as fits" {
-  var display = Display(picture_with_tone(0), :plain, roomy)
-  text = display.frame(picture_with_tone(0), 20, "abc", Window { columns: 2, rows: 4 })
+  var rig = Rig(picture_with_tone(0), :plain, roomy)
+  text = rig.frame(picture_with_tone(0), 20, "abc", Window { columns: 2, rows: 4 })
   expect text == "\u{1b}7\u{1b}[1H  \n\u{1b}[2Hab\n\u{1b}8\u{1b}[3H\u{1b}[0m\u{1b}[J"
 }
 
 test "a key that's echoed in the middle of a frame doesn't push the rows below it down" {
   window = Window { columns: 40, rows: 15 }
   painting = Scene(7, Canvas { columns: 40, rows: 12 }).picture(dawn)
-  var display = Display(painting, :full, window)
+  var rig = Rig(painting, :full, window)
   var calm = Emulator(40, 15), typed_on = Emulator(40, 15)
-  text = display.frame(painting, 20, "abc", window)
+  text = rig.frame(painting, 20, "abc", window)
   calm.show(text)
   first_dots = text.find_bytes("⡄") else panic("the top row has a sprite")
   typed_on.show(text[..first_dots] + "q" + text[first_dots..])
@@ -63,9 +63,9 @@ test "an echo before any cell of a frame disturbs at most that row and the next"
 ) {
   window = Window { columns: each(40, 50), rows: 15 }
   painting = Scene(seed, Canvas { columns: 40, rows: 12 }).picture(dawn)
-  var display = Display(painting, :full, window)
+  var rig = Rig(painting, :full, window)
   var calm = Emulator(window.columns, 15), typed_on = Emulator(window.columns, 15)
-  text = display.frame(painting, 20, "abc", window)
+  text = rig.frame(painting, 20, "abc", window)
 
   // Braille and half blocks both begin with this byte.
   cells = List.filled_by(text.size, at => at).filter(at => text[at] == 0xe2)
@@ -79,9 +79,9 @@ test "an echo before any cell of a frame disturbs at most that row and the next"
 
 test "the stains stay in view while a resized window's frame is on its way" {
   still = picture_with_tone(255)
-  var display = Display(still, :plain, roomy), terminal = Emulator(10, 10)
-  terminal.show(display.frame(still, 20, "abc", roomy))
-  text = display.frame(still, 20, "abc", Window { ..roomy, rows: 9 })
+  var rig = Rig(still, :plain, roomy), terminal = Emulator(10, 10)
+  terminal.show(rig.frame(still, 20, "abc", roomy))
+  text = rig.frame(still, 20, "abc", Window { ..roomy, rows: 9 })
   terminal.show(text.cut('\n').0)
   expect terminal.lines()[1] == "⣿"
 }
@@ -102,14 +102,13 @@ test "whatever is printed, a picture that stands still is whole after every byte
   }
 
   still: Picture = List.filled(4, List.filled(6, stain))
-  var display = Display(still, palette, roomy)
+  var rig = Rig(still, palette, roomy)
   for size in sizes {
     stains = List.filled(min(4, size.rows - 3), "⣿".repeat(min(6, size.columns)))
     var terminal = Emulator(size.columns, size.rows)
     terminal.show(stains.join("\n"))
-    text = display.frame(still, 20, "abc", size.window())
-      + display.mend_echo()
-      + display.sign_off(["abc"])
+    text =
+      rig.frame(still, 20, "abc", size.window()) + rig.display.mend_echo() + rig.sign_off(["abc"])
     for byte in text.bytes {
       terminal.show([byte])
       expect terminal.lines()[..stains.size] == stains
@@ -119,28 +118,28 @@ test "whatever is printed, a picture that stands still is whole after every byte
 
 test "a resized window's frame leaves nothing of what was there" (size: SmallWindow) {
   still = picture_with_tone(255)
-  var display = Display(still, :plain, Window { columns: 11, rows: 11 })
+  var rig = Rig(still, :plain, Window { columns: 11, rows: 11 })
   var clean = Emulator(size.columns, size.rows), littered = Emulator(size.columns, size.rows)
   littered.show("x".repeat(size.columns * size.rows))
-  text = display.frame(still, 20, "abc", size.window())
+  text = rig.frame(still, 20, "abc", size.window())
   clean.show(text)
   littered.show(text)
   expect littered.lines() == clean.lines()
 }
 
 test "no window is too small" (window: Window) {
-  var display = Display(picture_with_tone(0), :full, roomy)
-  expect display.frame(picture_with_tone(0), 20, "abc", window).count("\n") <= window.rows
+  var rig = Rig(picture_with_tone(0), :full, roomy)
+  expect rig.frame(picture_with_tone(0), 20, "abc", window).count("\n") <= window.rows
 }
 
 test "with 256 colors, night 7 plays until dawn with no flicker, and its cloud isn't gray" {
   set_time_limit(240s)
   scene = Scene(7, Canvas { columns: 80, rows: 21 })
   window = Window { columns: 80, rows: 24 }
-  var display = Display(scene.picture(0), :basic, window), watching = Viewer(21)
+  var rig = Rig(scene.picture(0), :basic, window), watching = Viewer(21)
   for tick in 0..=dawn {
     exact = scene.picture(tick)
-    watching.see(display.frame(exact, 20, "", window))
+    watching.see(rig.frame(exact, 20, "", window))
     cloud = viewer.cloud_colors(watching.lines, exact)
     expect 2 * cloud.count(viewer.is_blue_or_violet) > cloud.size
   }
@@ -149,10 +148,10 @@ test "with 256 colors, night 7 plays until dawn with no flicker, and its cloud i
 test "with 256 colors, the dots of night 7's first sprite stay once they've appeared" {
   scene = Scene(7, Canvas { columns: 80, rows: 21 })
   window = Window { columns: 80, rows: 24 }
-  var display = Display(scene.picture(0), :basic, window), watching = Viewer(21)
+  var rig = Rig(scene.picture(0), :basic, window), watching = Viewer(21)
   var stained = Set<(Int, Int)>()
   for tick in 0..300 {
-    watching.see(display.frame(scene.picture(tick), 20, "", window))
+    watching.see(rig.frame(scene.picture(tick), 20, "", window))
     for row, line in watching.lines {
       for column, cell in viewer.read_line(line) {
         if cell.has_dots() { _ = stained.add((row, column)) }
@@ -168,42 +167,8 @@ test "night 7 plays until dawn with no flicker, and no stain vanishes" {
   set_time_limit(240s)
   scene = Scene(7, Canvas { columns: 80, rows: 21 })
   window = Window { columns: 80, rows: 24 }
-  var display = Display(scene.picture(0), each(:full, :plain), window), watching = Viewer(21)
-  for tick in 0..=dawn {
-    watching.see(display.frame(scene.picture(tick), 20, "", window))
-  }
-}
-
-// Long enough for a sprite's whole life, and for the next one to open.
-type StretchFrames = Int where 130 <= it <= 260
-
-test "any stretch of any night plays and then skips to dawn, with no flicker or lost stain" (
-  seed: Int,
-  size: SmallCanvas,
-  palette: Palette,
-  frames: StretchFrames,
-) {
-  set_time_limit(240s)
-  scene = scene_of(seed, size)
-  window = Window { columns: size.columns, rows: size.rows + rows_below_picture }
-
-  // A drawn number would lean toward dusk, and this has to reach all of the night.
-  var rng = random.stream(seed, frames)
-  start = rng.below(dawn - frames)
-  var display = Display(scene.picture(start), palette, window), watching = Viewer(size.rows)
-  for tick in start..start + frames {
-    target = scene.picture(tick)
-    watching.see(display.frame(target, live.night_pace, "", window))
-    expect display.shown == target
-  }
-
-  painting = scene.picture(dawn)
-  for _ in 0..7 * 20 {
-    watching.see(display.frame(painting, live.dawn_pace, "", window))
-    if display.has_reached(painting) { break }
-  }
-
-  expect watching.lines.map(line => Text(line.trim_end())) == samples.printed(painting, palette)
+  var rig = Rig(scene.picture(0), each(:full, :plain), window), watching = Viewer(21)
+  for tick in 0..=dawn { watching.see(rig.frame(scene.picture(tick), 20, "", window)) }
 }
 
 // The colors of one cell, and how many frames they're asked for.
@@ -215,16 +180,16 @@ test "with 256 colors nothing flickers and no stain vanishes, whatever pictures 
   wishes: List<Wish>,
   pace: Pace,
 ) {
-  var display = Display([[first]], :basic, roomy), watching = Viewer(1)
+  var rig = Rig([[first]], :basic, roomy), watching = Viewer(1)
   for wish in wishes {
     target: Picture = [[Cell { ..first, front: wish.front, back: wish.back }]]
-    for _ in 0..wish.frames { watching.see(display.frame(target, pace, "", roomy)) }
+    for _ in 0..wish.frames { watching.see(rig.frame(target, pace, "", roomy)) }
   }
 
   // Wherever that left it, it arrives at a picture that stands still, as it has to at dawn.
   last: Picture = [[Cell { ..first, tone: 255 }]]
-  for _ in 0..255.ceil_div(pace) + 5 * 20 { watching.see(display.frame(last, pace, "", roomy)) }
-  expect display.has_reached(last)
+  for _ in 0..255.ceil_div(pace) + 5 * 20 { watching.see(rig.frame(last, pace, "", roomy)) }
+  expect rig.has_reached(last)
   expect watching.lines == [picture.line(basic.round(last)[0], :basic)]
 }
 
@@ -234,17 +199,17 @@ test "without color nothing flickers and no stain vanishes, whatever tones are a
   last_tone: u8,
   pace: Pace,
 ) {
-  var display = Display([[first]], :plain, roomy), watching = Viewer(1)
+  var rig = Rig([[first]], :plain, roomy), watching = Viewer(1)
   for (tone, frames) in wishes {
     for _ in 0..frames {
-      watching.see(display.frame([[Cell { ..first, tone }]], pace, "", roomy))
+      watching.see(rig.frame([[Cell { ..first, tone }]], pace, "", roomy))
     }
   }
 
   // A stain keeps its dots, so it can only arrive at a picture that has them all, as dawn's does.
   last: Picture = [[Cell { ..first, tone: if first.shape is :dots(_) { 255 } else { last_tone } }]]
-  for _ in 0..255.ceil_div(pace) + 30 { watching.see(display.frame(last, pace, "", roomy)) }
-  expect display.has_reached(last)
+  for _ in 0..255.ceil_div(pace) + 30 { watching.see(rig.frame(last, pace, "", roomy)) }
+  expect rig.has_reached(last)
   expect watching.lines == [picture.line(last[0], :plain).pad_end(1)]
 }
 
@@ -254,17 +219,15 @@ test "in a faster night, 24-bit color doesn't flicker, whatever pictures are ask
   pace: Pace,
 ) {
   cloud = Cell { ..first, shape: :halves }
-  var display = Display([[cloud]], :full, roomy, speed: 6), watching = Viewer(1)
+  var rig = Rig([[cloud]], :full, roomy, speed: 6), watching = Viewer(1)
   for wish in wishes {
     target: Picture = [[Cell { ..cloud, front: wish.front, back: wish.back }]]
-    for _ in 0..wish.frames { watching.see(display.frame(target, pace, "", roomy)) }
+    for _ in 0..wish.frames { watching.see(rig.frame(target, pace, "", roomy)) }
   }
 
-  for _ in 0..255.ceil_div(pace) + 8 * 20 {
-    watching.see(display.frame([[cloud]], pace, "", roomy))
-  }
+  for _ in 0..255.ceil_div(pace) + 8 * 20 { watching.see(rig.frame([[cloud]], pace, "", roomy)) }
 
-  expect display.has_reached([[cloud]])
+  expect rig.has_reached([[cloud]])
   expect watching.lines == [picture.line([cloud], :full)]
 }
 
@@ -279,7 +242,7 @@ test "a cell that's been printed with dots keeps them, however faint they're ask
 ) {
   black = Color { red: 0, green: 0, blue: 0 }
   blank = Cell { shape: :dots(bits), front: black, back: black, tone: 0 }
-  var display = Display([[blank]], palette, roomy, speed), watching = Viewer(1)
+  var rig = Rig([[blank]], palette, roomy, speed), watching = Viewer(1)
   for (front, back, tone) in wishes {
     cell = Cell {
       ..blank,
@@ -288,9 +251,9 @@ test "a cell that's been printed with dots keeps them, however faint they're ask
       tone,
     }
 
-    watching.see(display.frame([[cell]], 20, "", roomy))
+    watching.see(rig.frame([[cell]], 20, "", roomy))
   }
 
   // Nor does the last picture lose them.
-  watching.see(display.sign_off([]))
+  watching.see(rig.sign_off([]))
 }

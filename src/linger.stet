@@ -3,7 +3,7 @@
 // all wait alike: light stays for two seconds, and may also come a little late. The sky waits
 // longer still, so that no sprite opens before its stroke has lit the cloud.
 import ./flicker { flash_frames, return_frames, turn_frames }
-import ./night { answer_ticks }
+import ./night { Canvas, answer_ticks }
 import ./picture { Cell, Color, Palette, Picture }
 
 // How long a spot that has just dimmed would have to wait before it could brighten.
@@ -74,24 +74,26 @@ fn CloudCell.follow(edit self, wanted: Cell, late: Size) -> Cell {
 }
 
 pub type Linger {
-  palette: Palette,
-  cloud: List<List<CloudCell>>,
-  skies: List<Picture> = [],  // those that are waiting to be shown, from the oldest
+  late: Size,
+  cloud: List<List<CloudCell>>,  // every row below the sky
+  skies: List<Picture> = [],     // those that are waiting to be shown, from the oldest
 }
 
-pub fn Linger.new(first: Picture, palette: Palette) -> Linger {
-  band = first.filter(row => row.all(cell => cell.shape is :halves))
-  Linger { palette, cloud: band.map(row => row.map(_ => CloudCell {})) }
+pub fn Linger.new(canvas: Canvas, palette: Palette) -> Linger {
+  row = List.filled(canvas.columns, CloudCell {})
+  Linger { late: late_frames(palette), cloud: List.filled(canvas.rows - canvas.sky_rows(), row) }
 }
+
+// Once it has, it needs every frame, or the sky would jump ahead and the glows would go out.
+pub fn Linger.has_begun(self) -> Bool { not @skies.is_empty() }
 
 // Goes on to the next frame, and returns what to show in place of `wanted`.
 pub fn Linger.follow(edit self, take wanted: Picture) -> Picture {
-  late = late_frames(@palette)
   var band = wanted.split_off(wanted.size - @cloud.size)
   for y, edit row in band {
-    for x, edit cell in row { cell = @cloud[y][x].follow(cell, late) }
+    for x, edit cell in row { cell = @cloud[y][x].follow(cell, @late) }
   }
 
-  remember(edit @skies, wanted, late + answer_frames)
+  remember(edit @skies, wanted, @late + answer_frames)
   @skies[0] + band
 }

@@ -1,10 +1,9 @@
 // Plays the night on a terminal, and reads typed lines between its frames.
 import io
 import tasks
-import ./ages { Ages }
 import ./album { Album }
+import ./animation { Animation }
 import ./display { Display, Window }
-import ./fade { Pace }
 import ./input { Input, Line }
 import ./margin
 import ./picture { Palette }
@@ -13,8 +12,6 @@ import ./scene { Scene }
 import ./storm { Tick, dawn, ticks_per_second }
 
 const frame_time = 1s / ticks_per_second
-pub const night_pace: Pace = 20  // enough to keep up with any sprite
-pub const dawn_pace: Pace = 4    // a skip to dawn changes the whole picture, so it's much slower
 
 // More than a key that's held down can type, and yet endless input can't hold up the night.
 const lines_per_frame = 10
@@ -36,8 +33,9 @@ pub fn window() -> Window {
 
 // Returns the moment that it ended on.
 pub fn show(scene: Scene, palette: Palette, speed: Speed, edit album: Album) -> Tick {
-  var display = Display(scene.picture(0), palette, window(), speed), head = Playhead(speed)
-  is_finished = play(scene, edit head, edit display, edit album) catch e {
+  var head = Playhead(speed), animation = Animation(scene, palette, speed)
+  var display = Display(scene.night.canvas.columns, scene.night.canvas.rows, window())
+  is_finished = play(scene, edit head, edit animation, edit display, edit album) catch e {
     if e.reason is not :canceled { fail e }
     false
   }
@@ -52,27 +50,29 @@ pub fn show(scene: Scene, palette: Palette, speed: Speed, edit album: Album) -> 
   // below the clocks. Anywhere else it goes first, in case the last picture is never taken.
   is_title_below = Terminal.is_terminal(:error)
   if not is_finished and not is_title_below { io.print_error(margin.title(scene)) }
-  as_cleanup(() => io.write_stdout(display.sign_off(words)))
+  as_cleanup(() => io.write_stdout(display.sign_off(animation.steady, words)))
   if not is_finished and is_title_below { io.print_error(margin.title(scene)) }
   head.tick
 }
 
 // Plays until the painting is finished, or returns false if it's told to stop first.
-fn play(scene: Scene, edit head: Playhead, edit display: Display, edit album: Album) -> Bool {
+fn play(
+  scene: Scene,
+  edit head: Playhead,
+  edit animation: Animation,
+  edit display: Display,
+  edit album: Album,
+) -> Bool {
   var typing = Input(), has_input = true, hint: Hint? = none, hint_frames_left = 0
-  var ages = Ages()
   io.write_stdout(display.make_room())
   loop {
     // This counts from now, so a slow terminal slows the night, which never rushes to catch up.
     frame_end = Clock.monotonic() + frame_time
-    if scene.night.strokes[0].tick <= head.tick < dawn { display.begin_storm() }
-    ages.follow(head.tick)
-    target = scene.picture(head.tick, ages)
-    pace = if head.tick == dawn { dawn_pace } else { night_pace }
+    animation.follow(scene, head.tick)
     if hint_frames_left > 0 { hint_frames_left -= 1 } else { hint = none }
     clocks = margin.clocks(scene, head.tick, notes(head, hint), margin_width(scene))
-    io.write_stdout(display.frame(target, pace, clocks, window()))
-    if head.tick == dawn and display.has_reached(target) { return true }
+    io.write_stdout(display.frame(animation.steady, clocks, window()))
+    if animation.is_finished { return true }
 
     // Each line is cleared as soon as it comes, or the next one's echo would scroll the picture.
     for _ in 0..lines_per_frame {
