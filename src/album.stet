@@ -25,10 +25,14 @@ pub fn Album.keep(edit self, scene: Scene, tick: Tick) -> Text? {
   label = "{scene.night.seed}-{canvas.columns}x{canvas.rows}-{scene.clocks.night_label(tick)}"
   save_under_free_name(label, image.encode(scene, tick)) catch e {
     if e.reason is :canceled { fail e }
-    @unreported.push(e)
-    @exit_code = 1
+    @add_failure(e)
     return none
   }
+}
+
+pub fn Album.add_failure(edit self, take failure: io.Error) {
+  @unreported.push(failure)
+  @exit_code = 1
 }
 
 pub fn Album.report_failures(edit self) {

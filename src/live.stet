@@ -4,12 +4,13 @@ import tasks
 import ./album { Album }
 import ./animation { Animation }
 import ./display { Display, Window }
+import ./ending { Ending }
 import ./input { Input, Line }
 import ./margin
 import ./picture { Palette }
 import ./playhead { Playhead, Speed }
 import ./scene { Scene }
-import ./storm { Tick, dawn, ticks_per_second }
+import ./storm { dawn, ticks_per_second }
 
 const frame_time = 1s / ticks_per_second
 
@@ -31,38 +32,35 @@ pub fn window() -> Window {
   }
 }
 
-// Returns the moment that it ended on.
-pub fn show(scene: Scene, palette: Palette, speed: Speed, edit album: Album) -> Tick {
+pub fn show(scene: Scene, palette: Palette, speed: Speed, edit album: Album) -> Ending {
   var head = Playhead(speed), animation = Animation(scene, palette, speed)
   var display = Display(scene.night.canvas.columns, scene.night.canvas.rows, window())
-  is_finished = play(scene, edit head, edit animation, edit display, edit album) catch e {
+  ending: Ending = play(scene, edit head, edit animation, edit display, edit album) catch e {
     if e.reason is not :canceled { fail e }
-    false
+    :interrupted
   }
 
-  words = if is_finished {
+  words = if ending is :finished {
     margin.caption(scene, window().columns)
   } else {
     [margin.clocks(scene, head.tick, [], margin_width(scene))]
   }
 
-  // Without a caption, only the title says how to paint this night again. On a terminal it goes
-  // below the clocks. Anywhere else it goes first, in case the last picture is never taken.
-  is_title_below = Terminal.is_terminal(:error)
-  if not is_finished and not is_title_below { io.print_error(margin.title(scene)) }
-  as_cleanup(() => io.write_stdout(display.sign_off(animation.steady, words)))
-  if not is_finished and is_title_below { io.print_error(margin.title(scene)) }
-  head.tick
+  ending.close(scene, () => as_cleanup(() => {
+    io.write_stdout(display.sign_off(animation.steady, words))
+  }))
+
+  ending
 }
 
-// Plays until the painting is finished, or returns false if it's told to stop first.
+// If Ctrl-C cancels a write, this fails with `:canceled`.
 fn play(
   scene: Scene,
   edit head: Playhead,
   edit animation: Animation,
   edit display: Display,
   edit album: Album,
-) -> Bool {
+) -> Ending {
   var typing = Input(), has_input = true, hint: Hint? = none, hint_frames_left = 0
   io.write_stdout(display.make_room())
   loop {
@@ -72,7 +70,7 @@ fn play(
     if hint_frames_left > 0 { hint_frames_left -= 1 } else { hint = none }
     clocks = margin.clocks(scene, head.tick, notes(head, hint), margin_width(scene))
     io.write_stdout(display.frame(animation.steady, clocks, window()))
-    if animation.is_finished { return true }
+    if animation.is_finished { return :finished }
 
     // Each line is cleared as soon as it comes, or the next one's echo would scroll the picture.
     for _ in 0..lines_per_frame {
@@ -85,7 +83,7 @@ fn play(
         some(:command(command)) => {
           io.write_stdout(display.mend_echo())
           hint_frames_left = 0
-          if not head.obey(command, scene.night) { return false }
+          if not head.obey(command, scene.night) { return :quit(head.tick) }
         }
         some(:not_a_command) => {
           io.write_stdout(display.mend_echo())
@@ -100,7 +98,7 @@ fn play(
       }
     }
 
-    if tasks.sleep(max(frame_end - Clock.monotonic(), 0s)) is not :woke { return false }
+    if tasks.sleep(max(frame_end - Clock.monotonic(), 0s)) is not :woke { return :interrupted }
     head.advance()
   }
 }

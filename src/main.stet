@@ -4,6 +4,7 @@ import io
 import terminal
 import ./album { Album, check_free }
 import ./display { rows_below_picture }
+import ./ending { Ending }
 import ./errors { program_name, report }
 import ./image
 import ./input
@@ -65,11 +66,12 @@ fn detect_palette() -> Palette {
   }
 }
 
-// Returns the moment that the night ended on, or none if it was interrupted.
-fn show(scene: Scene, palette: Palette, speed: Speed, edit album: Album) -> Tick? {
+fn show(scene: Scene, palette: Palette, speed: Speed, edit album: Album) -> Ending {
   // A pipe, a file or a dumb terminal can't print one picture over another.
   if terminal.palette(:output) is :plain { return stills.show(scene, palette, edit album) }
-  until_interrupted(() => live.show(scene, palette, speed, edit album))
+
+  // Ctrl-C counts even while the last picture is being printed.
+  until_interrupted(() => live.show(scene, palette, speed, edit album)) else :interrupted
 }
 
 fn save(scene: Scene, tick: Tick, path: Path) {
@@ -90,13 +92,13 @@ fn main() -> u8 {
   scene = Scene(options.seed else Random.below(100_000), canvas)
   palette = options.color else detect_palette()
   var album = Album()
-  last = show(scene, palette, options.speed, edit album) catch e {
+  ending = show(scene, palette, options.speed, edit album) catch e {
     album.report_failures()
     return report(1, e)
   }
 
   album.report_failures()  // On a terminal, they would have landed in the picture.
-  if options.save is some(file) and last is some(tick) {
+  if options.save is some(file) and ending.moment_to_save() is some(tick) {
     save(scene, tick, file.path()) catch e { return report(1, e) }
   }
 

@@ -603,10 +603,10 @@ type Pastes = List<Paste> where it.size <= 4
 type FittingColumns = Int where 40 <= it <= 80
 type FittingRows = Int where 12 <= it <= 21
 
-table Ending | typed: Str | exit_code: Int {
-  quit       | "quit\n"   | 0
-  dawn       | "dawn\n"   | 0
-  interrupt  | "^C"       | 130
+table LastLine | typed: Str | exit_code: Int {
+  quit         | "quit\n"   | 0
+  dawn         | "dawn\n"   | 0
+  interrupt    | "^C"       | 130
 }
 
 fn Paste.text(self) -> Text { @lines.map(length => "x".repeat(length) + "\n").join("") }
@@ -616,7 +616,7 @@ test "whatever lines are typed, the next frame and the last leave no trace of th
   rows: FittingRows,
   pastes: Pastes,
   last: Paste,
-  ending: Ending,
+  ending: LastLine,
 ) with scenarios {
   set_time_limit(120s)
   with_tool(() => {
@@ -988,7 +988,7 @@ test "the title is told even if --save then fails" with scenarios {
 
 test "on a terminal, the title is left below the clocks, and its number paints the night again"
     with scenarios {
-  ending = each(Ending.quit, :interrupt)
+  ending = each(LastLine.quit, :interrupt)
   with_tool(() => {
     process = start_command("--color plain", has_terminal: true)
     var terminal = Emulator(80, 24)
@@ -1022,7 +1022,7 @@ test "however a night ends, it gives its title just once, in its caption or on s
   is_disk_full: Bool,
 ) with scenarios {
   set_time_limit(240s)
-  (output, ending) = (each(Output.all), each(Ending.all))
+  (output, ending) = (each(Output.all), each(LastLine.all))
   with_tool(() => {
     size = "--columns 41 --rows 12 --color plain"
     chosen = if seed is some(number) { "--seed {number}" } else { "" }
