@@ -1,8 +1,10 @@
+import ./margin
 import ./night { Canvas, Columns }
+import ./scene { Scene }
 import ./storm { Tick }
 
 fn puzzled_margin(scene: Scene, tick: Tick, width: Int) -> Text {
-  margin.clocks(scene, tick, notes(Playhead(), hint: :puzzled), width)
+  margin.clocks(scene, tick, choices(Playhead(), Hint(:puzzled)), width)
 }
 
 const smallest = Canvas { columns: 40, rows: 12 }
@@ -36,7 +38,7 @@ test "at every width and time, a paused margin is one full line that says so bet
     (night_clock, red_clock) =
       (scene.clocks.night_text(now), scene.clocks.red_text(scene.night, now))
     for columns in 40..=500 {
-      line = margin.clocks(scene, now, notes(head, hint: none), columns)
+      line = margin.clocks(scene, now, choices(head, hint: none), columns)
       expect line.size == columns and line.contains(" paused")
       expect line.starts_with(" {night_clock} ") and line.ends_with(" {red_clock} ")
     }
@@ -46,24 +48,24 @@ test "at every width and time, a paused margin is one full line that says so bet
 test "the opening note lasts for 15 seconds of play, and a later pause still says so" {
   var head = Playhead(each(1..=6))
   for _ in 0..15 * 20 {
-    expect notes(head, hint: none).last() == "q quits"
+    expect choices(head, hint: none).last() == "q quits"
     head.advance()
   }
 
-  expect notes(head, hint: none).is_empty()
+  expect choices(head, hint: none).is_empty()
   _ = head.obey(:enter, Scene(7, smallest).night)
-  expect notes(head, hint: none).last() == "paused"
+  expect choices(head, hint: none).last() == "paused"
 }
 
 test "a keep's note is the longest that fits, even in a night of ten hours" {
-  (seed, columns, hint, note) = each(
-    (7, 41, Hint.kept("a.png"), "kept"),
-    (7, 42, Hint.kept("a.png"), "kept a.png"),
-    (7, 40, Hint.not_kept, "not kept"),
-    (243, 40, Hint.kept("a.png"), "kept"),
-    (243, 40, Hint.not_kept, "failed"),
+  (seed, columns, answer, note) = each(
+    (7, 41, Answer.kept("a.png"), "kept"),
+    (7, 42, Answer.kept("a.png"), "kept a.png"),
+    (7, 40, Answer.not_kept, "not kept"),
+    (243, 40, Answer.kept("a.png"), "kept"),
+    (243, 40, Answer.not_kept, "failed"),
   )
 
-  line = margin.clocks(Scene(seed, smallest), dawn, notes(Playhead(), hint), columns)
+  line = margin.clocks(Scene(seed, smallest), dawn, choices(Playhead(), Hint(answer)), columns)
   expect line.size == columns and line[17..columns - 14].trim() == note
 }
