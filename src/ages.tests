@@ -1,16 +1,15 @@
 // These tests watch a faster night, in the text that's sent to a terminal.
-import tasks
 import server/scenarios
 import ./animation { Animation }
 import ./basic
 import ./display { Display, Window, rows_below_picture }
-import ./main
 import ./night { Canvas }
 import ./picture { Color, Palette, Picture }
 import ./pigment
 import ./playhead { Command, Playhead, Speed }
 import ./samples { printed }
 import ./scene { Scene }
+import ./tool { small_night_7, wait_half_a_frame, with_tool }
 import ./viewer { Seen, Viewer, brightness }
 
 const usual = Canvas { columns: 80, rows: 21 }
@@ -270,17 +269,14 @@ test "the program sends a terminal the very frames that these tests watch" with 
   set_time_limit(120s)
   palette = each(Palette.all)
   frames = play(Scene(7, Canvas { columns: 40, rows: 12 }), palette, 6)
-  scenarios.run(main.main, autostart: false, () => {
-    arguments = "--seed 7 --columns 40 --rows 12 --speed 6 --color {palette.name}"
+  with_tool(() => {
+    arguments = "{small_night_7} --speed 6 --color {palette.name}"
     process = scenarios.start_command(arguments, has_terminal: true)
-    var watching = Viewer(12), seen = 0
-    _ = tasks.sleep(25ms)  // This is halfway between two frames.
+    var watching = Viewer(12)
+    wait_half_a_frame()
     for frame in frames[..10 * 20] {
-      output = process.terminal_output()
-      watching.see(output[seen..])
-      seen = output.size
+      watching.watch_frame(process)
       expect watching.lines.map(line => viewer.read_line(line)) == frame.cells
-      _ = tasks.sleep(50ms)
     }
   })
 }

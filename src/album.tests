@@ -4,18 +4,16 @@ import server/scenarios {
   CommandResult, HostProcess, main_host, read_file, read_file_bytes, run_command, start_command,
   write_file,
 }
-import ./emulator { Emulator }
 import ./image { read_caption }
-import ./main
 import ./picture { Palette }
 import ./png { Pixels }
+import ./tool {
+  piped_lines, screen, small_night_7, small_painting_7, small_title_7, type_line, wait_frames,
+  watch, watch_twice, with_tool,
+}
 import ./watercolor { expect_dots, printed_dots }
 
-fn with_tool(scene: fn()) { scenarios.run(main.main, autostart: false, scene) }
-
-const small = "--seed 7 --columns 40 --rows 12"
-const title = "One Second of Red, no. 7, 40 by 12\n"
-const night_7_plain: [u8] = embed "golden/night-7-plain.txt"
+const first_bloom = "red-7-40x12-0h24m.png"
 
 fn file_names() -> List<Text> { main_host().edit_disk(disk => disk.files.keys()).sorted() }
 
@@ -25,16 +23,34 @@ fn pixels_of(name: Str) -> Pixels { png.decode(bytes_of(name)) }
 
 // Fails unless the image has the dots of the last small picture that this input prints.
 fn expect_picture(name: Str, input: Str) {
-  lines = run_command("{small} --color full", input: input).stdout.lines().map(line => Text(line))
+  lines = piped_lines("{small_night_7} --color full", input)
   (pixels, dots) = (pixels_of(name), printed_dots(lines.last_items(14)[..12]))
   expect pixels.size == 240 and pixels[0].size == 320 and dots.size > 0
   expect_dots(pixels, dots)
 }
 
+// What's between the clocks, under a picture of 80 by 21.
+fn note(process: HostProcess) -> Text { screen(process)[21][16..66].trim() }
+
+// The picture's lines that have been sent so far, without those that only print a row again.
+fn changes(process: HostProcess) -> List<(Text, Text)> {
+  var shown = Map<Text, Text>(), changed = List<(Text, Text)>()
+  for frame in process.terminal_output().split_text("\u{1b}7").list()[1..] {
+    for printed in frame.cut_text("\u{1b}8").0.lines() {
+      (row, some(line)) = printed.cut('H') else panic("a line has a row")
+      if line.contains("of night") or shown.get(row) == line { continue }
+      shown[row] = line
+      changed.push((row, line))
+    }
+  }
+
+  changed
+}
+
 test "--save writes the finished painting, and won't write over it" with scenarios {
   with_tool(() => {
-    expect run_command("{small} --save night.png")
-      == CommandResult { stdout: night_7_plain.utf8_lossy() }
+    expect run_command("{small_night_7} --save night.png")
+      == CommandResult { stdout: small_painting_7.utf8_lossy() }
     expect_picture("night.png", "")
     expect read_caption(pixels_of("night.png"))
       == ("One Second of Red, no. 7, 40 by 12", "9h 11m of night, 1.006s of red")
@@ -52,7 +68,7 @@ test "--save writes the finished painting, and won't write over it" with scenari
 test "after quit, --save writes that moment, whatever the colors" with scenarios {
   with_tool(() => {
     for color in Palette.all {
-      arguments = "{small} --color {color.name} --save {color.name}.png"
+      arguments = "{small_night_7} --color {color.name} --save {color.name}.png"
       expect run_command(arguments, input: "next\nquit\n").exit_code == 0
       expect bytes_of("{color.name}.png") == bytes_of("full.png")
     }
@@ -76,7 +92,7 @@ test "--save refuses a name that's taken or has no folder, before painting anyth
   has_terminal = each(false, true)
   with_tool(() => {
     write_file("folder/mine", "mine")
-    result = run_command("{small} --save {name}", has_terminal: has_terminal)
+    result = run_command("{small_night_7} --save {name}", has_terminal: has_terminal)
     expect result.exit_code == 2 and result.stderr.contains(name)
     expect result.stdout.replace("\r", "").trim_suffix(result.stderr) == ""
     expect file_names() == ["folder/mine"] and read_file("folder/mine") == "mine"
@@ -86,34 +102,22 @@ test "--save refuses a name that's taken or has no folder, before painting anyth
 test "if the disk is full, the painting is printed, and --save leaves nothing" with scenarios {
   with_tool(() => {
     main_host().edit_disk(disk => { disk.free_bytes = 1000 })
-    result = run_command("{small} --save night.png")
-    expect result.exit_code == 1 and result.stdout == night_7_plain.utf8_lossy()
+    result = run_command("{small_night_7} --save night.png")
+    expect result.exit_code == 1 and result.stdout == small_painting_7.utf8_lossy()
     expect result.stderr == "one-second-of-red: \"night.png\": the disk is full\n"
     expect file_names().is_empty()
   })
 }
 
-fn watch(arguments: Str) -> HostProcess {
-  process = start_command("{arguments} --color plain", has_terminal: true)
-  _ = tasks.sleep(25ms)  // This is halfway between two frames.
-  process
-}
-
-fn screen(process: HostProcess, columns: Int = 80) -> List<Text> {
-  var terminal = Emulator(columns, 24)
-  terminal.follow(process)
-  terminal.lines()
-}
-
 test "on a terminal, --save writes what it does in a pipe" with scenarios {
   ending = each("dawn", "quit")
   with_tool(() => {
-    process = watch("{small} --save live.png")
+    process = watch("{small_night_7} --save live.png")
     process.type_text("next\r")
     _ = tasks.sleep(10s)
     process.type_text("{ending}\r")
     expect process.wait_for_exit(7s) == 0
-    _ = run_command("{small} --save piped.png", input: "next\n{ending}\n")
+    _ = run_command("{small_night_7} --save piped.png", input: "next\n{ending}\n")
     expect bytes_of("live.png") == bytes_of("piped.png")
   })
 }
@@ -150,7 +154,7 @@ test "a window that has shrunk shortens the caption's title, and not the image" 
 test "Ctrl-C saves nothing, even while the painting fades to dawn" with scenarios {
   (has_terminal, typed) = each((false, "next\n"), (true, "next\r"), (true, "dawn\r"))
   with_tool(() => {
-    process = start_command("{small} --save night.png", has_terminal: has_terminal)
+    process = start_command("{small_night_7} --save night.png", has_terminal: has_terminal)
     process.type_text(typed)
     _ = tasks.sleep(1s)
     process.signal(:int)
@@ -175,16 +179,14 @@ test "of two runs that save to one name, one wins and the other says that it fai
 test "a kill, a power cut or a failing disk never leaves part of an image under its name"
     with scenarios {
   set_time_limit(240s)
-  with_tool(() => scenarios.check_all_or_nothing("{small} --save night.png", input: "q\n"))
+  with_tool(() => scenarios.check_all_or_nothing("{small_night_7} --save night.png", input: "q\n"))
 }
-
-const first_bloom = "red-7-40x12-0h24m.png"
 
 test "keep prints only its file's name, and writes what --save does at that moment" with scenarios {
   with_tool(() => {
-    stdout = run_command(small, input: "next\nquit\n").stdout
-    expect run_command("{small} --save first.png", input: "next\nkeep\nquit\n")
-      == CommandResult { stdout, stderr: "kept {first_bloom}\n{title}" }
+    stdout = run_command(small_night_7, input: "next\nquit\n").stdout
+    expect run_command("{small_night_7} --save first.png", input: "next\nkeep\nquit\n")
+      == CommandResult { stdout, stderr: "kept {first_bloom}\n{small_title_7}" }
     expect_picture(first_bloom, "next\nquit\n")
     expect file_names() == ["first.png", first_bloom]
     expect bytes_of("first.png") == bytes_of(first_bloom)
@@ -196,10 +198,11 @@ test "keep takes the first free name, and doesn't move the night" with scenarios
     write_file(first_bloom, "mine\n")
     write_file("red-7-40x12-0h24m-2.png", "")
     write_file("red-7-40x12-0h24m-4.png", "")
-    _ = run_command("{small} --save first.png", input: "n\nq\n")
-    result = run_command("{small} --color basic", input: "n\n K \nn\nq\n")
-    expect result.exit_code == 0 and result.stderr == "kept red-7-40x12-0h24m-3.png\n{title}"
-    expect result.stdout == run_command("{small} --color basic", input: "n\nn\nq\n").stdout
+    _ = run_command("{small_night_7} --save first.png", input: "n\nq\n")
+    result = run_command("{small_night_7} --color basic", input: "n\n K \nn\nq\n")
+    expect result.exit_code == 0
+      and result.stderr == "kept red-7-40x12-0h24m-3.png\n{small_title_7}"
+    expect result.stdout == run_command("{small_night_7} --color basic", input: "n\nn\nq\n").stdout
     expect read_file(first_bloom) == "mine\n" and read_file("red-7-40x12-0h24m-2.png") == ""
     expect bytes_of("red-7-40x12-0h24m-3.png") == bytes_of("first.png")
   })
@@ -208,8 +211,8 @@ test "keep takes the first free name, and doesn't move the night" with scenarios
 test "before any picture is printed, keep writes the dusk" with scenarios {
   with_tool(() => {
     (first, second) = ("red-7-40x12-0h00m.png", "red-7-40x12-0h00m-2.png")
-    expect run_command(small, input: "k\nk\nq\n")
-      == CommandResult { stderr: "kept {first}\nkept {second}\n{title}" }
+    expect run_command(small_night_7, input: "k\nk\nq\n")
+      == CommandResult { stderr: "kept {first}\nkept {second}\n{small_title_7}" }
     expect bytes_of(first) == bytes_of(second)
     expect read_caption(pixels_of(first)).1 == "0h 00m of night, 0.000s of red"
   })
@@ -218,21 +221,26 @@ test "before any picture is printed, keep writes the dusk" with scenarios {
 test "nothing is written without keep or --save" with scenarios {
   input = each("keep it\nq\n", "n\ndawn\nkeep\n", "k" + " ".repeat(1000))
   with_tool(() => {
-    expect run_command(small, input: input).exit_code == 0 and file_names().is_empty()
+    expect run_command(small_night_7, input: input).exit_code == 0 and file_names().is_empty()
   })
 }
 
 test "two runs that keep the same moment at once each get a file" with scenarios {
   set_time_limit(240s)
   with_tool(() => {
-    scenarios.check_concurrent(small, small, first_input: "k\nq\n", second_input: "k\nq\n")
+    scenarios.check_concurrent(
+      small_night_7,
+      small_night_7,
+      first_input: "k\nq\n",
+      second_input: "k\nq\n",
+    )
   })
 }
 
 test "in a pipe, a failed keep is reported at once, and the night goes on to end with 1"
     with scenarios {
   with_tool(() => {
-    process = start_command(small)
+    process = start_command(small_night_7)
     main_host().edit_disk(disk => { disk.free_bytes = 1000 })
     process.type_text("n\nk\n")
     _ = tasks.sleep(1s)
@@ -242,17 +250,9 @@ test "in a pipe, a failed keep is reported at once, and the night goes on to end
     main_host().edit_disk(disk => { disk.free_bytes = 1_000_000 })
     process.type_text("k\nd\n")
     expect process.wait_for_exit(1s) == 1 and process.stderr() == "{failure}kept {first_bloom}\n"
-    expect process.stdout() == run_command(small, input: "n\nd\n").stdout
+    expect process.stdout() == run_command(small_night_7, input: "n\nd\n").stdout
   })
 }
-
-fn type_line(process: HostProcess, line: Str) {
-  process.type_text("{line}\r")
-  _ = tasks.sleep(50ms)
-}
-
-// What's between the clocks, under a picture of 80 by 21.
-fn note(process: HostProcess) -> Text { screen(process)[21][16..66].trim() }
 
 test "on a terminal, keep names its file for 100 frames, and a pause stays a pause" with scenarios {
   with_tool(() => {
@@ -262,9 +262,9 @@ test "on a terminal, keep names its file for 100 frames, and a pause stays a pau
     _ = tasks.sleep(10s)
     paused = screen(process)
     type_line(process, "k")
-    _ = tasks.sleep(50ms * 99)
+    wait_frames(99)
     expect note(process) == "kept red-7-80x21-0h24m.png"
-    _ = tasks.sleep(50ms)
+    wait_frames(1)
     expect note(process) == "paused: Enter, next, keep, dawn or quit"
     expect screen(process) == paused
   })
@@ -298,25 +298,10 @@ test "the latest hint replaces any other, and a command ends it" with scenarios 
   })
 }
 
-// The picture's lines that have been sent so far, without those that only print a row again.
-fn changes(process: HostProcess) -> List<(Text, Text)> {
-  var shown = Map<Text, Text>(), changed = List<(Text, Text)>()
-  for frame in process.terminal_output().split_text("\u{1b}7").list()[1..] {
-    for printed in frame.cut_text("\u{1b}8").0.lines() {
-      (row, some(line)) = printed.cut('H') else panic("a line has a row")
-      if line.contains("of night") or shown.get(row) == line { continue }
-      shown[row] = line
-      changed.push((row, line))
-    }
-  }
-
-  changed
-}
-
 test "a slow keep skips no frame, has the moment on the clocks, and lets next stop at its sprite"
     with scenarios {
   with_tool(() => {
-    (keeping, left_alone) = (watch(small), watch(small))
+    (keeping, left_alone) = watch_twice(small_night_7)
     for process in [keeping, left_alone] { type_line(process, "next") }
     _ = tasks.sleep(5s)
     expect screen(keeping)[12] == " 0h 16m of night q quits  0.066s of red"
@@ -331,7 +316,7 @@ test "a slow keep skips no frame, has the moment on the clocks, and lets next st
 test "while the terminal is still fading to dawn, keep writes the finished painting"
     with scenarios {
   with_tool(() => {
-    process = watch("{small} --save night.png")
+    process = watch("{small_night_7} --save night.png")
     type_line(process, "dawn")
     type_line(process, "k")
     expect process.wait_for_exit(7s) == 0
@@ -369,29 +354,29 @@ test "Ctrl-C in the middle of a write leaves no file, not even a hidden one" wit
 
   with_tool(() => {
     scenarios.set_disk_fault(:slow(1s))
-    process = start_command("{small} --save night.png", has_terminal: has_terminal)
+    process = start_command("{small_night_7} --save night.png", has_terminal: has_terminal)
     process.type_text(typed)
     expect scenarios.becomes_true(1s, () => not file_names().is_empty())
     process.signal(:int)
     expect process.wait_for_exit(5s) == 130 and file_names().is_empty()
-    expect process.stderr() == title + reported
+    expect process.stderr() == small_title_7 + reported
   })
 }
 
 test "in a pipe, the speed changes neither an image nor its name" with scenarios {
   with_tool(() => {
-    _ = run_command("{small} --save usual.png", input: "n\nk\ndawn\n")
-    expect run_command("{small} --speed 5", input: "n\nk\nq\n").stderr
-      == "kept red-7-40x12-0h24m-2.png\n{title}"
+    _ = run_command("{small_night_7} --save usual.png", input: "n\nk\ndawn\n")
+    expect run_command("{small_night_7} --speed 5", input: "n\nk\nq\n").stderr
+      == "kept red-7-40x12-0h24m-2.png\n{small_title_7}"
     expect bytes_of("red-7-40x12-0h24m-2.png") == bytes_of(first_bloom)
-    expect run_command("{small} --save night.png --speed 3", input: "dawn\n").exit_code == 0
+    expect run_command("{small_night_7} --save night.png --speed 3", input: "dawn\n").exit_code == 0
     expect bytes_of("night.png") == bytes_of("usual.png")
   })
 }
 
 test "with a speed that's refused, --save makes no file" with scenarios {
   with_tool(() => {
-    result = run_command("{small} --save night.png --speed 7")
+    result = run_command("{small_night_7} --save night.png --speed 7")
     expect result.exit_code == 2 and result.stdout == "" and result.stderr.contains("--speed")
     expect file_names().is_empty()
   })
@@ -401,7 +386,7 @@ test "at any speed, next pauses sooner at the same moment, and the same images a
     with scenarios {
   speed = each(2..=6)
   with_tool(() => {
-    process = watch("{small} --speed {speed} --save live.png")
+    process = watch("{small_night_7} --speed {speed} --save live.png")
     type_line(process, "next")
     _ = tasks.sleep(7s / speed)
     expect screen(process)[12].contains("q quits")
@@ -409,15 +394,15 @@ test "at any speed, next pauses sooner at the same moment, and the same images a
     expect screen(process)[12] == " 0h 24m of night  paused  0.167s of red"
 
     type_line(process, "k")
-    _ = tasks.sleep(50ms * 99)
+    wait_frames(99)
     expect screen(process)[12] == " 0h 24m of night   kept   0.167s of red"
-    _ = tasks.sleep(50ms)
+    wait_frames(1)
     expect screen(process)[12] == " 0h 24m of night  paused  0.167s of red"
     expect file_names() == [first_bloom]
 
     type_line(process, "dawn")
     expect process.wait_for_exit(7s) == 0
-    _ = run_command("{small} --save piped.png", input: "n\nk\ndawn\n")
+    _ = run_command("{small_night_7} --save piped.png", input: "n\nk\ndawn\n")
     expect bytes_of(first_bloom) == bytes_of("red-7-40x12-0h24m-2.png")
     expect bytes_of("live.png") == bytes_of("piped.png")
   })

@@ -77,5 +77,5 @@ test "any stretch of any night plays and then skips to dawn, with no flicker or 
     if animation.is_finished { break }
   }
 
-  expect watching.lines.map(line => Text(line.trim_end())) == samples.printed(painting, palette)
+  expect watching.trimmed_lines() == samples.printed(painting, palette)
 }

@@ -1,17 +1,14 @@
 // These tests run the real main on a simulated machine.
 import tasks
-import extra/tui
 import server/scenarios { CommandResult, HostProcess, run_command, start_command }
 import ./emulator { Emulator }
 import ./pigment
 import ./samples { SmallCanvas }
+import ./tool {
+  LastLine, Session, Typed, Wait, piped_hint, piped_lines, screen, small_night_7, small_painting_7,
+  small_title_7, type_line, wait_frames, wait_half_a_frame, watch, watch_twice, with_tool,
+}
 import ./viewer { Viewer }
-
-fn with_tool(scene: fn()) { scenarios.run(main, autostart: false, scene) }
-
-const small_night_7 = "--seed 7 --columns 40 --rows 12"
-const small_title_7 = "One Second of Red, no. 7, 40 by 12\n"
-const piped_hint = "That isn't a command: try Enter, next, keep, dawn or quit.\n"
 
 test "the finished painting is captioned with its seed, its size and both clocks" with scenarios {
   with_tool(() => {
@@ -26,13 +23,12 @@ test "the finished painting is captioned with its seed, its size and both clocks
 }
 
 const night_7_full: [u8] = embed "golden/night-7-full.txt"
-const night_7_plain: [u8] = embed "golden/night-7-plain.txt"
 const night_12_first_sprite: [u8] = embed "golden/night-12-first-sprite.txt"
 
 test "a seed paints the night that it has always painted" with scenarios {
   (arguments, input, expected, stderr) = each(
     ("--seed 7 --color full", "", night_7_full, ""),
-    ("--seed 7 --color plain", "", night_7_plain, ""),
+    ("--seed 7 --color plain", "", small_painting_7, ""),
     (
       "--seed 12 --color plain",
       "next\nquit\n",
@@ -152,10 +148,9 @@ test "through a pipe, a line of more than 1,000 bytes gets one hint, and isn't o
   )
 
   with_tool(() => {
-    arguments = "--seed 7 --columns 40 --rows 12"
-    stdout = run_command(arguments, input: obeyed).stdout
+    stdout = run_command(small_night_7, input: obeyed).stdout
     stderr = piped_hint.repeat(hints) + if obeyed.ends_with("q\n") { small_title_7 } else { "" }
-    expect run_command(arguments, input: input) == CommandResult { stdout, stderr }
+    expect run_command(small_night_7, input: input) == CommandResult { stdout, stderr }
   })
 }
 
@@ -190,8 +185,7 @@ test "however the input is split, a long line acts as one mistyped word, and a s
   sent = if has_last_newline { whole[..] } else { whole.trim_suffix("\n") }
   meant = lines.map(line => (if line.text().size > 1000 { "dusk" } else { line.word.line }) + "\n")
   with_tool(() => {
-    arguments = "--seed 7 --columns 40 --rows 12"
-    process = start_command(arguments)
+    process = start_command(small_night_7)
     for piece in sent.bytes.chunks(piece_bytes) {
       process.type_bytes(piece)
       _ = tasks.sleep(1ms)
@@ -199,7 +193,7 @@ test "however the input is split, a long line acts as one mistyped word, and a s
 
     process.close_input()
     expect process.wait_for_exit(1s) == 0
-    expected = run_command(arguments, input: meant.join(""))
+    expected = run_command(small_night_7, input: meant.join(""))
     expect process.stdout() == expected.stdout and process.stderr() == expected.stderr
   })
 }
@@ -227,45 +221,27 @@ test "a byte-order mark alone is an empty line, and a later line can't begin wit
     with scenarios {
   (input, meant) = each(("\u{feff}", "\n"), ("n\n\u{feff}q\n", "n\ndusk\n"))
   with_tool(() => {
-    arguments = "--seed 7 --columns 40 --rows 12"
-    expect run_command(arguments, input: input) == run_command(arguments, input: meant)
+    expect run_command(small_night_7, input: input) == run_command(small_night_7, input: meant)
   })
 }
-
-fn watch(settings: Str = "") -> HostProcess {
-  start_command("{settings} --seed 7 --columns 40 --rows 12 --color plain", has_terminal: true)
-}
-
-// The lines on the terminal, which is 80 by 24.
-fn screen(process: HostProcess) -> List<Text> {
-  var pane = tui.Pane.new(80, 24, 0)
-  _ = pane.push(process.terminal_output().replace("\n", "\r\n").bytes)
-  pane.frame(0).text().lines().map(line => Text(line.trim_end()))
-}
-
-fn piped_lines(arguments: Str, input: Str = "") -> List<Text> {
-  run_command(arguments, input: input).stdout.lines().map(line => Text(line))
-}
-
-fn painting() -> List<Text> { piped_lines("--seed 7 --columns 40 --rows 12") }
 
 test "on a terminal the night plays by itself, and the painting remains" with scenarios {
   set_time_limit(120s)
   with_tool(() => {
-    process = watch()
+    process = watch(small_night_7)
     expect process.wait_for_exit(165s) is none
     expect process.wait_for_exit(15s) == 0
-    expect screen(process)[..14] == painting()
+    expect screen(process)[..14] == piped_lines(small_night_7)
   })
 }
 
 test "Enter pauses and goes on, and next waits at a sprite" with scenarios {
   with_tool(() => {
-    process = watch()
+    process = watch(small_night_7)
     process.type_text("next\r")
     _ = tasks.sleep(10s)
     at_bloom = screen(process)
-    piped = piped_lines("--seed 7 --columns 40 --rows 12", "\nq\n")
+    piped = piped_lines(small_night_7, "\nq\n")
     expect at_bloom[..12] == piped[..12]
     expect at_bloom[12] == " 0h 24m of night  paused  0.167s of red"
     expect piped[12] == " 0h 24m of night          0.167s of red "
@@ -288,13 +264,13 @@ test "Enter pauses and goes on, and next waits at a sprite" with scenarios {
 
 test "a skip to dawn fades slowly into the same painting" with scenarios {
   with_tool(() => {
-    process = watch()
+    process = watch(small_night_7)
     process.type_text("da")
     _ = tasks.sleep(1s)
     process.type_text("wn\r")
     expect process.wait_for_exit(2s) is none
     expect process.wait_for_exit(3s) == 0
-    expect screen(process)[..14] == painting()
+    expect screen(process)[..14] == piped_lines(small_night_7)
   })
 }
 
@@ -313,8 +289,8 @@ test "an unknown command gets a hint in the margin" with scenarios {
 test "an unknown command neither pauses the night nor ends a pause" with scenarios {
   is_paused = each(false, true)
   with_tool(() => {
-    (puzzled, left_alone) = (watch(), watch())
-    _ = tasks.sleep(5025ms)
+    (puzzled, left_alone) = watch_twice(small_night_7)
+    _ = tasks.sleep(5s)
     if is_paused {
       for process in [puzzled, left_alone] { process.type_text("\r") }
     }
@@ -342,51 +318,6 @@ test "an unknown command gets a hint at any width, between both clocks" with sce
   })
 }
 
-// A night on a terminal, for tests that read its margin. They act halfway between two frames.
-type Session { process: HostProcess, columns: Int }
-
-fn Session.new(columns: Int, arguments: Str = "--seed 7") -> Session {
-  process = start_command("{arguments} --rows 12 --color plain", has_terminal: true)
-  process.resize(columns, 24)
-  _ = tasks.sleep(25ms)
-  Session { process, columns }
-}
-
-fn wait_frames(frames: Int) { _ = tasks.sleep(50ms * frames) }
-
-// Typing and resizing both wait for the frame that answers them.
-fn Session.type_line(self, line: Str) {
-  @process.type_text("{line}\r")
-  wait_frames(1)
-}
-
-fn Session.resize(edit self, columns: Int) {
-  @columns = columns
-  @process.resize(columns, 24)
-  wait_frames(1)
-}
-
-// The margin as it was last printed. It has to fit the window, with both clocks whole.
-fn Session.margin(self) -> Text {
-  output = @process.terminal_output()
-  printed = output.split_text("\u{1b}[13H").last() else panic("a split has a part")
-  line = printed.lines()[0].trim_suffix("\u{1b}[K")
-  expect line.size <= @columns and line[6..].starts_with("m of night")
-  expect line[line.size - 13] == '.' and line.ends_with("s of red ")
-  line
-}
-
-// Until its tenth hour, the night's clock takes 16 columns. The red one takes 14.
-fn Session.clocks(self) -> Text {
-  line = @margin()
-  line.first_bytes(16) + line.last_bytes(14)
-}
-
-fn Session.note(self) -> Text {
-  line = @margin()
-  line[16..line.size - 14].trim()
-}
-
 test "the margin says how to pause, and that it's paused, in the longest words that fit"
     with scenarios {
   (columns, opening, paused) = each(
@@ -406,9 +337,9 @@ test "the margin says how to pause, and that it's paused, in the longest words t
   with_tool(() => {
     session = Session(columns)
     expect session.note() == opening
-    session.type_line("")
+    type_line(session.process, "")
     expect session.note() == paused
-    session.type_line("next")
+    type_line(session.process, "next")
     expect session.note() == opening
     _ = tasks.sleep(10s)
     expect session.note() == paused
@@ -419,9 +350,9 @@ test "a paused night says so again after a hint, and in a window that has shrunk
   with_tool(() => {
     var session = Session(80)
     _ = tasks.sleep(6s)
-    session.type_line("")
+    type_line(session.process, "")
     stopped = session.clocks()
-    session.type_line("what")
+    type_line(session.process, "what")
     _ = tasks.sleep(4s)
     expect session.note() == "try Enter, next, keep, dawn or quit"
     _ = tasks.sleep(2s)
@@ -438,15 +369,15 @@ test "another mistyped line starts the hint's five seconds again, and a command 
     with scenarios {
   with_tool(() => {
     session = Session(40)
-    session.type_line("what")
+    type_line(session.process, "what")
     _ = tasks.sleep(3s)
-    session.type_line("what")
+    type_line(session.process, "what")
     wait_frames(99)
     expect session.note() == "n, d, q?"
     wait_frames(1)
     expect session.note() == "q quits"
-    session.type_line("what")
-    session.type_line("")
+    type_line(session.process, "what")
+    type_line(session.process, "")
     expect session.note() == "paused"
   })
 }
@@ -457,9 +388,9 @@ test "on a terminal, no part of a long line is obeyed, even one that comes much 
     session = Session(40)
     session.process.type_text(" ".repeat(1001))
     _ = tasks.sleep(1s)
-    session.type_line("q")
+    type_line(session.process, "q")
     expect session.process.exit_code() is none and session.note() == "n, d, q?"
-    session.type_line(" ".repeat(1000))
+    type_line(session.process, " ".repeat(1000))
     expect session.note() == "paused"
   })
 }
@@ -478,7 +409,7 @@ test "at any width, a night that stands still says why, except for a hint's 100 
     for (action, frames) in actions {
       match action {
         :typing(typed) => {
-          session.type_line(typed.line)
+          type_line(session.process, typed.line)
           hint_until = if typed is :nonsense { frame + 100 } else { frame }
           still_since = frame
         }
@@ -535,9 +466,9 @@ test "a terminal gets only the colors that it has" with scenarios {
 
 test "a flood of typing doesn't hurry the night" with scenarios {
   with_tool(() => {
-    (flooded, left_alone) = (watch(), watch())
+    (flooded, left_alone) = watch_twice(small_night_7)
     flooded.type_text("dusk\r".repeat(200))
-    _ = tasks.sleep(5025ms)
+    _ = tasks.sleep(5s)
     expect screen(flooded)[..12] == screen(left_alone)[..12]
     expect screen(flooded)[12].starts_with(" 0h 16m of night")
   })
@@ -545,7 +476,7 @@ test "a flood of typing doesn't hurry the night" with scenarios {
 
 test "a dumb terminal gets one picture after another" with scenarios {
   with_tool(() => {
-    process = watch("TERM=dumb")
+    process = watch("TERM=dumb {small_night_7}")
     process.type_text("dawn\r")
     expect process.wait_for_exit(1s) == 0
     expect not process.terminal_output().contains("\u{1b}")
@@ -602,12 +533,6 @@ type LineLength = Int where 0 <= it <= 200
 type Pastes = List<Paste> where it.size <= 4
 type FittingColumns = Int where 40 <= it <= 80
 type FittingRows = Int where 12 <= it <= 21
-
-table LastLine | typed: Str | exit_code: Int {
-  quit         | "quit\n"   | 0
-  dawn         | "dawn\n"   | 0
-  interrupt    | "^C"       | 130
-}
 
 fn Paste.text(self) -> Text { @lines.map(length => "x".repeat(length) + "\n").join("") }
 
@@ -719,30 +644,21 @@ test "any window is left with all of the painting that fits, and a caption that'
 // Types each line after waiting its number of frames, and fails if any frame flickers or turns a
 // clock back. The last line has to bring the dawn, and leave the painting that a pipe prints.
 fn watch_closely(arguments: Str, script: [(Int, Text)]) {
-  piped = run_command(arguments).stdout.lines().map(line => Text(line))
+  piped = piped_lines(arguments)
   rows = piped.size - 2
   process = start_command(arguments, has_terminal: true)
-  var watching = Viewer(rows), seen = 0
-  _ = tasks.sleep(25ms)  // This is halfway between two frames.
+  var watching = Viewer(rows)
+  wait_half_a_frame()
   for (frames, line) in script {
-    for _ in 0..frames { look(process, edit watching, edit seen) }
+    for _ in 0..frames { watching.watch_frame(process) }
     if line == "" or line == "next" { watching.allow_for_pause() }
     process.type_text("{line}\r")
   }
 
-  for _ in 0..7 * 20 { look(process, edit watching, edit seen) }
+  for _ in 0..7 * 20 { watching.watch_frame(process) }
   expect process.exit_code() == 0
   expect watching.clocks.0 >= 7_00 and 960 <= watching.clocks.1 <= 1040
-
-  // Without color, a pipe's lines have no trailing spaces.
-  expect watching.lines.map(line => Text(line.trim_end())) == piped[..rows]
-}
-
-fn look(process: HostProcess, edit watching: Viewer, edit seen: Int) {
-  output = process.terminal_output()
-  watching.see(output[seen..])
-  seen = output.size
-  _ = tasks.sleep(50ms)
+  expect watching.trimmed_lines() == piped[..rows]
 }
 
 test "in any colors, a skip to dawn while the first sprite is open doesn't flicker" with scenarios {
@@ -752,13 +668,6 @@ test "in any colors, a skip to dawn while the first sprite is open doesn't flick
 }
 
 // A few lines to type, and the frames to wait before each. Small pictures keep the test quick.
-table Typed | line: Str {
-  enter     | ""
-  next      | "next"
-  nonsense  | "dusk"
-}
-
-type Wait = Int where 0 <= it <= 120
 type Script = List<(Wait, Typed)> where it.size <= 4
 type Extra = Int where 0 <= it <= 8
 
@@ -814,17 +723,17 @@ test "the clocks reach dawn after 170 seconds divided by the speed" with scenari
     _ = tasks.sleep(1s)
     expect process.terminal_output().contains("9h 11m of night")
     expect process.wait_for_exit(3s) == 0
-    expect screen(process)[..14] == painting()
+    expect screen(process)[..14] == piped_lines(small_night_7)
   })
 }
 
 test "after a pause, the night goes on at its speed" with scenarios {
   with_tool(() => {
     fast = Session(40, "--seed 7 --speed 5")
-    fast.type_line("")
+    type_line(fast.process, "")
     _ = tasks.sleep(20s)
     expect fast.note() == "paused" and fast.clocks() == " 0h 00m of night0.000s of red "
-    fast.type_line("")
+    type_line(fast.process, "")
     wait_frames(59)
     clocks = fast.clocks()
 
@@ -839,14 +748,14 @@ test "at any speed, the opening note lasts for 300 frames of play, and a hint fo
   speed = each(1, 2, 6)
   with_tool(() => {
     session = Session(40, "--seed 7 --speed {speed}")
-    session.type_line("what")
+    type_line(session.process, "what")
     wait_frames(99)
     expect session.note() == "n, d, q?"
     wait_frames(1)
     expect session.note() == "q quits"
-    session.type_line("")
+    type_line(session.process, "")
     _ = tasks.sleep(20s)
-    session.type_line("")
+    type_line(session.process, "")
     wait_frames(197)
     expect session.note() == "q quits"
     wait_frames(1)
@@ -861,7 +770,7 @@ test "with --speed 1, every frame is the same as without it" with scenarios {
       start_command("{small_night_7} --color {color.name} {speed}", has_terminal: true)
     })
 
-    _ = tasks.sleep(25ms)
+    wait_half_a_frame()
     for line in ["next", "", "dawn"] {
       for run in runs { run.type_text("{line}\r") }
       _ = tasks.sleep(9s)
@@ -918,11 +827,11 @@ test "at any speed, no seed or command brings flicker, a lost stain or a clock s
 // the picture has to be the one that a pipe prints.
 fn crimson_by_first_pause(arguments: Str, frames: Int) -> Set<(Int, Int)> {
   process = start_command(arguments, has_terminal: true)
-  var watching = Viewer(12), seen = 0, crimson = Set<(Int, Int)>()
+  var watching = Viewer(12), crimson = Set<(Int, Int)>()
   process.type_text("next\r")
-  _ = tasks.sleep(25ms)
+  wait_half_a_frame()
   for _ in 0..frames {
-    look(process, edit watching, edit seen)
+    watching.watch_frame(process)
     for row, line in watching.lines {
       for column, cell in viewer.read_line(line) {
         if pigment.is_crimson(cell.front) { _ = crimson.add((row, column)) }
@@ -930,7 +839,7 @@ fn crimson_by_first_pause(arguments: Str, frames: Int) -> Set<(Int, Int)> {
     }
   }
 
-  expect watching.lines.map(line => Text(line.trim_end())) == piped_lines(arguments, "n\nq\n")[..12]
+  expect watching.trimmed_lines() == piped_lines(arguments, "n\nq\n")[..12]
   crimson
 }
 
@@ -950,8 +859,7 @@ const night_11_two_sprites: [u8] = embed "golden/night-11-two-sprites.txt"
 
 test "after quit, standard error has the whole title, and the output doesn't" with scenarios {
   with_tool(() => {
-    expect run_command(small_night_7, input: "q\n")
-      == CommandResult { stderr: "One Second of Red, no. 7, 40 by 12\n" }
+    expect run_command(small_night_7, input: "q\n") == CommandResult { stderr: small_title_7 }
     expect run_command("--seed 11 --speed 6", input: "n\nn\nq\n") == CommandResult {
       stdout: night_11_two_sprites.utf8_lossy(),
       stderr: "One Second of Red, no. 11, 80 by 21\n",

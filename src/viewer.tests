@@ -1,5 +1,7 @@
 // Watches the text that's sent to a terminal, and fails the test if it flickers, a stain vanishes
 // or a clock goes back. It shares no code with the program, so it sees just what a person would.
+import tasks
+import server/scenarios { HostProcess }
 import ./picture { Color, Picture }
 
 const frames_per_second = 20
@@ -131,6 +133,7 @@ pub type Viewer {
   eyes: List<List<(Eye, Eye)>>,
   contrasts: List<List<Int>>,  // the most that each cell's dots have stood out
   frame: Int = 0,
+  bytes_seen: Size = 0,
   has_paused: Bool = false,
   pub readonly clocks: (Int, Int) = (0, 0),  // the digits of each, as one number
 }
@@ -164,6 +167,17 @@ pub fn Viewer.see(edit self, sent: Str) {
 
   @frame += 1
 }
+
+// Sees what the process has sent since the last time, and waits for its next frame.
+pub fn Viewer.watch_frame(edit self, process: HostProcess) {
+  output = process.terminal_output()
+  @see(output[@bytes_seen..])
+  @bytes_seen = output.size
+  _ = tasks.sleep(1s / frames_per_second)
+}
+
+// Without color, a pipe's lines have no trailing spaces.
+pub fn Viewer.trimmed_lines(self) -> List<Text> { @lines.map(line => Text(line.trim_end())) }
 
 fn reading(text: Str) -> Int {
   text.bytes.filter(byte => byte.is_digit()).to_int() else panic("a clock has digits")
