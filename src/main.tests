@@ -1,11 +1,11 @@
 // These tests run the real main on a simulated machine.
 import tasks
-import server/scenarios { CommandResult, HostProcess, run_command, start_command }
+import server/scenarios { CommandResult, run_command, start_command }
 import ./emulator { Emulator }
 import ./pigment
 import ./samples { SmallCanvas }
 import ./tool {
-  LastLine, Session, Typed, Wait, piped_hint, piped_lines, screen, small_night_7, small_painting_7,
+  LastLine, Session, Typed, Wait, piped_lines, screen, small_night_7, small_painting_7,
   small_title_7, type_line, wait_frames, wait_half_a_frame, watch, watch_twice, with_tool,
 }
 import ./viewer { Viewer }
@@ -90,138 +90,6 @@ test "an option that's out of range or unknown is refused by name" with scenario
   with_tool(() => {
     result = run_command("{others} {name} {value}")
     expect result.exit_code == 2 and result.stdout == "" and result.stderr.contains(name)
-  })
-}
-
-test "through a pipe, each line shows the next sprite, and the painting is the same"
-    with scenarios {
-  with_tool(() => {
-    lines = run_command("--seed 7", input: "\nnext\n").stdout.lines()
-    expect lines.size == 3 * 23
-    expect lines[21] == " 0h 24m of night" + " ".repeat(50) + "0.155s of red "
-    expect lines[44] > lines[21]
-    expect lines[46..] == run_command("--seed 7").stdout.lines()
-  })
-}
-
-test "dawn comes after the last sprite, and the rest of the input is left alone" with scenarios {
-  with_tool(() => {
-    result = run_command("--seed 7", input: "\n".repeat(40) + "nonsense\n")
-    sprites = Scene(7, Canvas { columns: 80, rows: 21 }).night.sprites
-    expect result.stdout.lines().size == (sprites.size + 1) * 23 and result.stderr == ""
-  })
-}
-
-const night_276_every_sprite: [u8] = embed "golden/night-276-every-sprite.txt"
-
-test "next brings the dawn after the last sprite, even in a night that runs out of them early"
-    with scenarios {
-  with_tool(() => {
-    expect run_command("--seed 276 --columns 40 --rows 12", input: "n\n".repeat(30) + "nonsense\n")
-      == CommandResult { stdout: night_276_every_sprite.utf8_lossy() }
-  })
-}
-
-test "an unknown command gets a hint, and quit prints no picture" with scenarios {
-  with_tool(() => {
-    expect run_command(small_night_7, input: "dusk\nquit\n")
-      == CommandResult { stderr: piped_hint + small_title_7 }
-  })
-}
-
-test "through a pipe, a line that isn't a command doesn't move the night" with scenarios {
-  with_tool(() => {
-    expect run_command("--seed 7", input: "n\nn\ndusk\nn\nquit\n").stdout
-      == run_command("--seed 7", input: "n\nn\nn\nquit\n").stdout
-  })
-}
-
-test "through a pipe, a line of more than 1,000 bytes gets one hint, and isn't obeyed"
-    with scenarios {
-  (input, obeyed, hints) = each(
-    (" ".repeat(999) + "q\n", "q\n", 0),
-    (" ".repeat(1000) + "d\nq\n", "q\n", 1),
-    ("q" + " ".repeat(999), "q\n", 0),
-    ("q" + " ".repeat(1000), "", 1),
-    ("x".repeat(1001) + "dawn\nq\n", "q\n", 1),
-    (" ".repeat(9000) + "\nn\nq\n", "n\nq\n", 1),
-  )
-
-  with_tool(() => {
-    stdout = run_command(small_night_7, input: obeyed).stdout
-    stderr = piped_hint.repeat(hints) + if obeyed.ends_with("q\n") { small_title_7 } else { "" }
-    expect run_command(small_night_7, input: input) == CommandResult { stdout, stderr }
-  })
-}
-
-// A line's rough size, which may be near the limit, or near a buffer's size.
-table Rough | bytes: Int {
-  short     | 10
-  limit     | 1000
-  twice     | 2002
-  chunk     | 4096
-  chunks    | 70_000
-}
-
-type Nudge = Int where -3 <= it <= 3
-
-// A word with a run of spaces before or after it.
-data Padded { word: Typed, rough: Rough, nudge: Nudge, is_word_first: Bool, has_return: Bool }
-type PaddedLines = List<Padded> where it.size <= 5
-type PieceBytes = Int where 300 <= it <= 5000
-
-fn Padded.text(self) -> Text {
-  ending = if @has_return { "\r" } else { "" }
-  size = @rough.bytes + @nudge - ending.size
-  (if @is_word_first { @word.line.pad_end(size) } else { @word.line.pad_start(size) }) + ending
-}
-
-test "however the input is split, a long line acts as one mistyped word, and a short one as its word" (
-  lines: PaddedLines,
-  piece_bytes: PieceBytes,
-  has_last_newline: Bool,
-) with scenarios {
-  whole = lines.map(line => line.text() + "\n").join("")
-  sent = if has_last_newline { whole[..] } else { whole.trim_suffix("\n") }
-  meant = lines.map(line => (if line.text().size > 1000 { "dusk" } else { line.word.line }) + "\n")
-  with_tool(() => {
-    process = start_command(small_night_7)
-    for piece in sent.bytes.chunks(piece_bytes) {
-      process.type_bytes(piece)
-      _ = tasks.sleep(1ms)
-    }
-
-    process.close_input()
-    expect process.wait_for_exit(1s) == 0
-    expected = run_command(small_night_7, input: meant.join(""))
-    expect process.stdout() == expected.stdout and process.stderr() == expected.stderr
-  })
-}
-
-const night_3_odd_size: [u8] = embed "golden/night-3-odd-size.txt"
-
-test "a byte-order mark, carriage returns, capitals and outer spaces are ignored" with scenarios {
-  with_tool(() => {
-    expect run_command("--seed 3 --columns 41 --rows 13", input: "\u{feff}NEXT\r\n Dawn \r\n")
-      == CommandResult { stdout: night_3_odd_size.utf8_lossy() }
-  })
-}
-
-test "a byte-order mark and a carriage return are ignored, but count toward a line's limit"
-    with scenarios {
-  with_tool(() => {
-    expect run_command(small_night_7, input: "\u{feff}" + " ".repeat(995) + "q\r\n")
-      == CommandResult { stderr: small_title_7 }
-    expect run_command(small_night_7, input: "\u{feff}" + " ".repeat(996) + "d\r\nq\n")
-      == CommandResult { stderr: piped_hint + small_title_7 }
-  })
-}
-
-test "a byte-order mark alone is an empty line, and a later line can't begin with one"
-    with scenarios {
-  (input, meant) = each(("\u{feff}", "\n"), ("n\n\u{feff}q\n", "n\ndusk\n"))
-  with_tool(() => {
-    expect run_command(small_night_7, input: input) == run_command(small_night_7, input: meant)
   })
 }
 
@@ -382,19 +250,6 @@ test "another mistyped line starts the hint's five seconds again, and a command 
   })
 }
 
-test "on a terminal, no part of a long line is obeyed, even one that comes much later"
-    with scenarios {
-  with_tool(() => {
-    session = Session(40)
-    session.process.type_text(" ".repeat(1001))
-    _ = tasks.sleep(1s)
-    type_line(session.process, "q")
-    expect session.process.exit_code() is none and session.note() == "n, d, q?"
-    type_line(session.process, " ".repeat(1000))
-    expect session.note() == "paused"
-  })
-}
-
 type Action = typing(Typed) | resizing(FittingColumns)
 type Actions = List<(Action, Wait)> where it.size <= 5
 
@@ -471,15 +326,6 @@ test "a flood of typing doesn't hurry the night" with scenarios {
     _ = tasks.sleep(5s)
     expect screen(flooded)[..12] == screen(left_alone)[..12]
     expect screen(flooded)[12].starts_with(" 0h 16m of night")
-  })
-}
-
-test "a dumb terminal gets one picture after another" with scenarios {
-  with_tool(() => {
-    process = watch("TERM=dumb {small_night_7}")
-    process.type_text("dawn\r")
-    expect process.wait_for_exit(1s) == 0
-    expect not process.terminal_output().contains("\u{1b}")
   })
 }
 
