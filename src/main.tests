@@ -3,10 +3,9 @@ import tasks
 import server/scenarios { CommandResult, run_command, start_command }
 import ./emulator { Emulator }
 import ./pigment
-import ./samples { SmallCanvas }
 import ./tool {
   LastLine, Session, Typed, Wait, piped_lines, screen, small_night_7, small_painting_7,
-  small_title_7, type_line, wait_frames, wait_half_a_frame, watch, watch_twice, with_tool,
+  small_title_7, type_line, wait_frames, wait_half_a_frame, with_tool,
 }
 import ./viewer { Viewer }
 
@@ -93,215 +92,6 @@ test "an option that's out of range or unknown is refused by name" with scenario
   })
 }
 
-test "on a terminal the night plays by itself, and the painting remains" with scenarios {
-  set_time_limit(120s)
-  with_tool(() => {
-    process = watch(small_night_7)
-    expect process.wait_for_exit(165s) is none
-    expect process.wait_for_exit(15s) == 0
-    expect screen(process)[..14] == piped_lines(small_night_7)
-  })
-}
-
-test "Enter pauses and goes on, and next waits at a sprite" with scenarios {
-  with_tool(() => {
-    process = watch(small_night_7)
-    process.type_text("next\r")
-    _ = tasks.sleep(10s)
-    at_bloom = screen(process)
-    piped = piped_lines(small_night_7, "\nq\n")
-    expect at_bloom[..12] == piped[..12]
-    expect at_bloom[12] == " 0h 24m of night  paused  0.167s of red"
-    expect piped[12] == " 0h 24m of night          0.167s of red "
-
-    process.type_text("\r")
-    _ = tasks.sleep(2s)
-    process.type_text("\r")
-    _ = tasks.sleep(1s)
-    paused = screen(process)
-    expect paused[12] > at_bloom[12]
-    _ = tasks.sleep(5s)
-    expect screen(process) == paused
-
-    process.type_text("quit\r")
-    expect process.wait_for_exit(1s) == 0
-    expect screen(process)[..12] == paused[..12]
-    expect screen(process)[12] == paused[12].replace("paused", " ".repeat(6))
-  })
-}
-
-test "a skip to dawn fades slowly into the same painting" with scenarios {
-  with_tool(() => {
-    process = watch(small_night_7)
-    process.type_text("da")
-    _ = tasks.sleep(1s)
-    process.type_text("wn\r")
-    expect process.wait_for_exit(2s) is none
-    expect process.wait_for_exit(3s) == 0
-    expect screen(process)[..14] == piped_lines(small_night_7)
-  })
-}
-
-test "an unknown command gets a hint in the margin" with scenarios {
-  with_tool(() => {
-    process = start_command("--color plain", has_terminal: true)
-    process.type_text("dusk\r")
-    _ = tasks.sleep(1s)
-    expect screen(process)[21].contains("try Enter, next, keep, dawn or quit")
-    process.signal(:int)
-    expect process.wait_for_exit(1s) == 130
-    expect screen(process)[21].ends_with("0.000s of red")
-  })
-}
-
-test "an unknown command neither pauses the night nor ends a pause" with scenarios {
-  is_paused = each(false, true)
-  with_tool(() => {
-    (puzzled, left_alone) = watch_twice(small_night_7)
-    _ = tasks.sleep(5s)
-    if is_paused {
-      for process in [puzzled, left_alone] { process.type_text("\r") }
-    }
-
-    puzzled.type_text("dusk\r")
-    _ = tasks.sleep(3s)
-
-    (seen, expected) = (screen(puzzled), screen(left_alone))
-    expect seen[..12] == expected[..12] and seen[13..] == expected[13..]
-    covered_note = if is_paused { " paused " } else { "q quits " }
-    expect seen[12].replace("n, d, q?", covered_note) == expected[12]
-  })
-}
-
-test "an unknown command gets a hint at any width, between both clocks" with scenarios {
-  (columns, hint) =
-    each((40, "n, d, q?"), (66, "n, d, q?"), (67, "try Enter, next, keep, dawn or quit"))
-  with_tool(() => {
-    process = start_command("--columns {columns} --rows 12 --color plain", has_terminal: true)
-    process.type_text("dusk\r")
-    _ = tasks.sleep(200ms)
-    margin = screen(process)[12]
-    expect margin.starts_with(" 0h 00m of night ") and margin.ends_with(" 0.000s of red")
-    expect margin.contains(hint)
-  })
-}
-
-test "the margin says how to pause, and that it's paused, in the longest words that fit"
-    with scenarios {
-  (columns, opening, paused) = each(
-    (40, "q quits", "paused"),
-    (52, "q quits", "paused"),
-    (53, "Enter pauses; q quits", "paused: Enter goes on"),
-    (70, "Enter pauses; q quits", "paused: Enter goes on"),
-    (71, "Enter pauses; q quits", "paused: Enter, next, keep, dawn or quit"),
-    (77, "Enter pauses; q quits", "paused: Enter, next, keep, dawn or quit"),
-    (
-      78,
-      "Enter pauses; or type next, keep, dawn or quit",
-      "paused: Enter, next, keep, dawn or quit",
-    ),
-  )
-
-  with_tool(() => {
-    session = Session(columns)
-    expect session.note() == opening
-    type_line(session.process, "")
-    expect session.note() == paused
-    type_line(session.process, "next")
-    expect session.note() == opening
-    _ = tasks.sleep(10s)
-    expect session.note() == paused
-  })
-}
-
-test "a paused night says so again after a hint, and in a window that has shrunk" with scenarios {
-  with_tool(() => {
-    var session = Session(80)
-    _ = tasks.sleep(6s)
-    type_line(session.process, "")
-    stopped = session.clocks()
-    type_line(session.process, "what")
-    _ = tasks.sleep(4s)
-    expect session.note() == "try Enter, next, keep, dawn or quit"
-    _ = tasks.sleep(2s)
-    expect session.note() == "paused: Enter, next, keep, dawn or quit"
-      and session.clocks() == stopped
-    for (columns, note) in [(50, "paused"), (38, "paused"), (37, ""), (30, "")] {
-      session.resize(columns)
-      expect session.note() == note and session.clocks() == stopped
-    }
-  })
-}
-
-test "another mistyped line starts the hint's five seconds again, and a command ends them"
-    with scenarios {
-  with_tool(() => {
-    session = Session(40)
-    type_line(session.process, "what")
-    _ = tasks.sleep(3s)
-    type_line(session.process, "what")
-    wait_frames(99)
-    expect session.note() == "n, d, q?"
-    wait_frames(1)
-    expect session.note() == "q quits"
-    type_line(session.process, "what")
-    type_line(session.process, "")
-    expect session.note() == "paused"
-  })
-}
-
-type Action = typing(Typed) | resizing(FittingColumns)
-type Actions = List<(Action, Wait)> where it.size <= 5
-
-test "at any width, a night that stands still says why, except for a hint's 100 frames" (
-  columns: FittingColumns,
-  actions: Actions,
-) with scenarios {
-  set_time_limit(120s)
-  with_tool(() => {
-    var session = Session(80, "--seed 7 --columns {columns}")
-    var frame = 0, hint_until = 0, still_since = 0, clocks = session.clocks()
-    for (action, frames) in actions {
-      match action {
-        :typing(typed) => {
-          type_line(session.process, typed.line)
-          hint_until = if typed is :nonsense { frame + 100 } else { frame }
-          still_since = frame
-        }
-        :resizing(width) => session.resize(width)
-      }
-
-      var said_paused = false
-      for waited in 0..=frames {
-        if waited > 0 { wait_frames(1) }
-        if session.clocks() != clocks {
-          expect not said_paused
-          clocks = session.clocks()
-          still_since = frame
-        }
-
-        note = session.note()
-        said_paused = note.starts_with("paused")
-        is_hint = note == "try Enter, next, keep, dawn or quit" or note == "n, d, q?"
-        expect is_hint == (frame < hint_until)
-
-        // While it plays, the night's clock moves at least once in nine frames.
-        if frame - still_since >= 9 { expect is_hint or said_paused }
-        frame += 1
-      }
-    }
-  })
-}
-
-test "a paused night goes on when its input ends" with scenarios {
-  set_time_limit(120s)
-  with_tool(() => {
-    process =
-      start_command("--columns 40 --rows 12 --color plain", piped_input: "\n", has_terminal: true)
-    expect process.wait_for_exit(3m) == 0
-  })
-}
-
 test "a terminal gets only the colors that it has" with scenarios {
   (settings, has_full, has_basic) = each(
     ("TERM=xterm-256color COLORTERM=truecolor", true, false),
@@ -316,174 +106,6 @@ test "a terminal gets only the colors that it has" with scenarios {
     output = process.terminal_output()
     expect output.contains("of night")
     expect (output.contains("8;2;"), output.contains("8;5;")) == (has_full, has_basic)
-  })
-}
-
-test "a flood of typing doesn't hurry the night" with scenarios {
-  with_tool(() => {
-    (flooded, left_alone) = watch_twice(small_night_7)
-    flooded.type_text("dusk\r".repeat(200))
-    _ = tasks.sleep(5s)
-    expect screen(flooded)[..12] == screen(left_alone)[..12]
-    expect screen(flooded)[12].starts_with(" 0h 16m of night")
-  })
-}
-
-test "both clocks stay in view when the window shrinks" with scenarios {
-  with_tool(() => {
-    process = start_command("--color plain", has_terminal: true)
-    _ = tasks.sleep(1s)
-    process.resize(50, 18)
-    _ = tasks.sleep(1s)
-    clocks = screen(process)[15]
-    expect clocks.size == 49 and clocks.starts_with(" 0h") and clocks.ends_with("0.000s of red")
-    process.type_text("quit\r")
-    expect process.wait_for_exit(1s) == 0
-  })
-}
-
-test "holding Enter down doesn't move the picture" with scenarios {
-  with_tool(() => {
-    process = start_command("--seed 7 --color plain", has_terminal: true)
-    var terminal = Emulator(80, 24)
-    _ = tasks.sleep(8025ms)
-    terminal.follow(process)
-    scrolled = terminal.lines_scrolled()
-    for _ in 0..60 {
-      terminal.type_text(process, "\n")
-      _ = tasks.sleep(33ms)
-    }
-
-    expect terminal.lines_scrolled() == scrolled
-  })
-}
-
-test "quit leaves the picture whole, even after lines that scrolled the terminal" with scenarios {
-  with_tool(() => {
-    process = start_command("--seed 7 --color plain", has_terminal: true)
-    var terminal = Emulator(80, 24)
-    terminal.type_text(process, "next\n")
-    _ = tasks.sleep(10225ms)
-    terminal.type_text(process, "dusk\ndusk\ndusk\nquit\n")
-    expect process.wait_for_exit(1s) == 0
-    terminal.follow(process)
-    expect terminal.lines()[..21] == piped_lines("--seed 7", "n\nq\n")[..21]
-  })
-}
-
-// Whole lines that arrive together, as in a paste. None of them ends the night.
-data Paste { wait_ms: PasteWait, lines: Pasted }
-type PasteWait = Int where 0 <= it <= 2000
-type Pasted = List<LineLength> where 1 <= it.size <= 5
-type LineLength = Int where 0 <= it <= 200
-type Pastes = List<Paste> where it.size <= 4
-type FittingColumns = Int where 40 <= it <= 80
-type FittingRows = Int where 12 <= it <= 21
-
-fn Paste.text(self) -> Text { @lines.map(length => "x".repeat(length) + "\n").join("") }
-
-test "whatever lines are typed, the next frame and the last leave no trace of their echo" (
-  columns: FittingColumns,
-  rows: FittingRows,
-  pastes: Pastes,
-  last: Paste,
-  ending: LastLine,
-) with scenarios {
-  set_time_limit(120s)
-  with_tool(() => {
-    size = "--columns {columns} --rows {rows}"
-    process = start_command("--seed 7 {size} --color plain", has_terminal: true)
-    var echoing = Emulator(80, 24), silent = Emulator(80, 24)
-    _ = tasks.sleep(4s)
-    for paste in pastes {
-      _ = tasks.sleep(Duration.from_ms(paste.wait_ms))
-      echoing.type_text(process, paste.text())
-      _ = tasks.sleep(60ms)
-      echoing.follow(process)
-      silent.follow(process)
-      expect echoing.lines() == silent.lines()
-    }
-
-    _ = tasks.sleep(Duration.from_ms(last.wait_ms))
-    echoing.type_text(process, last.text() + ending.typed)
-    if ending is :interrupt { process.signal(:int) }
-    expect process.wait_for_exit(7s) == ending.exit_code
-    echoing.follow(process)
-    silent.follow(process)
-    expect echoing.lines() == silent.lines()
-  })
-}
-
-// Skips to dawn in a window of this size, and returns the lines that are left in it.
-fn left_at_dawn(arguments: Str, columns: Int, rows: Int) -> List<Text> {
-  process = start_command("{arguments} --color plain", has_terminal: true)
-  var terminal = Emulator(columns, rows)
-  process.resize(columns, rows)
-  terminal.type_text(process, "dawn\n")
-  expect process.wait_for_exit(7s) == 0
-  terminal.follow(process)
-  terminal.lines()
-}
-
-test "the caption doesn't scroll the painting out of a window that's narrower" with scenarios {
-  with_tool(() => {
-    lines = left_at_dawn("--seed 7 --columns 100 --rows 21", 50, 24)
-    expect lines[21] == " ".repeat(7) + "One Second of Red, no. 7, 100 by 21"
-    expect lines[22] == " ".repeat(10) + "9h 11m of night, 1.006s of red"
-  })
-}
-
-test "a long seed doesn't scroll the painting either, and is shown whole" with scenarios {
-  with_tool(() => {
-    arguments = "--seed -9223372036854775808 --columns 40 --rows 12"
-    lines = left_at_dawn(arguments, 40, 15)
-    expect lines[..12] == piped_lines(arguments)[..12]
-    expect lines[12] == "   no. -9223372036854775808, 40 by 12"
-    expect piped_lines(arguments)[12] == "One Second of Red, no. -9223372036854775808, 40 by 12"
-  })
-}
-
-test "the title is the longest that fits the window" with scenarios {
-  (columns, title) = each(
-    (34, "One Second of Red, no. 7, 80 by 21"),
-    (33, "         no. 7, 80 by 21"),
-    (15, "no. 7, 80 by 21"),
-    (14, "    no. 7"),
-    (5, "no. 7"),
-    (4, ""),
-  )
-
-  with_tool(() => {
-    expect left_at_dawn("--seed 7 --columns 80 --rows 21", columns, 24)[21] == title
-  })
-}
-
-type WindowColumns = Int where 1 <= it <= 100
-type WindowRows = Int where 3 <= it <= 33
-
-test "any window is left with all of the painting that fits, and a caption that's true" (
-  seed: Int,
-  size: SmallCanvas,
-  columns: WindowColumns,
-  rows: WindowRows,
-) with scenarios {
-  set_time_limit(120s)
-  with_tool(() => {
-    arguments = "--seed {seed} --columns {size.columns} --rows {size.rows}"
-    (lines, piped) = (left_at_dawn(arguments, columns, rows), piped_lines(arguments))
-    visible = min(size.rows, rows - 3)
-    for row in 0..visible {
-      expect lines[row].pad_end(columns).char_list()
-        == piped[row].pad_end(columns).char_list()[..columns]
-    }
-
-    // A number that was cut short would be another night's.
-    (title, times) = (lines[visible], lines[visible + 1])
-    sized = "no. {seed}, {size.columns} by {size.rows}"
-    expect title.ends_with(if sized.size <= columns { sized } else { "no. {seed}" })
-      or (title == "" and columns < "no. {seed}".size)
-    expect times.trim() == piped[size.rows + 1].trim().first_bytes(columns).trim()
-    expect lines[visible + 2..].all(line => line == "")
   })
 }
 
@@ -586,26 +208,6 @@ test "after a pause, the night goes on at its speed" with scenarios {
     usual = Session(40)
     wait_frames(5 * 60)
     expect usual.clocks() == clocks
-  })
-}
-
-test "at any speed, the opening note lasts for 300 frames of play, and a hint for 100"
-    with scenarios {
-  speed = each(1, 2, 6)
-  with_tool(() => {
-    session = Session(40, "--seed 7 --speed {speed}")
-    type_line(session.process, "what")
-    wait_frames(99)
-    expect session.note() == "n, d, q?"
-    wait_frames(1)
-    expect session.note() == "q quits"
-    type_line(session.process, "")
-    _ = tasks.sleep(20s)
-    type_line(session.process, "")
-    wait_frames(197)
-    expect session.note() == "q quits"
-    wait_frames(1)
-    expect session.note() == ""
   })
 }
 

@@ -95,6 +95,9 @@ pub table Typed | line: Str {
 
 pub type Wait = Int where 0 <= it <= 120
 
+// The widths of a picture that fits the usual terminal.
+pub type FittingColumns = Int where 40 <= it <= 80
+
 // What ends a night, as it's echoed.
 pub table LastLine | typed: Str | exit_code: Int {
   quit             | "quit\n"   | 0
