@@ -5,9 +5,9 @@ import ./playhead { Speed }
 import ./tool { Typed, Wait, piped_lines, small_night_7, wait_half_a_frame, with_tool }
 import ./viewer { Viewer }
 
-// A few lines to type, and the frames to wait before each. Small pictures keep the test quick.
+// A few lines to type, and the frames to wait before each.
 type Script = List<(Wait, Typed)> where it.size <= 4
-type Extra = Int where 0 <= it <= 8
+type Extra = Int where 0 <= it <= 8  // Small pictures keep the test quick.
 
 // Types each line after waiting its number of frames, and fails if any frame flickers or turns a
 // clock back. The last line has to bring the dawn, and leave the painting that a pipe prints.
@@ -48,34 +48,24 @@ test "in any colors, the fastest night doesn't flicker, through pauses and a ski
   ]))
 }
 
-test "in any colors, no seed, size or command brings flicker, a lost stain or a clock set back" (
+test "no seed, size, speed, colors or command brings flicker, a lost stain or a clock set back" (
   seed: Int,
   extra_columns: Extra,
   extra_rows: Extra,
+  any_speed: Speed,
+  color: Palette,
   script: Script,
   last_wait: Wait,
-  color: Palette,
 ) with scenarios {
   set_time_limit(240s)
+
+  // Every draw is also tried at the usual speed, where little happens in the first three seconds.
+  (speed, first_wait) = each((any_speed, 0), (1, 60))
+  var lines = script.map(((wait, typed)) => (Int(wait), Text(typed.line)))
+  lines.push((last_wait, "dawn"))
+  lines[0].0 += first_wait
+
   size = "--columns {40 + extra_columns} --rows {12 + extra_rows}"
-  var lines = script.map(((wait, typed)) => (Int(wait), Text(typed.line)))
-  lines.push((last_wait, "dawn"))
-
-  // Nothing much happens in the first three seconds.
-  lines[0].0 += 60
-  with_tool(() => watch_closely("--seed {seed} {size} --color {color.name}", lines))
-}
-
-test "at any speed, no seed or command brings flicker, a lost stain or a clock set back" (
-  seed: Int,
-  speed: Speed,
-  script: Script,
-  last_wait: Wait,
-  color: Palette,
-) with scenarios {
-  set_time_limit(240s)
-  var lines = script.map(((wait, typed)) => (Int(wait), Text(typed.line)))
-  lines.push((last_wait, "dawn"))
-  arguments = "--seed {seed} --columns 40 --rows 12 --speed {speed} --color {color.name}"
+  arguments = "--seed {seed} {size} --speed {speed} --color {color.name}"
   with_tool(() => watch_closely(arguments, lines))
 }
