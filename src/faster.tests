@@ -1,89 +1,70 @@
 // These tests watch a faster night, in the text that's sent to a terminal.
 import server/scenarios
-import ./animation { Animation }
+import ./ages { Ages }
 import ./basic
-import ./display { Display, Window, rows_below_picture }
-import ./night { Canvas }
+import ./night { Canvas, Sprite }
 import ./picture { Color, Palette, Picture }
 import ./pigment
-import ./playhead { Command, Playhead, Speed }
+import ./playhead { Speed }
+import ./replay { Frame, Pause, Pauses, play }
 import ./samples { printed }
 import ./scene { Scene }
+import ./storm { dawn }
 import ./tool { small_night_7, wait_half_a_frame, with_tool }
 import ./viewer { Seen, Viewer, brightness }
 
 const usual = Canvas { columns: 80, rows: 21 }
-
-// What's on the terminal in one frame, and the tick on its clocks.
-data Frame { tick: Tick, cells: List<List<Seen>> }
-
-// Enter or `next` is typed this long after the last pause, and the night goes on a while later.
-data Pause { after: Frames, is_next: Bool, lasts: Frames }
-type Frames = Int where 1 <= it <= 100
-type Pauses = List<Pause> where it.size <= 6
-
-// Plays a whole night, as `live` does. It fails the test if anything flickers or a stain vanishes.
-fn play(scene: Scene, palette: Palette, speed: Speed, pauses: [Pause] = []) -> List<Frame> {
-  canvas = scene.night.canvas
-  window = Window { columns: canvas.columns, rows: canvas.rows + rows_below_picture }
-  var head = Playhead(speed), animation = Animation(scene, palette, speed)
-  var display = Display(canvas.columns, canvas.rows, window)
-  var watching = Viewer(canvas.rows), frames = List<Frame>()
-  var typed = Map<Int, Command?>(), waited = 0
-  for pause in pauses {
-    typed[waited + pause.after] = if pause.is_next { :next } else { :enter }
-    waited += pause.after + pause.lasts
-    typed[waited] = none
-  }
-
-  loop {
-    animation.follow(scene, head.tick)
-    watching.see(display.frame(animation.steady, "", window))
-    frames.push(Frame {
-      tick: head.tick,
-      cells: watching.lines.map(line => viewer.read_line(line)),
-    })
-
-    if animation.is_finished { return frames }
-    match typed.get(frames.size) {
-      some(some(command)) => {
-        watching.allow_for_pause()
-        _ = head.obey(command, scene.night)
-      }
-      some(none) => head.play_on()
-      none => {}
-    }
-
-    head.advance()
-  }
-}
-
-// The brightness of each spot of the cloud's band in this column.
-fn lights_below(cells: [List<Seen>], column: Int, canvas: Canvas) -> List<Int> {
-  cells[canvas.sky_rows()..].flat_map(row => {
-    [brightness(row[column].front), brightness(row[column].back)]
-  })
-}
 
 // A moment as a pipe prints it.
 fn piped(exact: Picture, palette: Palette) -> List<List<Seen>> {
   printed(exact, palette).map(line => viewer.read_line(line.pad_end(exact[0].size)))
 }
 
-// Looks below each sprite's heart, in the frame that has the first of its dots.
-fn expect_lit_cloud(frames: [Frame], scene: Scene, palette: Palette) {
+// Each half of each cell in the cloud's band, as rows of spots that are side by side.
+fn cloud_spots(picture: [List<Seen>], canvas: Canvas) -> List<List<Color>> {
+  picture[canvas.sky_rows()..].flat_map(cells => {
+    [cells.map(cell => cell.front), cells.map(cell => cell.back)]
+  })
+}
+
+// The brightness of each spot of the cloud's band, in the column below a sprite's heart.
+fn lights_below(cells: [List<Seen>], sprite: Sprite, canvas: Canvas) -> List<Int> {
+  cloud_spots(cells, canvas).map(spots => brightness(spots[sprite.form.heart.x / 2]))
+}
+
+// The brightest spot of the sprite's glow in any of these frames, if there's a glow. Without color,
+// an unlit cloud can be dense too, so a spot only glows if it has gained a shade since the stroke.
+fn glow_below(frames: [Frame], sprite: Sprite, scene: Scene, palette: Palette) -> Int? {
   canvas = scene.night.canvas
+  unlit = lights_below(piped(scene.picture(sprite.stroke.tick), palette), sprite, canvas)
+  var glowing = List<Int>()
+  for frame in frames {
+    for at, light in lights_below(frame.cells, sprite, canvas) {
+      if light >= unlit[at] + 3000 { glowing.push(light) }
+    }
+  }
+
+  glowing.max()
+}
+
+// Within two seconds of its stroke, a sprite is still open at any speed.
+fn expect_glow_after_each_stroke(frames: [Frame], scene: Scene, palette: Palette) {
+  for sprite in scene.night.sprites {
+    first = frames.partition_point(frame => frame.tick < sprite.stroke.tick)
+    expect glow_below(frames[first..].first_items(2 * 20), sprite, scene, palette) is not none
+  }
+}
+
+// Looks in the frame that has the first of a sprite's dots.
+fn expect_glow_as_each_sprite_appears(frames: [Frame], scene: Scene, palette: Palette) {
   for index, sprite in scene.night.sprites {
     cells = pigment.cells_of(scene, index)
-    first = frames.first_where(frame => {
+    first = frames.find_where(frame => {
       cells.any(((row, column)) => frame.cells[row][column].char != ' ')
     }) else panic("every sprite is in the painting")
 
-    // Without color, an unlit cloud can be dense too, so it also has to have gained a shade.
-    column = sprite.form.heart.x / 2
-    unlit = lights_below(piped(scene.picture(sprite.stroke.tick), palette), column, canvas)
-    lit = lights_below(first.cells, column, canvas)
-    expect List.filled_by(lit.size, at => lit[at] >= max(unlit[at] + 3000, 8000)).has(true)
+    expect glow_below(frames[first..first + 1], sprite, scene, palette) is some(light)
+      and light >= 8000
   }
 }
 
@@ -112,30 +93,6 @@ fn expect_every_stage(frames: [Frame], palette: Palette) {
   }
 }
 
-// Within two seconds of its stroke, a sprite is still open at any speed.
-fn expect_every_glow(frames: [Frame], scene: Scene, palette: Palette) {
-  canvas = scene.night.canvas
-  for sprite in scene.night.sprites {
-    column = sprite.form.heart.x / 2
-    unlit = printed(scene.picture(sprite.stroke.tick), palette)
-      .map(line => viewer.read_line(line + " ".repeat(canvas.columns))[column])
-    first = frames.partition_point(frame => frame.tick < sprite.stroke.tick)
-    expect frames[first..].first_items(2 * 20).any(frame => {
-      List.filled_by(canvas.rows, row => row)[canvas.sky_rows()..].any(row => {
-        brightness(frame.cells[row][column].front) - brightness(unlit[row].front) >= 3000
-          or brightness(frame.cells[row][column].back) - brightness(unlit[row].back) >= 3000
-      })
-    })
-  }
-}
-
-// Each half of each cell in the cloud's band, as rows of spots that are side by side.
-fn cloud_spots(picture: [List<Seen>], canvas: Canvas) -> List<List<Color>> {
-  picture[canvas.sky_rows()..].flat_map(cells => {
-    [cells.map(cell => cell.front), cells.map(cell => cell.back)]
-  })
-}
-
 // How far each spot's brightness is from the next one's.
 fn steps(spots: [Color]) -> List<Int> {
   List.filled_by(spots.size - 1, at => (brightness(spots[at + 1]) - brightness(spots[at])).abs())
@@ -155,8 +112,8 @@ fn expect_storm_colors(frames: [Frame], canvas: Canvas) {
 
 fn expect_whole_night(scene: Scene, palette: Palette, speed: Speed) {
   frames = play(scene, palette, speed)
-  expect_every_glow(frames, scene, palette)
-  expect_lit_cloud(frames, scene, palette)
+  expect_glow_after_each_stroke(frames, scene, palette)
+  expect_glow_as_each_sprite_appears(frames, scene, palette)
   expect_storm_colors(frames, scene.night.canvas)
   if palette is not :plain { expect_every_stage(frames, palette) }
   expect frames.count(frame => frame.tick == dawn) <= 4 * 20
@@ -164,6 +121,15 @@ fn expect_whole_night(scene: Scene, palette: Palette, speed: Speed) {
 
 type Faster = Int where 2 <= it <= 6
 type Extra = Int where 0 <= it <= 8  // Small pictures keep the test quick.
+
+// How much darker each spot is than the brighter of the two on its left, and of the two on its
+// right.
+fn holes(spots: [Color]) -> List<Int> {
+  lights = spots.map(brightness)
+  List.filled_by(lights.size - 4, at => {
+    min(max(lights[at], lights[at + 1]), max(lights[at + 3], lights[at + 4])) - lights[at + 2]
+  })
+}
 
 test "in any faster night, each sprite has its glow, and is crimson, violet and then pale" (
   seed: Int,
@@ -203,7 +169,7 @@ test "a sprite doesn't open over a dark cloud" {
   set_time_limit(240s)
   (seed, speed, palette) = each((61, 3, Palette.basic), (61, 3, :plain), (11, 6, :basic))
   scene = Scene(seed, usual)
-  expect_lit_cloud(play(scene, palette, speed), scene, palette)
+  expect_glow_as_each_sprite_appears(play(scene, palette, speed), scene, palette)
 }
 
 test "at any speed, however it's paused, the cloud is lit below each sprite that comes into view" (
@@ -215,17 +181,8 @@ test "at any speed, however it's paused, the cloud is lit below each sprite that
   set_time_limit(240s)
   scene = Scene(seed, Canvas { columns: 40, rows: 12 })
   frames = play(scene, palette, speed, pauses)
-  expect_lit_cloud(frames, scene, palette)
+  expect_glow_as_each_sprite_appears(frames, scene, palette)
   expect_storm_colors(frames, scene.night.canvas)
-}
-
-// How much darker each spot is than the brighter of the two on its left, and of the two on its
-// right.
-fn holes(spots: [Color]) -> List<Int> {
-  lights = spots.map(brightness)
-  List.filled_by(lights.size - 4, at => {
-    min(max(lights[at], lights[at + 1]), max(lights[at + 3], lights[at + 4])) - lights[at + 2]
-  })
 }
 
 test "a faster night's glows have no hard edges and no holes" {
