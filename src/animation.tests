@@ -1,9 +1,8 @@
 import random
 import ./display { Display, Window, rows_below_picture }
-import ./night { Canvas }
 import ./playhead { Command, Playhead }
 import ./rig { Rig }
-import ./samples { SmallCanvas, scene_of }
+import ./samples { SmallCanvas, scene_of, smallest }
 import ./viewer { Viewer }
 
 type Wait = Int where 0 <= it <= 60
@@ -16,7 +15,7 @@ test "whatever is typed, a night's frames are those of the plain model" (
   commands: Commands,
 ) {
   set_time_limit(120s)
-  scene = Scene(seed, Canvas { columns: 40, rows: 12 })
+  scene = Scene(seed, smallest)
   window = Window { columns: 40, rows: 15 }
   var animation = Animation(scene, palette, speed), display = Display(40, 12, window)
   var rig = Rig(scene.picture(0), palette, window, speed), ages = Ages()

@@ -1,10 +1,10 @@
 import ./basic
 import ./emulator { Emulator }
 import ./fade { Pace }
-import ./night { Canvas }
 import ./picture { Cell, Color, Palette, Picture }
 import ./playhead { Speed }
 import ./rig { Rig }
+import ./samples { smallest, usual }
 import ./scene { Scene }
 import ./storm { dawn }
 import ./viewer { Viewer }
@@ -46,7 +46,7 @@ test "a window that shrinks is painted over, and shows as much as fits" {
 
 test "a key that's echoed in the middle of a frame doesn't push the rows below it down" {
   window = Window { columns: 40, rows: 15 }
-  painting = Scene(7, Canvas { columns: 40, rows: 12 }).picture(dawn)
+  painting = Scene(7, smallest).picture(dawn)
   var rig = Rig(painting, :full, window)
   var calm = Emulator(40, 15), typed_on = Emulator(40, 15)
   text = rig.frame(painting, 20, "abc", window)
@@ -62,7 +62,7 @@ test "an echo before any cell of a frame disturbs at most that row and the next"
   is_enter: Bool,
 ) {
   window = Window { columns: each(40, 50), rows: 15 }
-  painting = Scene(seed, Canvas { columns: 40, rows: 12 }).picture(dawn)
+  painting = Scene(seed, smallest).picture(dawn)
   var rig = Rig(painting, :full, window)
   var calm = Emulator(window.columns, 15), typed_on = Emulator(window.columns, 15)
   text = rig.frame(painting, 20, "abc", window)
@@ -134,7 +134,7 @@ test "no window is too small" (window: Window) {
 
 test "with 256 colors, night 7 plays until dawn with no flicker, and its cloud isn't gray" {
   set_time_limit(240s)
-  scene = Scene(7, Canvas { columns: 80, rows: 21 })
+  scene = Scene(7, usual)
   window = Window { columns: 80, rows: 24 }
   var rig = Rig(scene.picture(0), :basic, window), watching = Viewer(21)
   for tick in 0..=dawn {
@@ -146,7 +146,7 @@ test "with 256 colors, night 7 plays until dawn with no flicker, and its cloud i
 }
 
 test "with 256 colors, the dots of night 7's first sprite stay once they've appeared" {
-  scene = Scene(7, Canvas { columns: 80, rows: 21 })
+  scene = Scene(7, usual)
   window = Window { columns: 80, rows: 24 }
   var rig = Rig(scene.picture(0), :basic, window), watching = Viewer(21)
   var stained = Set<(Int, Int)>()
@@ -165,7 +165,7 @@ test "with 256 colors, the dots of night 7's first sprite stay once they've appe
 
 test "night 7 plays until dawn with no flicker, and no stain vanishes" {
   set_time_limit(240s)
-  scene = Scene(7, Canvas { columns: 80, rows: 21 })
+  scene = Scene(7, usual)
   window = Window { columns: 80, rows: 24 }
   var rig = Rig(scene.picture(0), each(:full, :plain), window), watching = Viewer(21)
   for tick in 0..=dawn { watching.see(rig.frame(scene.picture(tick), 20, "", window)) }

@@ -7,13 +7,11 @@ import ./picture { Color, Palette, Picture }
 import ./pigment
 import ./playhead { Speed }
 import ./replay { Frame, Pause, Pauses, play }
-import ./samples { printed }
+import ./samples { printed, smallest, usual }
 import ./scene { Scene }
 import ./storm { dawn }
 import ./tool { small_night_7, wait_half_a_frame, with_tool }
 import ./viewer { Seen, Viewer, brightness }
-
-const usual = Canvas { columns: 80, rows: 21 }
 
 // A moment as a pipe prints it.
 fn piped(exact: Picture, palette: Palette) -> List<List<Seen>> {
@@ -179,7 +177,7 @@ test "at any speed, however it's paused, the cloud is lit below each sprite that
   pauses: Pauses,
 ) {
   set_time_limit(240s)
-  scene = Scene(seed, Canvas { columns: 40, rows: 12 })
+  scene = Scene(seed, smallest)
   frames = play(scene, palette, speed, pauses)
   expect_glow_as_each_sprite_appears(frames, scene, palette)
   expect_storm_colors(frames, scene.night.canvas)
@@ -206,14 +204,13 @@ test "in any faster night, the cloud has no edge that's harder than it was paint
   pauses: Pauses,
 ) {
   set_time_limit(240s)
-  canvas = Canvas { columns: 40, rows: 12 }
-  scene = Scene(seed, canvas)
+  scene = Scene(seed, smallest)
   var ages = Ages(), hardest = List<Int>()
   for frame in play(scene, palette, speed, pauses) {
     ages.follow(frame.tick)
-    painted = cloud_spots(piped(scene.picture(frame.tick, ages), palette), canvas).flat_map(steps)
+    painted = cloud_spots(piped(scene.picture(frame.tick, ages), palette), smallest).flat_map(steps)
     hardest.grow_to(painted.size, 0)
-    for at, step in cloud_spots(frame.cells, canvas).flat_map(steps) {
+    for at, step in cloud_spots(frame.cells, smallest).flat_map(steps) {
       hardest[at] = max(hardest[at], painted[at])
 
       // Red, green and blue fade separately, and with 256 colors a spot may be a step behind.
@@ -225,7 +222,7 @@ test "in any faster night, the cloud has no edge that's harder than it was paint
 test "the program sends a terminal the very frames that these tests watch" with scenarios {
   set_time_limit(120s)
   palette = each(Palette.all)
-  frames = play(Scene(7, Canvas { columns: 40, rows: 12 }), palette, 6)
+  frames = play(Scene(7, smallest), palette, 6)
   with_tool(() => {
     arguments = "{small_night_7} --speed 6 --color {palette.name}"
     process = scenarios.start_command(arguments, has_terminal: true)
@@ -239,7 +236,7 @@ test "the program sends a terminal the very frames that these tests watch" with 
 }
 
 test "a pause that holds a stain at the edge of sight doesn't make it blink" {
-  frames = play(Scene(11, Canvas { columns: 40, rows: 12 }), :full, 4, [
+  frames = play(Scene(11, smallest), :full, 4, [
     Pause { after: 15, is_next: true, lasts: 22 },
     Pause { after: 22, is_next: false, lasts: 1 },
     Pause { after: 28, is_next: false, lasts: 5 },

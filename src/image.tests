@@ -1,4 +1,5 @@
 import ./night { Canvas }
+import ./samples { smallest, usual }
 import ./storm { dawn }
 
 // The two lines in an image's band. It fails the test unless they're centered.
@@ -30,7 +31,7 @@ fn read_line(rows: [List<Bool>]) -> Text {
 test "an image has 8 by 16 pixels for a cell, and a band with the title and its moment's clocks" {
   (tick, times) =
     each((0, "0h 00m of night, 0.000s of red"), (dawn, "9h 11m of night, 1.006s of red"))
-  pixels = draw(Scene(7, Canvas { columns: 80, rows: 21 }), tick)
+  pixels = draw(Scene(7, usual), tick)
   expect pixels.size == 384 and pixels.all(row => row.size == 640)
   expect read_caption(pixels) == ("One Second of Red, no. 7, 80 by 21", times)
 }
@@ -42,7 +43,7 @@ test "the title is the one for a window as wide as the picture, even if that fil
     (Int.min_value(), "no. -9223372036854775808, 40 by 12"),
   )
 
-  expect read_caption(band(Scene(seed, Canvas { columns: 40, rows: 12 }), dawn)).0 == title
+  expect read_caption(band(Scene(seed, smallest), dawn)).0 == title
 }
 
 test "any night's caption can be lettered, and has its seed and size" (

@@ -1,12 +1,12 @@
-import ./samples { SmallCanvas }
+import ./samples { SmallCanvas, smallest, usual }
 
-const usual = Canvas { columns: 80, rows: 22 }
-const smallest = Canvas { columns: 40, rows: 12 }
+const one_row_taller = Canvas { columns: 80, rows: 22 }
 
 test "a seed always paints the same night, and the next seed a different one" {
   seed = each(-1, 0, 1, 2, Int.max_value() - 1)
-  expect Night(seed, usual).paper.rows == Night(seed, usual).paper.rows
-  expect Night(seed, usual).paper.rows != Night(seed + 1, usual).paper.rows
+  canvas = each(usual, one_row_taller)
+  expect Night(seed, canvas).paper.rows == Night(seed, canvas).paper.rows
+  expect Night(seed, canvas).paper.rows != Night(seed + 1, canvas).paper.rows
 }
 
 test "seeds that differ in any one bit paint different nights" (seed: Int, choice: u8) {
@@ -15,7 +15,7 @@ test "seeds that differ in any one bit paint different nights" (seed: Int, choic
 }
 
 test "each sprite's stain starts directly above its stroke" {
-  night = Night(each(0..10), each(usual, smallest))
+  night = Night(each(0..10), each(usual, one_row_taller, smallest))
   for index, each in night.sprites {
     first = night.paper.stain_at(Place { x: each.stroke.x, y: each.form.heart.y })
     expect first is some(stain) and stain.sprite == index and stain.delay == 0
@@ -24,8 +24,9 @@ test "each sprite's stain starts directly above its stroke" {
 }
 
 test "by dawn a forest hangs across the whole sky" {
-  night = Night(each(0..20), usual)
-  expect night.sprites.size >= 12
+  (canvas, fewest) = each((usual, 11), (one_row_taller, 12))  // A shorter sky fills up sooner.
+  night = Night(each(0..20), canvas)
+  expect night.sprites.size >= fewest
   for left in 0..night.paper.width by 20 {
     expect night.paper.rows.any(row => row[left..left + 20].any(dot => dot is not none))
   }

@@ -2,7 +2,8 @@
 import tasks
 import server/scenarios { start_command }
 import ./margin
-import ./night { Canvas, Columns }
+import ./night { Columns }
+import ./samples { smallest }
 import ./scene { Scene }
 import ./storm { Tick }
 import ./tool { FittingColumns, Session, Typed, Wait, screen, type_line, wait_frames, with_tool }
@@ -10,8 +11,6 @@ import ./tool { FittingColumns, Session, Typed, Wait, screen, type_line, wait_fr
 fn puzzled_margin(scene: Scene, tick: Tick, width: Int) -> Text {
   margin.clocks(scene, tick, choices(Playhead(), Hint(:puzzled)), width)
 }
-
-const smallest = Canvas { columns: 40, rows: 12 }
 
 type Action = typing(Typed) | resizing(FittingColumns)
 type Actions = List<(Action, Wait)> where it.size <= 5

@@ -1,4 +1,5 @@
-import ./night { Canvas }
+import ./night
+import ./samples { smallest }
 
 // The moments where it pauses if `next` is typed at every pause, and at last the dawn.
 fn stops(night: Night, speed: Speed) -> List<Int> {
@@ -13,7 +14,7 @@ fn stops(night: Night, speed: Speed) -> List<Int> {
 }
 
 test "at any speed, next stops at every sprite's fullest in turn" (seed: Int, speed: Speed) {
-  night = Night(seed, Canvas { columns: 40, rows: 12 })
+  night = Night(seed, smallest)
   expect stops(night, speed) == night.sprites.map(sprite => sprite.opens() + 80) + [dawn]
 }
 
@@ -22,7 +23,7 @@ test "typed while the night plays, next stops at the first of those that's still
   speed: Speed,
   frames: u16,
 ) {
-  night = Night(seed, Canvas { columns: 40, rows: 12 })
+  night = Night(seed, smallest)
   var head = Playhead(speed)
   for _ in 0..frames % (dawn / speed) { head.advance() }
   expected = stops(night, 1).first_where(stop => stop > head.tick)

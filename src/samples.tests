@@ -4,6 +4,10 @@ import ./night { Canvas }
 import ./picture { Palette, Picture }
 import ./scene { Scene }
 
+// The picture's size where there's no terminal, and the least that it can be.
+pub const usual = Canvas { columns: 80, rows: 21 }
+pub const smallest = Canvas { columns: 40, rows: 12 }
+
 // Larger pictures take too long, and only have more of the same colors.
 pub data SmallCanvas { columns: Int, rows: Int } where 40 <= columns <= 100, 12 <= rows <= 30
 

@@ -1,10 +1,9 @@
 // These tests look only at the pictures, as someone watching would.
 import ./picture { Color }
+import ./samples { smallest, usual }
 
-const usual = Canvas { columns: 80, rows: 21 }
-const smallest = Canvas { columns: 40, rows: 12 }
-
-fn brightness(color: Color) -> Int { Int(color.red) + color.green + color.blue }
+// From 0 to 765. Unlike brightness, it counts a sprite's red and the cloud's blue in full.
+fn level_sum(color: Color) -> Int { Int(color.red) + color.green + color.blue }
 
 fn change(from: Color, to: Color) -> Int {
   max(
@@ -13,12 +12,13 @@ fn change(from: Color, to: Color) -> Int {
   )
 }
 
-// Follows one color through the night. It flashes each time it brightens and then dims, and the
-// peaks of its flashes have to be at least two seconds apart.
-type Watcher { extreme: Int, extreme_at: Int = 0, is_rising: Bool = false, last_peak: Int? = none }
+// Follows one painted color from tick to tick, where the viewer follows the brightness of what's
+// printed. Its `level_sum` peaks when it rises by more than 30 and then falls by more than 30, and
+// those peaks have to be at least two seconds apart.
+type SumPeaks { extreme: Int, extreme_at: Int = 0, is_rising: Bool = false, last_peak: Int? = none }
 
-fn Watcher.see(edit self, color: Color, tick: Int) {
-  level = brightness(color)
+fn SumPeaks.see(edit self, color: Color, tick: Int) {
+  level = level_sum(color)
   if @is_rising and level < @extreme - 30 {
     if @last_peak is some(peak) { expect @extreme_at - peak >= 2 * storm.ticks_per_second }
     @last_peak = @extreme_at
@@ -36,8 +36,8 @@ fn Watcher.see(edit self, color: Color, tick: Int) {
 // Follows the same cells through a whole night.
 fn watch_all_night(cells_at: fn(Tick) -> List<Cell>) {
   var before = cells_at(0)
-  var fronts = before.map(cell => Watcher { extreme: brightness(cell.front) })
-  var backs = before.map(cell => Watcher { extreme: brightness(cell.back) })
+  var fronts = before.map(cell => SumPeaks { extreme: level_sum(cell.front) })
+  var backs = before.map(cell => SumPeaks { extreme: level_sum(cell.back) })
   for tick in 1..=dawn {
     after = cells_at(tick)
     for index, cell in after {
@@ -139,7 +139,7 @@ test "as each sprite opens, the cloud is glowing directly below it" {
     gains = List.filled_by(usual.columns, column => {
       var gain = 0
       for row in usual.sky_rows()..usual.rows {
-        gain += brightness(opening[row][column].front) - brightness(before[row][column].front)
+        gain += level_sum(opening[row][column].front) - level_sum(before[row][column].front)
       }
 
       gain

@@ -1,6 +1,6 @@
 // These tests give the program commands while its output is a pipe or a dumb terminal.
 import server/scenarios { CommandResult, run_command }
-import ./night { Canvas }
+import ./samples { usual }
 import ./tool { piped_hint, small_night_7, small_title_7, watch, with_tool }
 
 const night_276_every_sprite: [u8] = embed "golden/night-276-every-sprite.txt"
@@ -19,7 +19,7 @@ test "through a pipe, each line shows the next sprite, and the painting is the s
 test "dawn comes after the last sprite, and the rest of the input is left alone" with scenarios {
   with_tool(() => {
     result = run_command("--seed 7", input: "\n".repeat(40) + "nonsense\n")
-    sprites = Scene(7, Canvas { columns: 80, rows: 21 }).night.sprites
+    sprites = Scene(7, usual).night.sprites
     expect result.stdout.lines().size == (sprites.size + 1) * 23 and result.stderr == ""
   })
 }

@@ -1,10 +1,7 @@
-import ./night { Canvas }
-import ./samples { SmallCanvas, printed, scene_of }
+import ./samples { SmallCanvas, printed, scene_of, smallest }
 import ./scene { Scene, picture_without_later_sprites }
 import ./storm { Tick, dawn }
 import ./viewer { brightness }
-
-const smallest = Canvas { columns: 40, rows: 12 }
 
 // Where each of a braille pattern's bits is, as Unicode numbers them.
 const dot_places = [(0, 0), (0, 1), (0, 2), (1, 0), (1, 1), (1, 2), (0, 3), (1, 3)]
