@@ -1,8 +1,9 @@
 import random
 import ./display { Display, Window, rows_below_picture }
 import ./playhead { Command, Playhead }
+import ./replay
 import ./rig { Rig }
-import ./samples { SmallCanvas, scene_of, smallest }
+import ./samples { SmallCanvas, scene_of, smallest, usual }
 import ./viewer { Viewer }
 
 type Wait = Int where 0 <= it <= 60
@@ -77,4 +78,34 @@ test "any stretch of any night plays and then skips to dawn, with no flicker or 
   }
 
   expect watching.trimmed_lines() == samples.printed(painting, palette)
+}
+
+test "night 7 plays until dawn with no flicker, and no stain vanishes" {
+  set_time_limit(240s)
+  frames = replay.play(Scene(7, usual), each(:full, :plain), speed: 1)
+  expect frames.size > dawn
+}
+
+test "with 256 colors, night 7 plays until dawn with no flicker, and its cloud isn't gray" {
+  set_time_limit(240s)
+  scene = Scene(7, usual)
+  for frame in replay.play(scene, :basic, speed: 1) {
+    cloud = viewer.cloud_colors(frame.cells, scene.picture(frame.tick))
+    expect 2 * cloud.count(viewer.is_blue_or_violet) > cloud.size
+  }
+}
+
+test "with 256 colors, the dots of night 7's first sprite stay once they've appeared" {
+  set_time_limit(240s)
+  var stained = Set<(Int, Int)>()
+  for frame in replay.play(Scene(7, usual), :basic, speed: 1)[..300] {
+    for row, cells in frame.cells {
+      for column, cell in cells {
+        if cell.has_dots() { _ = stained.add((row, column)) }
+        expect cell.has_dots() == stained.has((row, column))
+      }
+    }
+  }
+
+  expect stained.size > 50
 }

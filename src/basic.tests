@@ -5,10 +5,8 @@ import ./scene { Scene }
 import ./storm { Tick, dawn }
 import ./viewer { Seen, brightness }
 
-fn lines_at(scene: Scene, tick: Tick) -> List<Text> { samples.printed(scene.picture(tick), :basic) }
-
 fn cells_at(scene: Scene, tick: Tick) -> List<List<Seen>> {
-  lines_at(scene, tick).map(line => viewer.read_line(line))
+  samples.printed(scene.picture(tick), :basic).map(line => viewer.read_line(line))
 }
 
 test "at any time, the cloud is mostly blue or violet, in several shades" (
@@ -17,7 +15,7 @@ test "at any time, the cloud is mostly blue or violet, in several shades" (
   tick: Tick,
 ) {
   scene = scene_of(seed, size)
-  cloud = viewer.cloud_colors(lines_at(scene, tick), scene.picture(tick))
+  cloud = viewer.cloud_colors(cells_at(scene, tick), scene.picture(tick))
   blues = cloud.filter(viewer.is_blue_or_violet)
   expect 3 * blues.size > 2 * cloud.size
   expect Set.of(blues.map(brightness)).size >= 3

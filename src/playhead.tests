@@ -1,4 +1,3 @@
-import ./night
 import ./samples { smallest }
 
 // The moments where it pauses if `next` is typed at every pause, and at last the dawn.

@@ -78,12 +78,12 @@ pub fn is_blue_or_violet(color: Color) -> Bool {
   color.blue >= color.red and color.blue >= Int(color.green) + 30
 }
 
-// The colors that the lines have wherever the picture has cloud, as it shows without color.
-pub fn cloud_colors(lines: [Text], exact: Picture) -> List<Color> {
+// The colors that are seen wherever the picture has cloud, as it shows without color.
+pub fn cloud_colors(shown: [List<Seen>], exact: Picture) -> List<Color> {
   var colors = List<Color>()
   for row, cells in exact {
     if cells[0].shape is not :halves { continue }
-    for column, seen in read_line(lines[row]) {
+    for column, seen in shown[row] {
       if cells[column].tone >= 32 { colors.extend([seen.front, seen.back]) }
     }
   }
