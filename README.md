@@ -1,23 +1,43 @@
 # One Second of Red
 
-A thunderhead drifts along the bottom of your terminal. Now and then it glows, and a red sprite opens
-high above it, runs downward, and dries to a pale stain. After a little under three minutes it's dawn,
-and the painting remains, captioned with the hours of the night and the one second that was red.
+This is a painting to watch in your terminal. A thunderhead drifts along the bottom, and now and then it
+glows. High above the glow opens a red sprite, the jellyfish lightning that real storms throw toward space.
+It runs downward like paint on wet paper, and dries to a pale stain. After a little under three minutes
+it's dawn, and the painting remains, captioned with the hours of the night and the one second that was red.
 
-## Running it
+## A first look
 
-Build it with `stet release`, and then:
+Build the program with `stet build`, which writes `tmp/main`. With no input to wait for and a pipe to print
+to, it goes straight to the finished painting:
 
-    out/main                                  # a new night
-    out/main --seed 7                         # the same night each time, at the same size
-    out/main --seed 7 < /dev/null > night.txt # just the finished painting, without color
-    out/main --save night.png                 # play the night, and keep the painting
-    out/main --speed 3                        # a whole night in a minute
+    $ tmp/main --seed 7 --columns 40 --rows 12 < /dev/null | cat
+        ⡄⡀⡄     ⡄⣇⣄⡀                 ⢀⢠⣰⣸⣰⢠
+        ⠿⡿⠇ ⢸⣰⣼ ⣿⣿⣿⣿⡇      ⡄⡀     ⢠⣴ ⢸⣿⣿⣿⣿⣿
+       ⡠⠊   ⢾⣿⣿⡀⢸⠉⡏⢹ ⢀⢰⢠ ⣧⣶⣷⣧     ⠛⢿ ⠙⢻⠛⡟⢻⠛⠁
+     ⣠⠎  ⣆⣦⣄ ⡇⡜ ⡸ ⡇⠸⡀⠸⢿⠿ ⣿⣿⣿⡇⢀⣴⣷⣆  ⢸  ⢸ ⡇⡜
+    ⠰⡹   ⢿⣿⡇⢀⢷⠁⢀⠇⡰⢣⢰⠁ ⢸  ⡸ ⡇ ⠈⠙⡟⠉ ⡠⢺⠱⡀⠸⡀⡇⢇
+     ⠇   ⠘⡄⡇⢸⢸ ⠘⡰⠁⣎⢸  ⢸⡀ ⠸⣀⢇  ⢠⠣⡀⠐⡅⢸ ⢣ ⢷⠁⢸
+          ⢫⢇ ⢸  ⠁⠠⠛⠇  ⢸⠈⡆ ⡎⢸⡀ ⢸ ⠱⡀⠈⢾ ⠘⠄⢸
+           ⠘ ⠘        ⡎ ⣸ ⠃⠘⠁ ⠎  ⠣ ⠘⠃  ⢸
+    ..:-----.:::-::::..:..
+    .:.:.  .::::------- .
+    .:---::::::::::::::::..-::.
+       ........    ....
+       One Second of Red, no. 7, 40 by 12
+         9h 11m of night, 1.006s of red
+
+`stet release` also runs the proofs and the tests, and writes the program to `out/main`.
+
+## Watching a night
+
+    tmp/main             # a new night
+    tmp/main --seed 7    # the same night each time, at the same size
+    tmp/main --speed 3   # a whole night in a minute
 
 It looks best in a large terminal with 24-bit color, and needs a font with braille. If your terminal
 has 24-bit color but doesn't say so, add `--color full`. `--columns` and `--rows` set the size.
 
-It reads commands as whole lines:
+The night plays by itself, but you can type a command and press Enter:
 
 | Type | On a terminal | When the output is a pipe or a file |
 |-|-|-|
@@ -33,6 +53,33 @@ The rest of the time, the margin says if the night is paused.
 
 A line with more than 1,000 bytes before its newline, or before the end of the input, isn't a command,
 whatever it holds. It gets one hint, and the next line is read as usual.
+
+## Keeping a night
+
+    tmp/main --save night.png   # play a night, and keep its painting
+
+`--save FILE` writes a PNG as the program ends: the finished painting, or after `quit` that moment.
+Ctrl-C saves nothing. If FILE exists, or its folder doesn't, the program exits with 2 before painting.
+
+`keep` writes the moment on the clocks to the working folder, named by the seed, the size and the night
+clock, as in `red-7-40x12-0h24m.png`. If that's taken it adds `-2`, `-3` and so on. To keep a sprite
+while it's still crimson, type `next`, and `keep` once the night has paused.
+
+The image is the whole picture in 24-bit color, whatever the terminal shows, with 8 by 16 pixels for each
+cell and a caption below. If a write fails, the night goes on, standard error says why, and the exit code
+is 1. A program that's killed outright during a write can leave a hidden file that ends in `.saving~`.
+The largest image takes less than ten seconds to write, and usually one or two.
+
+### Painting it again
+
+The title has all that's needed: the seed, and then the columns and the rows. So this paints
+`One Second of Red, no. 7, 80 by 21` again, and the second line goes straight to its image:
+
+    tmp/main --seed 7 --columns 80 --rows 21
+    tmp/main --seed 7 --columns 80 --rows 21 --save again.png < /dev/null > /dev/null
+
+If `quit` or Ctrl-C stops a night before its caption, the title goes to standard error instead. NOTES.md
+gives the two exceptions.
 
 ## A shorter night
 
@@ -51,29 +98,6 @@ at a pause, and at dawn.
   1.2 with 256 colors, and 1.7 without color.
 - In 24-bit color, a spot that has brightened stays so for two seconds, and then dims slowly. With 256
   colors or none, the limits below hold at any speed.
-
-## Keeping a painting
-
-`--save FILE` writes a PNG as the program ends: the finished painting, or after `quit` that moment.
-Ctrl-C saves nothing. If FILE exists, or its folder doesn't, the program exits with 2 before painting.
-
-`keep` writes the moment on the clocks to the working folder, named by the seed, the size and the night
-clock, as in `red-7-40x12-0h24m.png`. If that's taken it adds `-2`, `-3` and so on. To keep a sprite
-while it's still crimson, type `next`, and `keep` once the night has paused.
-
-The image is the whole picture in 24-bit color, whatever the terminal shows, with 8 by 16 pixels for each
-cell and a caption below. If a write fails, the night goes on, standard error says why, and the exit code
-is 1. A program that's killed outright during a write can leave a hidden file that ends in `.saving~`.
-
-### Painting it again
-
-The title has all that's needed: the seed, and then the columns and the rows. So this paints
-`One Second of Red, no. 7, 80 by 21` again, and the second line goes straight to its image:
-
-    out/main --seed 7 --columns 80 --rows 21
-    out/main --seed 7 --columns 80 --rows 21 --save again.png < /dev/null > /dev/null
-
-If `quit` or Ctrl-C stops a night before its caption, the title goes to standard error instead.
 
 ## With 256 colors
 
@@ -97,129 +121,78 @@ that much later. The painting that remains is the one that a pipe prints.
 A cell changes by one shade or one dot at a time, and waits a second before it turns around. So it can
 lag by about a second. The painting that remains is the one that a pipe prints.
 
-## What's proved
+## What's proved, and what's only tested
 
-Here a sprite opens and closes when the clocks say. In a faster night it comes into view later and stays for
-longer, and the rules about an open sprite leave that out.
+A proof covers every seed and size. A test covers those that it tries, which are mostly drawn at random. The
+proofs are about the plan, the exact pictures and single cells. That the text sent to a terminal is true to
+them, and that it catches up with the painting that a pipe prints, is only tested.
 
-The plan:
+**Every sprite answers a stroke below it.** It's proved that each sprite's heart is directly above a stroke,
+and that there's cloud there from the stroke until the clocks say that the sprite has closed. It's only
+tested that this cloud glows, and that at any speed and in any colors it's lit before the sprite appears.
 
-- Planning a night never panics, for any seed and size. A night has 25 strokes and at least one sprite,
-  and every dot that a sprite grows is put on the paper. That planning ends is only tested.
-- Adding pigment to the paper never erases or covers a stain, and two sprites' dots are always parted
-  by a channel of at least 2 dots sideways or 3 dots vertically. The faint wash behind the dots fills
-  whole cells, so it can reach across a channel.
-- Each sprite has a stain at its heart, which is directly above one of the strokes.
+**Stains never vanish or get crossed.** It's proved that no stain is erased, covered or left out of a
+picture, and that all have soaked in by dawn. Two sprites' dots are always parted by at least 2 dots
+sideways or 3 vertically, though the faint wash behind them can reach across. A cell that has shown dots
+keeps them. With 256 colors, soaked dots are rounded to be brighter than their background, and that there's
+such a background is checked on every call. It's only tested that dots are hidden until their sprite opens,
+and that in 24-bit color they stay distinct enough to see. After a pause, the very faintest may lose two
+levels in 255.
 
-The pictures, before they're rounded to 256 colors or turned into text:
+**The light changes gently, and never strobes.** It's proved that before any rounding, red, green and blue
+move by at most 20 in 255 from frame to frame. With 256 colors or none, each cell is proved to keep the
+limits above on how it changes, counting 20 frames to a second. In a faster night in 24-bit color, each spot
+is proved to move as gently, and never to brighten by more than 10 and then dim by more than 10 within two
+seconds. The step that makes the cloud's light linger is proved to leave no edge harder than in the frames
+that it looks back on. It's only tested that 24-bit color doesn't flash at speed 1, that a faster night's
+cloud is still soft on the terminal, and that neither typing nor a stalled terminal hurries or skips a
+frame.
 
-- Every picture of a night has the same dots as the finished paper, so none is left out and none lies in
-  a channel. By dawn they've all soaked in. That they're hidden until their sprite opens, and that their
-  24-bit colors stand out from then on, are only tested.
-- From a sprite's stroke until it closes, there's cloud directly below its heart, thick enough to show
-  without color. The cloud's colors and its glow are only tested.
-- From one frame to the next on a terminal, no cell changes its shape, and its red, green and blue move
-  by at most 20 in 255.
+**The storm is blue, and a sprite goes from crimson to violet to pale.** With 256 colors, it's proved that a
+blue, violet or gray spot stays one of those while it's asked for a dark gray, or for a color that's bluer
+than it's red or green. The colors are otherwise only tested, and so are the sprites' shapes.
 
-One cell on a terminal, whatever it's asked to show, counting 20 frames to a second:
+**The clocks only go forward.** It's proved that their counts start from nothing and never fall, and that
+the red one stands still unless the plan has a sprite open. By dawn they reach 7 to 10 hours, and 960 to
+1,040 thousandths of a second. No command turns a playing night back. From the same time on the clocks,
+`next` chooses the same moment at any speed, and no frame passes it unless the pause is called off. It's
+only tested that this is the next sprite's fullest, and that the margin shows those counts.
 
-- With 256 colors, its spots keep the three limits above. Once its dots differ from their background,
-  they differ in every later frame. A spot that's blue, violet or gray stays one of those while it's asked
-  for a color that's bluer than it's red or green, or for a dark gray.
-- In 24-bit color, once it has been printed with dots, it has the same dots in the next frame.
-- Without color, it changes by one shade or dot at a time, never turns around within a second of a
-  change, and never loses a dot.
-- In 24-bit color above speed 1, its red, green and blue move by at most 20 in a frame, and no spot
-  brightens by more than 10 and then dims by more than 10 within two seconds. That its dots stay in view
-  is only tested, and so is that it doesn't flash at speed 1.
-- In all three, the cell may wait before it changes. That it ever catches up is only tested, and nothing
-  is proved about its keeping in step with other cells.
+**Each seed paints a night of its own.** It's proved that planning never panics, and gives 25 strokes and at
+least one sprite. It's only tested that planning ends, that a seed repeats its night at any speed and in any
+colors, and that other seeds differ. In painting and printing, whatever index or sum the compiler can't show
+to be safe is checked at run time.
 
-A faster night's cloud:
+**Typing and resizing don't spoil the night.** It's proved that no read asks to have more than 1,001 bytes
+on hand, though the input arrives in chunks of up to 64 KB. That a long line neither fills the memory nor
+holds up the night is only tested. So are the commands, the margin's notes, the caption, the title of a
+stopped night, and windows that are too small. Tests also show that a typed line's echo is gone by the next
+frame. Until then it can disturb the picture, as NOTES.md describes, and the limits above don't cover that.
 
-- The step that makes its light linger leaves two cells no further apart in brightness than they were in one
-  of the frames that it looks back on. That the cloud is still soft on the terminal is only tested.
+**An image is true to its moment.** It's proved that each dot that differs from its background has exactly
+its color in the four middle pixels of its square, and that every pixel outside those squares is drawn as
+background. It's only tested that an image is a valid PNG with the right dots and caption, that it has no
+trace of a sprite that has yet to open, and that a terminal and a pipe write the same bytes.
 
-Rounding and the clocks:
-
-- Rounding a cell to 256 colors keeps its shape, and leaves dots that have soaked in brighter than their
-  background. That there is such a background to choose is checked on every call.
-- The counts behind both clocks start from nothing and never fall as the night goes on, and the red one
-  stands still unless a sprite is open. No command turns a playing night back.
-- At dawn the clocks have counted 7 to 10 hours, and from 960 to 1,040 thousandths of a second.
-- From the same time on the clocks, `next` chooses the same moment to pause at any speed. No frame takes
-  the clocks past that moment, unless another command or the end of the input calls the pause off. That
-  the moment is the very next sprite's fullest is only tested.
-
-The input:
-
-- No read asks to have more than 1,001 bytes of it on hand, though it arrives in chunks of up to 64 KB.
-  That nothing else keeps a long line is only tested.
-
-Images and files:
-
-- When a picture is turned into pixels, each dot whose color differs from its background has exactly that
-  color in the four middle pixels of its square. Every pixel outside those squares is drawn as background.
-  That the background has nothing of the dots in it is only tested.
-- The only call that writes a file is Stet's `io.save_new`, which adds a whole file under a free name, and
-  no file's contents are read, apart from the input. That it never replaces a file or leaves part of one
-  is the library's promise, and is tested here. On a disk with neither hard links nor an exclusive rename,
-  it could replace a file that's made at the very same instant.
-- It's only called for a `keep` that has just been read, or if `--save` was given.
-
-Only planning is proved not to panic. In painting and printing, whatever index or sum the compiler can't
-show to be safe is checked at run time.
-
-## What's only tested
-
-Most of these tests draw their seeds and sizes.
-
-- That at speed 1 the cloud glows under each opening sprite, in all three color settings.
-- That in 24-bit color nothing flashes twice within two seconds, and no stain fades from sight. Whole
-  pictures are watched all night for three seeds. For drawn seeds, one column and every sprite's heart
-  are watched all night, and whole pictures for a stretch of it.
-- That every cell of a sprite goes from crimson to violet to a pale stain in 24-bit color.
-- That with 256 colors the cloud is mostly blue or violet, and that the sprites are the same ones, and go
-  from crimson to violet to pale rose or lilac.
-- That the text sent to a terminal is true to the cells, a frame at a time, and so keeps their limits,
-  and that it ends in the painting that a pipe prints.
-- That neither typing nor a stalled terminal makes frames come too fast or go missing.
-- That the echo of typed lines is gone from the picture by the next frame, that resizing never blanks
-  it, and that a window of any width is left with all of the painting that fits. An echo can disturb
-  the picture until it's mended, as NOTES.md describes, and the limits above don't cover that.
-- That the margin shows the clocks' counts, that a seed repeats its night, and that other seeds differ.
-- That from 40 columns up a paused night says so unless a hint is showing, that a hint lasts 100 frames,
-  and that no note covers a clock or wraps.
-- That a line of more than 1,000 bytes gets one hint and isn't obeyed, however the input is split. That a
-  line of 300 MB takes about as much memory as one of 1 MB, and one that never ends doesn't hold up the
-  night. `slow/endless_line.sh` watches that until dawn, and is run by hand.
-- That an image has the dots that a pipe prints at its moment, no trace of a sprite that has yet to open,
-  and a darker channel between sprites. That its washes are blended and have the terminal's colors, that
-  its caption is right, and that a terminal and a pipe write the same bytes in any color setting.
-- That the file is a valid PNG, and that the largest takes less than ten seconds. It's usually one or two.
-- The names that `keep` chooses, even for several runs at once, and that it neither moves the night nor
-  skips a frame. That a failed write is reported, and that Ctrl-C or a full disk leaves no file.
-- That in a faster night, in all three color settings, nothing flickers and no stain vanishes, and that in
-  color every stained cell is crimson, violet and then pale. That the cloud glows within two seconds of each
-  stroke that's answered, and has no edge much harder than it was painted with. Whole nights are watched
-  for this, in small pictures.
-- That at any speed, in all three color settings and through pauses, the cloud below a sprite is lit when its
-  first dots appear, and that the cloud is blue, violet or gray until dawn colors the sky.
-- That a night that's stopped before its caption gives its title once on standard error, and that Ctrl-C
-  ends the program on a stalled terminal.
-- That the speed changes how long the night takes, and not the painting, its caption, an image or how long
-  a note lasts.
-- The sprites' shapes, the commands, the choice of colors and the caption.
+**Saving never harms a file.** It's proved that a file is only written for a `keep` that has just been read,
+or if `--save` was given, and that no file's contents are read, apart from the input. The only write is
+Stet's `io.save_new`. That it never replaces a file or leaves part of one is the library's promise, and is
+tested here with Ctrl-C, a full disk and several runs at once. On a disk with neither hard links nor an
+exclusive rename, it could replace a file that's made at the very same instant.
 
 ## The code
 
 `night` plans everything from the seed, with `storm`, `sprite` and `paper`. `scene` paints any moment of
-that plan, with `cloud` and `pigment`. `live` plays it through `fade` and `display`, and `stills` prints
-it to a pipe. For 256 colors, `basic` rounds each picture, and `steady` shows it through a `spot` for
-each color, which keeps the limits. Without color, `plain` does the same for each cell. In 24-bit color,
-`full` keeps each cell's dots. In a faster night, `ages` says how far each glow and sprite has got, `linger`
-holds the cloud's light and makes the sky wait for it, and `afterglow` steadies 24-bit color. `live` and
-`stills` both read their commands through `input`.
+that plan, with `cloud` and `pigment`.
+
+`live` plays it on a terminal. `Animation.follow` has every step that a frame goes through, and says why:
+`ages`, `fade`, `basic`, `linger` and `steady`. The last of those has a module for each way of steadying a
+picture, which keeps the times in `flicker`. `display` then prints the frame, with `margin` and `notes`.
+`stills` prints the night to a pipe instead. Both read their commands through `input`, and return an `Ending`.
 
 `image` makes a moment's PNG with `watercolor`, `lettering` and `png`. `album` names and writes the ones
 that `keep` asks for, and `main` writes the one for `--save`.
+
+The tests in src/ are grouped by subject. Those that run the whole program share `tool.tests`. The `viewer`
+that watches for flicker, the `replay` and the `rig` are kept apart from the code that they check. The scripts
+in test/ run the built program, and `slow/endless_line.sh` is run by hand, since it takes a whole night.
